@@ -1,0 +1,54 @@
+// What every server here does on a connection: it reads a line, and replies with a line.
+import error
+import net
+import tasks
+import server/listener
+
+// The longest request is under 200 bytes.
+const max_line_size = 1_024
+
+const options: listener.Options = listener.Options {
+  idle_timeout: 5m,
+  request_read_timeout: 30s,
+  shutdown_timeout: 4s,
+}
+
+// `respond` returns the reply to a line's words, or none if they aren't a request. It fails if a
+// change couldn't be saved.
+pub fn serve(address: net.Address, respond: concurrent fn([Str]) -> Text? fails error.Error) {
+  has_listened = listener.serve(
+    address.host,
+    address.port,
+    options,
+    port => Console.line("listening on {address.line_with_port(port)}"),
+    connection => handle_connection(edit connection, respond),
+    send_goodbye,
+  )
+  if not has_listened { tasks.quit(1) }
+}
+
+fn handle_connection(
+  edit connection: listener.Connection,
+  respond: fn([Str]) -> Text? fails error.Error,
+) {
+  loop {
+    connection.mark_idle()  // A shutdown doesn't wait for a connection that is between requests.
+    line = connection.read_line(max_line_size).utf8_lossy()
+    reply = respond(line.words().list()) catch e {
+      Log.line("can't save a change: {e}")
+      connection.send("ERR try_again\n")
+      continue
+    }
+
+    // The client may be speaking another protocol, so its later lines mustn't run as requests.
+    connection.send("{reply else return connection.send("ERR bad_request\n")}\n")
+  }
+}
+
+fn send_goodbye(socket: net.Conn, reason: listener.EndReason) {
+  match reason {
+    :full => _ = Net.write(socket, "ERR try_again\n")
+    :too_long => _ = Net.write(socket, "ERR bad_request\n")
+    :draining | :idle | :stopped(_) | :closed | :aborted => {}
+  }
+}

@@ -1,0 +1,64 @@
+// These tests run one real vendor on a simulated network, disk and clock.
+import tasks
+import server/scenarios { power_loss, set_disk_fault, start, write_bytes }
+
+with scenarios
+
+fn with_band(scene: fn()) {
+  scenarios.run(main, settings: ["--listen", "127.0.0.1:8090", "--data", "data"], scene)
+}
+
+// Sends a request on the named connection, which stays open. Returns the reply, which is empty if
+// there wasn't one.
+fn send(connection: Str, request: Str) -> Text {
+  write_bytes(connection, "{request}\n", 10s).bytes().utf8_lossy().trim_end()
+}
+
+test "a wedding has one date, a date has one wedding, and both survive a power failure" {
+  with_band(() => {
+    expect send("before", "SHOW lee") == "ERR unknown_wedding"
+    expect send("before", "BOOK lee 2027-06-12") == "BOOKED 2027-06-12"
+
+    power_loss()
+    start([])
+    expect send("after", "BOOK lee 2027-06-12") == "BOOKED 2027-06-12"
+    expect send("after", "BOOK lee 2027-06-13") == "NO booked_on_other_date"
+    expect send("after", "BOOK kim 2027-06-12") == "NO date_booked"
+    expect send("after", "SHOW lee") == "BOOKED 2027-06-12"
+    expect send("after", "SHOW kim") == "ERR unknown_wedding"
+  })
+}
+
+test "when two weddings ask for one date at once, one gets it" {
+  with_band(() => {
+    replies = simulate(only: [], () => {
+      tasks.map(["lee", "kim"], wedding => send(wedding, "BOOK {wedding} 2027-06-12"))
+    })
+
+    expect replies.sorted() == ["BOOKED 2027-06-12", "NO date_booked"]
+  })
+}
+
+test "a booking that can't be saved isn't confirmed" {
+  with_band(() => {
+    set_disk_fault(:full)
+    expect send("client", "BOOK lee 2027-06-12") == "ERR try_again"
+    expect send("client", "SHOW lee") == "ERR unknown_wedding"
+
+    set_disk_fault(:ok)
+    expect send("client", "BOOK lee 2027-06-12") == "BOOKED 2027-06-12"
+  })
+}
+
+test "a line that isn't a request closes the connection, and the lines after it aren't run" {
+  with_band(() => {
+    too_long = "a".repeat(2_000)
+    for line in ["", "HELLO", "BOOK lee", "BOOK Lee 2027-06-12", "BOOK lee 2027-02-29", too_long] {
+      reply = write_bytes("stranger {line.size}", "{line}\nBOOK lee 2027-06-12\n", 1s)
+      expect reply.bytes() == "ERR bad_request\n"
+      expect reply.is_closed()
+    }
+
+    expect send("client", "SHOW lee") == "ERR unknown_wedding"
+  })
+}
