@@ -1,6 +1,24 @@
 // The names that the planner, the coordinator and the vendors all use.
+import time { Date }
+
+pub type Vendor = venue | caterer | band
 
 pub type WeddingName = Text where is_name(it)
+
+// What vendors know a move by. The coordinator makes it up, so two planners who share a vendor
+// can't clash, and a stranger can't guess it.
+pub type Ticket = Text where is_name(it)
+
+// What a move is to do.
+pub data Plan { wedding: WeddingName, from: Date, to: Date } where from != to
+
+pub fn Plan.parse(wedding: Str, from: Str, to: Str) -> Plan? {
+  (old_date, new_date) = (try Date.parse(from), try Date.parse(to))
+  if old_date == new_date { return none }
+  Plan { wedding: try WeddingName.of(wedding), from: old_date, to: new_date }
+}
+
+pub fn Plan.words(self) -> Text { "{@wedding} {@from} {@to}" }
 
 fn is_name(text: Str) -> Bool {
   1 <= text.size <= 64 and text.bytes.all(c => c is 'a'..='z' | '0'..='9' | '-')
@@ -9,3 +27,4 @@ fn is_name(text: Str) -> Bool {
 expect WeddingName.of("lee-kim-2") is not none
 expect WeddingName.of("a".repeat(64)) is not none
 expect WeddingName.of(each("", "Lee", "lee kim", "a".repeat(65)[..])) is none
+expect Plan.parse("lee", "2027-06-12", "2027-06-12") is none
