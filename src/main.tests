@@ -1,11 +1,11 @@
 // These tests run one real vendor on a simulated network, disk and clock.
 import tasks
-import server/scenarios { power_loss, set_disk_fault, start, write_bytes }
+import server/scenarios { day, power_loss, set_disk_fault, start, wait, write_bytes }
 
 with scenarios
 
 fn with_band(scene: fn()) {
-  scenarios.run(main, settings: ["--listen", "127.0.0.1:8090", "--data", "data"], scene)
+  scenarios.run(main, settings: ["band", "--listen", "127.0.0.1:8090", "--data", "data"], scene)
 }
 
 // Sends a request on the named connection, which stays open. Returns the reply, which is empty if
@@ -60,5 +60,45 @@ test "a line that isn't a request closes the connection, and the lines after it 
     }
 
     expect send("client", "SHOW lee") == "ERR unknown_wedding"
+  })
+}
+
+test "a hold outlasts a power failure and a year of silence" {
+  with_band(() => {
+    _ = send("before", "BOOK lee 2027-06-12")
+    expect send("before", "PREPARE band t1 lee 2027-06-12 2027-06-19") == "YES"
+
+    power_loss()
+    start([])
+    wait(day * 365, jumps: 10)
+    expect send("after", "SHOW lee") == "BOOKED 2027-06-12 HOLDING 2027-06-19"
+    expect send("after", "BOOK kim 2027-06-19") == "NO date_held"
+    expect send("after", "COMMIT band t1") == "COMMITTED"
+    expect send("after", "SHOW lee") == "BOOKED 2027-06-19"
+  })
+}
+
+test "a vendor doesn't answer for another" {
+  with_band(() => {
+    _ = send("client", "BOOK lee 2027-06-12")
+    expect send("client", "PREPARE venue t1 lee 2027-06-12 2027-06-19") == "ERR wrong_vendor"
+    expect send("client", "SHOW lee") == "BOOKED 2027-06-12"
+  })
+}
+
+test "whatever fails, a vendor that said yes has the hold" {
+  with_band(() => {
+    _ = send("setup", "BOOK lee 2027-06-12")
+
+    // A repeat mustn't be answered ahead of the first message's save.
+    replies = simulate(() => {
+      tasks.map_index(2, i => send("client {i}", "PREPARE band t1 lee 2027-06-12 2027-06-19"))
+    })
+
+    power_loss()
+    start([])
+    shown = send("reader", "SHOW lee")
+    expect shown == "BOOKED 2027-06-12 HOLDING 2027-06-19"
+      or (shown == "BOOKED 2027-06-12" and not replies.has("YES"))
   })
 }

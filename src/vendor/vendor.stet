@@ -4,20 +4,21 @@ import time { Date }
 import server/rules
 import server/saved_state
 import ../lines
-import ../terms { WeddingName }
+import ../messages { Message }
+import ../terms { Vendor, WeddingName }
 import ./calendar { database }
 
-pub fn run(address: net.Address, folder: Path) {
+pub fn run(vendor: Vendor, address: net.Address, folder: Path) {
   with saved_state.Store = database.open_in(folder) {
-    database.upkeep().run(() => lines.serve(address, words => respond(words)))
+    database.upkeep().run(() => lines.serve(address, words => respond(vendor, words)))
   }
 }
 
-fn respond(words: [Str]) -> Text? {
+fn respond(vendor: Vendor, words: [Str]) -> Text? {
   match words {
     ["BOOK", wedding, date] => book(try WeddingName.of(wedding), try Date.parse(date))
     ["SHOW", wedding] => show(try WeddingName.of(wedding))
-    else => none
+    else => receive(vendor, try Message.parse(words))
   }
 }
 
@@ -26,7 +27,21 @@ fn book(wedding: WeddingName, date: Date) -> Text {
   if refusal is some(reason) { "NO {reason.name}" } else { "BOOKED {date}" }
 }
 
+// This leaves out the hold's ticket, since whoever has that can commit or abort the move here.
 fn show(wedding: WeddingName) -> Text {
   booking = database.state().booking(wedding) else return "ERR unknown_wedding"
-  "BOOKED {booking.date}"
+  hold = booking.hold else return "BOOKED {booking.date}"
+  "BOOKED {booking.date} HOLDING {hold.date}"
+}
+
+fn receive(vendor: Vendor, message: Message) -> Text {
+  if message.vendor != vendor { return "ERR wrong_vendor" }
+  reply = database.change(rules.no_caller(), (state, tx) => {
+    // Having agreed, a vendor has to be able to finish, even if it has no room for anything new.
+    if state.is_holding(message.ticket) { tx.allow_when_full() }
+    state.receive(message.ticket, message.order)
+  })
+
+  Log.line("answered {message.line()} with {reply.line()}")
+  reply.line()
 }

@@ -1,0 +1,85 @@
+fn june(day: Int) -> Date { Date.of(2027, 6, day) else panic("June has no such day") }
+
+fn prepare(wedding: WeddingName, from: Int, to: Int) -> Order {
+  :prepare(Plan { wedding, from: june(from), to: june(to) })
+}
+
+// Lee is booked on the 1st, and Kim on the 2nd.
+fn two_weddings() -> Calendar {
+  var calendar = Calendar {}
+  expect calendar.book("lee", june(1)) is none
+  expect calendar.book("kim", june(2)) is none
+  calendar
+}
+
+test "a hold keeps both dates from other weddings" {
+  var calendar = two_weddings()
+  expect calendar.receive("a", prepare("lee", 1, 9)) == :yes
+  expect calendar.receive("b", prepare("kim", 2, 9)) == :no(:date_held)
+  expect calendar.receive("c", prepare("kim", 2, 1)) == :no(:date_booked)
+  expect calendar.book("roy", june(9)) == :date_held
+  expect calendar.book("roy", june(1)) == :date_booked
+}
+
+test "a commit frees the old date, and an abort frees the new one" {
+  (outcome, kept, freed) = each((Order.commit, 9, 1), (Order.abort, 1, 9))
+  var calendar = two_weddings()
+  _ = calendar.receive("a", prepare("lee", 1, 9))
+  _ = calendar.receive("a", outcome)
+  expect calendar.booking("lee") == Booking { date: june(kept) }
+  expect calendar.book("roy", june(kept)) == :date_booked
+  expect calendar.book("roy", june(freed)) is none
+}
+
+test "a wedding has to be booked on the old date, with no other move under way" {
+  var calendar = two_weddings()
+  expect calendar.receive("a", prepare("roy", 1, 9)) == :no(:unknown_wedding)
+  expect calendar.receive("b", prepare("lee", 3, 9)) == :no(:booked_on_other_date)
+  expect calendar.receive("c", prepare("lee", 1, 9)) == :yes
+  expect calendar.receive("d", prepare("lee", 1, 8)) == :no(:already_moving)
+
+  // Calling off the refused move leaves the other's hold alone.
+  expect calendar.receive("d", :abort) == :aborted
+  expect calendar.booking("lee")?.hold == Hold { ticket: "c", date: june(9) }
+}
+
+test "a refusal stands after the date has become free" {
+  var calendar = two_weddings()
+  expect calendar.receive("a", prepare("lee", 1, 9)) == :yes
+  expect calendar.receive("b", prepare("kim", 2, 9)) == :no(:date_held)
+  expect calendar.receive("a", :abort) == :aborted
+  expect calendar.receive("b", prepare("kim", 2, 9)) == :no(:date_held)
+}
+
+test "a PREPARE that its ABORT overtook takes no hold" {
+  var calendar = two_weddings()
+  expect calendar.receive("a", :abort) == :aborted
+  expect calendar.receive("a", prepare("lee", 1, 9)) == :no(:aborted)
+  expect calendar.booking("lee") == Booking { date: june(1) }
+}
+
+test "an old move's messages change nothing after the wedding has moved back" {
+  var calendar = two_weddings()
+  for (ticket, from, to) in [("a", 1, 9), ("b", 9, 1)] {
+    expect calendar.receive(ticket, prepare("lee", from, to)) == :yes
+    expect calendar.receive(ticket, :commit) == :committed
+  }
+
+  expect calendar.receive("a", prepare("lee", 1, 9)) == :yes
+  expect calendar.receive("a", :commit) == :committed
+  expect calendar.booking("lee") == Booking { date: june(1) }
+}
+
+test "a message that contradicts an earlier one is a conflict" {
+  var calendar = two_weddings()
+  expect calendar.receive("a", :commit) == :conflict
+  expect calendar.receive("a", prepare("lee", 1, 9)) == :yes
+  expect calendar.receive("a", prepare("lee", 1, 8)) == :conflict
+  expect calendar.receive("a", :commit) == :committed
+  expect calendar.receive("a", :abort) == :conflict
+  expect calendar.receive("b", prepare("kim", 2, 8)) == :yes
+  expect calendar.receive("b", :abort) == :aborted
+  expect calendar.receive("b", :commit) == :conflict
+  expect calendar.booking("lee") == Booking { date: june(9) }
+  expect calendar.booking("kim") == Booking { date: june(2) }
+}
