@@ -1,0 +1,93 @@
+// One move, as the coordinator sees it: its side of two-phase commit. Nothing here waits.
+import server/store
+import ../messages { Order, Refusal, Reply }
+import ../terms { Plan, Ticket, Vendor }
+
+// Long enough for a vendor or the coordinator to restart, and short enough that the vendors who
+// have agreed don't hold a date for long on a silent one's account.
+const time_to_agree = 30s
+
+pub type Cause = refused(Vendor, Refusal) | silence
+pub type Decision = commit | abort(Cause)
+
+pub type Move {
+  pub readonly ticket: Ticket,
+  pub readonly plan: Plan,
+  pub readonly deadline: Moment,
+  pub readonly agreed: List<Vendor> = [],  // who said yes before the decision
+  pub readonly decision: Decision? = none,
+  pub readonly finished: List<Vendor> = [],  // who has carried out the decision
+}
+
+pub Move is store.Row
+
+pub fn Move.new(ticket: Ticket, plan: Plan, now: Moment) -> Move {
+  Move { ticket, plan, deadline: now + time_to_agree }
+}
+
+// Returns what this vendor has yet to answer, or none if the move isn't waiting for it.
+pub fn Move.order_for(self, vendor: Vendor) -> Order? {
+  decision = @decision else {
+    return if @agreed.has(vendor) { none } else { :prepare(@plan) }
+  }
+
+  if @finished.has(vendor) { return none }
+  match decision {
+    :commit => :commit
+    :abort(_) => :abort
+  }
+}
+
+// Calls the move off if it's still undecided at its deadline.
+pub fn Move.expire(edit self, now: Moment) {
+  if @decision is none and now >= @deadline { @decision = :abort(:silence) }
+}
+
+// A reply that's late or repeated changes nothing.
+pub fn Move.hear(edit self, vendor: Vendor, reply: Reply, now: Moment) {
+  @expire(now)
+  match (@decision, reply) {
+    (none, :yes) => {
+      _ = @agreed.push_unique(vendor)
+      if Vendor.all.all(each => @agreed.has(each)) { @decision = :commit }
+    }
+    (none, :no(refusal)) => @decision = :abort(:refused(vendor, refusal))
+    (some(:commit), :committed) | (some(:abort(_)), :aborted) => _ = @finished.push_unique(vendor)
+    else => {}
+  }
+}
+
+// ## What the planner is told
+
+pub type Stage = preparing | committing | committed | aborting | aborted
+
+pub fn Move.stage(self) -> Stage {
+  is_over = Vendor.all.all(vendor => @finished.has(vendor))
+  match @decision {
+    none => :preparing
+    some(:commit) => if is_over { :committed } else { :committing }
+    some(:abort(_)) => if is_over { :aborted } else { :aborting }
+  }
+}
+
+pub fn Move.status_line(self) -> Text {
+  var line = "{@stage().name.upper_ascii()} {@plan.words()}"
+  if @decision is some(:abort(cause)) { line.add(" cause={@describe(cause)}") }
+
+  awaited = Vendor.all.filter(vendor => @order_for(vendor) is not none)
+  if not awaited.is_empty() {
+    line.add(" awaiting={awaited.map(vendor => vendor.name).join(",")}")
+  }
+
+  line
+}
+
+fn Move.describe(self, cause: Cause) -> Text {
+  match cause {
+    :refused(vendor, refusal) => "{vendor.name}:{refusal.name}"
+    :silence => {
+      silent = Vendor.all.filter(vendor => not @agreed.has(vendor))
+      silent.map(vendor => "{vendor.name}:silent").join(",")
+    }
+  }
+}

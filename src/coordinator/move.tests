@@ -1,0 +1,49 @@
+const began = Moment.epoch()
+const plan_words = "lee 2027-06-12 2027-06-19"
+
+fn move_after(replies: [(Vendor, Reply)]) -> Move {
+  plan = Plan.parse("lee", "2027-06-12", "2027-06-19") else panic("that's a plan")
+  var move = Move.new("t1", plan, began)
+  for (vendor, reply) in replies { move.hear(vendor, reply, began) }
+  move
+}
+
+test "a move commits once all three have agreed, and is over once all three have moved" {
+  var move = move_after([(:band, :yes), (:band, :yes), (:venue, :yes)])
+  expect move.status_line() == "PREPARING {plan_words} awaiting=caterer"
+  expect move.order_for(:caterer) == :prepare(move.plan)
+
+  move.hear(:caterer, :yes, began)
+  expect move.order_for(:band) == :commit
+  for vendor in [Vendor.venue, :venue, :caterer] { move.hear(vendor, :committed, began) }
+  expect move.status_line() == "COMMITTING {plan_words} awaiting=band"
+
+  move.hear(:band, :committed, began)
+  expect move.status_line() == "COMMITTED {plan_words}"
+}
+
+test "the first refusal aborts a move, and even a vendor that hasn't answered is told" {
+  var move = move_after([(:band, :no(:date_held)), (:venue, :no(:date_booked))])
+  expect move.status_line()
+    == "ABORTING {plan_words} cause=band:date_held awaiting=venue,caterer,band"
+  expect move.order_for(:caterer) == :abort
+
+  for vendor in Vendor.all { move.hear(vendor, :aborted, began) }
+  expect move.status_line() == "ABORTED {plan_words} cause=band:date_held"
+}
+
+test "vendors have 30 seconds to agree" {
+  var move = move_after([(:venue, :yes)])
+  move.hear(:caterer, :yes, began + 29_999ms)
+  expect move.stage() == :preparing
+
+  move.hear(:band, :yes, began + 30s)
+  expect move.status_line() == "ABORTING {plan_words} cause=band:silent awaiting=venue,caterer,band"
+}
+
+test "once a move is decided, only a reply that confirms the decision counts" {
+  var move = move_after([(:venue, :yes), (:caterer, :yes), (:band, :yes)])
+  decided = copy move
+  move.hear(:band, each(Reply.yes, :no(:aborted), :aborted, :conflict), began + 1h)
+  expect move == decided
+}
