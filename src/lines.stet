@@ -15,7 +15,11 @@ const options: listener.Options = listener.Options {
 
 // `respond` returns the reply to a line's words, or none if they aren't a request. It fails if a
 // change couldn't be saved.
-pub fn serve(address: net.Address, respond: concurrent fn([Str]) -> Text? fails error.Error) {
+pub fn serve(
+  address: net.Address,
+  respond: concurrent fn([Str]) -> Text? fails error.Error,
+  background: concurrent fn() = listener.no_background,
+) {
   has_listened = listener.serve(
     address.host,
     address.port,
@@ -23,6 +27,7 @@ pub fn serve(address: net.Address, respond: concurrent fn([Str]) -> Text? fails 
     port => Console.line("listening on {address.line_with_port(port)}"),
     connection => handle_connection(edit connection, respond),
     send_goodbye,
+    background,
   )
   if not has_listened { tasks.quit(1) }
 }

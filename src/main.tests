@@ -1,17 +1,23 @@
-// These tests run one real vendor on a simulated network, disk and clock.
+// These tests run the real main on a simulated network, disk and clock.
 import tasks
 import server/scenarios { day, power_loss, set_disk_fault, start, wait, write_bytes }
 
 with scenarios
 
-fn with_band(scene: fn()) {
-  scenarios.run(main, settings: ["band", "--listen", "127.0.0.1:8090", "--data", "data"], scene)
-}
-
 // Sends a request on the named connection, which stays open. Returns the reply, which is empty if
 // there wasn't one.
 fn send(connection: Str, request: Str) -> Text {
   write_bytes(connection, "{request}\n", 10s).bytes().utf8_lossy().trim_end()
+}
+
+// ## A vendor by itself
+
+fn with_band(scene: fn()) {
+  scenarios.run(
+    main,
+    settings: ["vendor", "band", "--listen", "127.0.0.1:8090", "--data", "data"],
+    scene,
+  )
 }
 
 test "a wedding has one date, a date has one wedding, and both survive a power failure" {
@@ -100,5 +106,43 @@ test "whatever fails, a vendor that said yes has the hold" {
     shown = send("reader", "SHOW lee")
     expect shown == "BOOKED 2027-06-12 HOLDING 2027-06-19"
       or (shown == "BOOKED 2027-06-12" and not replies.has("YES"))
+  })
+}
+
+// ## The coordinator
+
+const lee_plan = "lee 2027-06-12 2027-06-19"
+
+fn with_coordinator(scene: fn()) {
+  scenarios.run(
+    main,
+    settings: ["coordinator", "--listen", "127.0.0.1:8090", "--data", "data"],
+    scene,
+  )
+}
+
+test "a move's name starts one move, even after a power failure" {
+  with_coordinator(() => {
+    preparing = "PREPARING {lee_plan} awaiting=venue,caterer,band"
+    expect send("before", "STATUS m1") == "ERR unknown_move"
+    expect send("before", "MOVE m1 {lee_plan}") == preparing
+
+    power_loss()
+    start([])
+    expect send("after", "MOVE m1 lee 2027-06-12 2027-06-26") == "ERR name_in_use"
+    expect send("after", "MOVE m1 {lee_plan}") == preparing
+    expect send("after", "STATUS m1") == preparing
+    expect send("after", "MOVE m2 lee 2027-06-12 2027-06-12") == "ERR bad_request"
+  })
+}
+
+test "a move that nobody answers is called off at its deadline, which a repeat doesn't extend" {
+  with_coordinator(() => {
+    _ = send("planner", "MOVE m1 {lee_plan}")
+    wait(28s)
+    expect send("planner", "MOVE m1 {lee_plan}").starts_with("PREPARING")
+    wait(3s)
+    expect send("planner", "STATUS m1")
+      == "ABORTING {lee_plan} cause=venue:silent,caterer:silent,band:silent awaiting=venue,caterer,band"
   })
 }

@@ -5,6 +5,9 @@ pub type Vendor = venue | caterer | band
 
 pub type WeddingName = Text where is_name(it)
 
+// What the planner calls a move. Sending a name again doesn't start a second move.
+pub type MoveName = Text where is_name(it)
+
 // What vendors know a move by. The coordinator makes it up, so two planners who share a vendor
 // can't clash, and a stranger can't guess it.
 pub type Ticket = Text where is_name(it)
