@@ -1,6 +1,7 @@
-// What every server here does on a connection: it reads a line, and replies with a line.
+// Both ends of a connection, on which a request is one line and so is its reply.
 import error
 import net
+import settings
 import tasks
 import server/listener
 
@@ -55,5 +56,18 @@ fn send_goodbye(socket: net.Conn, reason: listener.EndReason) {
     :full => _ = Net.write(socket, "ERR try_again\n")
     :too_long => _ = Net.write(socket, "ERR bad_request\n")
     :draining | :idle | :stopped(_) | :closed | :aborted => {}
+  }
+}
+
+// Returns another server's reply. The caller sets the time limit. Each request has a connection of
+// its own, so a late reply can't be taken for a later request's.
+pub fn ask(peer: settings.Peer, request: Str) -> Text {
+  socket = net.connect(peer.host, peer.port)
+  var connection = listener.wrap_outgoing(socket.id(), forever)
+  {
+    connection.send("{request}\n")
+    connection.read_line(max_line_size).utf8_lossy()
+  } catch reason {
+    fail error.other("no reply from {peer.host}:{peer.port}: {reason}")
   }
 }

@@ -3,6 +3,7 @@ import cli
 import net
 import system
 import ./coordinator/coordinator
+import ./coordinator/courier
 import ./terms { Vendor }
 import ./vendor/vendor
 
@@ -14,8 +15,8 @@ data Options {
 }
 
 type Role =
-  | coordinator           // take the planner's moves, and see each one through
-  | vendor(name: Vendor)  // keep one vendor's calendar
+  | coordinator(courier.Addresses)  // take the planner's moves, and see each one through
+  | vendor(name: Vendor)            // keep one vendor's calendar
 
 Options is cli.Cli { role as "COMMAND" }
 
@@ -25,7 +26,7 @@ fn main() {
   system.private_file_modes()  // so that this machine's other users can't read what it saves
   options = cli.read<Options>("wedding")
   match options.role {
-    :coordinator => coordinator.run(options.listen, options.data.path())
+    :coordinator(vendors) => coordinator.run(options.listen, options.data.path(), vendors)
     :vendor(name) => vendor.run(name, options.listen, options.data.path())
   }
 }

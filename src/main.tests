@@ -1,6 +1,10 @@
 // These tests run the real main on a simulated network, disk and clock.
 import tasks
-import server/scenarios { day, power_loss, set_disk_fault, start, wait, write_bytes }
+import server/listener
+import server/scenarios {
+  checkpoint, close, day, heal_network, host, partition, power_loss, set_disk_fault, start, wait,
+  write_bytes,
+}
 
 with scenarios
 
@@ -113,12 +117,14 @@ test "whatever fails, a vendor that said yes has the hold" {
 
 const lee_plan = "lee 2027-06-12 2027-06-19"
 
+// The coordinator is on the scene's main machine. No vendor is running.
 fn with_coordinator(scene: fn()) {
-  scenarios.run(
-    main,
-    settings: ["coordinator", "--listen", "127.0.0.1:8090", "--data", "data"],
-    scene,
-  )
+  command = "coordinator --listen 0.0.0.0:8090 --data data"
+    + " --venue venue:9000 --caterer caterer:9000 --band band:9000"
+  scenarios.run(main, settings: command.words().list(), () => {
+    for vendor in Vendor.all { _ = host(vendor.name) }
+    scene()
+  })
 }
 
 test "a move's name starts one move, even after a power failure" {
@@ -144,5 +150,107 @@ test "a move that nobody answers is called off at its deadline, which a repeat d
     wait(3s)
     expect send("planner", "STATUS m1")
       == "ABORTING {lee_plan} cause=venue:silent,caterer:silent,band:silent awaiting=venue,caterer,band"
+  })
+}
+
+// ## The coordinator and its vendors
+
+const unmoved = "BOOKED 2027-06-12"
+const holding = "BOOKED 2027-06-12 HOLDING 2027-06-19"
+const moved = "BOOKED 2027-06-19"
+
+// Each vendor has a machine of its own, and has Lee booked on 12 June.
+fn with_everyone(scene: fn()) {
+  with_coordinator(() => {
+    for vendor in Vendor.all {
+      host(vendor.name).start_service("vendor {vendor.name} --listen 0.0.0.0:9000 --data data")
+      expect ask(vendor, "BOOK lee 2027-06-12") == unmoved
+    }
+
+    scene()
+  })
+}
+
+// Sends a request from the vendor's own machine, so that a partition doesn't stop it.
+fn ask(vendor: Vendor, request: Str) -> Text {
+  host(vendor.name).run_function(() => {
+    socket = net.connect("127.0.0.1", 9000) catch _ { return "no connection" }
+    var connection = listener.wrap_outgoing(socket.id(), 5s)
+    {
+      connection.send("{request}\n")
+      connection.read_line(200).utf8_lossy()
+    } catch _ {
+      "no reply"
+    }
+  })
+}
+
+// This uses a new connection, since the coordinator may have restarted since the last request.
+fn ask_coordinator(request: Str) -> Text { send("at {checkpoint().at}", request) }
+
+fn calendars(wedding: Str) -> List<Text> { Vendor.all.map(vendor => ask(vendor, "SHOW {wedding}")) }
+
+// Waits for a move to be over, and returns its status.
+fn ending(name: Str) -> Text {
+  for _ in 0..60 {
+    status = ask_coordinator("STATUS {name}")
+    if status.starts_with("COMMITTED") or status.starts_with("ABORTED") { return status }
+    wait(1s)
+  }
+
+  "still {ask_coordinator("STATUS {name}")}"
+}
+
+test "all three vendors move, and can move back" {
+  with_everyone(() => {
+    _ = ask_coordinator("MOVE m1 {lee_plan}")
+    expect ending("m1") == "COMMITTED {lee_plan}"
+    expect calendars("lee") == [moved, moved, moved]
+
+    _ = ask_coordinator("MOVE m2 lee 2027-06-19 2027-06-12")
+    expect ending("m2") == "COMMITTED lee 2027-06-19 2027-06-12"
+    expect ask_coordinator("MOVE m1 {lee_plan}") == "COMMITTED {lee_plan}"
+    wait(5s)
+    expect calendars("lee") == [unmoved, unmoved, unmoved]
+  })
+}
+
+test "if one vendor refuses, none moves and the others release the date" {
+  with_everyone(() => {
+    busy = each(Vendor.all)
+    _ = ask(busy, "BOOK kim 2027-06-19")
+    _ = ask_coordinator("MOVE m1 {lee_plan}")
+    expect ending("m1") == "ABORTED {lee_plan} cause={busy.name}:date_booked"
+    expect calendars("lee") == [unmoved, unmoved, unmoved]
+    for vendor in Vendor.all {
+      expect ask(vendor, "BOOK kim 2027-06-19") == "BOOKED 2027-06-19"
+    }
+  })
+}
+
+test "a vendor that's back before the deadline doesn't stop the move" {
+  with_everyone(() => {
+    host("band").kill()
+    _ = ask_coordinator("MOVE m1 {lee_plan}")
+    wait(20s)
+    expect ask_coordinator("STATUS m1") == "PREPARING {lee_plan} awaiting=band"
+    expect ask(:venue, "SHOW lee") == holding
+
+    host("band").start()
+    expect ending("m1") == "COMMITTED {lee_plan}"
+  })
+}
+
+test "a silent vendor aborts the move, and the others don't wait for it to release their holds" {
+  with_everyone(() => {
+    partition([host("band")])
+    _ = ask_coordinator("MOVE m1 {lee_plan}")
+    wait(31s)
+    expect ask_coordinator("STATUS m1") == "ABORTING {lee_plan} cause=band:silent awaiting=band"
+    expect calendars("lee") == [unmoved, unmoved, unmoved]
+
+    heal_network()
+    expect ending("m1") == "ABORTED {lee_plan} cause=band:silent"
+    expect calendars("lee") == [unmoved, unmoved, unmoved]
   })
 }

@@ -21,6 +21,13 @@ pub type Reply =
   | aborted
   | conflict  // The message contradicts what the vendor knows of the move, and changed nothing.
 
+pub table is_answer(order: Order, reply: Reply) -> Bool {
+  :prepare(_) | :yes or :no(_) => true
+  :commit     | :committed     => true
+  :abort      | :aborted       => true
+  _           | _              => false
+}
+
 pub fn Message.line(self) -> Text {
   match @order {
     :prepare(plan) => "PREPARE {@vendor.name} {@ticket} {plan.words()}"

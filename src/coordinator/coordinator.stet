@@ -1,15 +1,21 @@
 // The coordinator's server, which takes the planner's requests. It only reports what's on disk.
 import net
+import tasks
 import server/jobs
 import server/rules
 import server/saved_state
 import ../lines
 import ../terms { MoveName, Plan }
+import ./courier
 import ./state { database }
 
-pub fn run(address: net.Address, folder: Path) {
+pub fn run(address: net.Address, folder: Path, vendors: courier.Addresses) {
   with saved_state.Store = database.open_in(folder) {
-    database.upkeep().run(() => lines.serve(address, words => respond(words), () => expire_moves()))
+    database.upkeep().run(() => {
+      lines.serve(address, words => respond(words), background: () => {
+        _ = tasks.all(() => courier.run(vendors), () => expire_moves())
+      })
+    })
   }
 }
 

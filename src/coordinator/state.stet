@@ -1,7 +1,10 @@
 // What the coordinator saves. Nothing here waits.
+import json { Json }
+import server/jobs
 import server/saved_state { Tx }
 import server/store
-import ../terms { MoveName, Plan }
+import ../messages { Reply }
+import ../terms { MoveName, Plan, Vendor }
 import ./move { Move }
 
 pub data MoveIndexes { deadline: store.Due }
@@ -20,21 +23,59 @@ pub type State {
 pub State is store.Tables
 
 pub State is saved_state.Stored {
+  keeps_jobs = true
+
   fn rules(_before: State, _after: State, edit _tx: Tx) {}
 }
 
 pub const database = saved_state.Database<State>.new()
+
+// A job that sends a vendor whatever its move is then waiting for it to answer.
+pub data Errand { move: MoveName, vendor: Vendor }
+pub Errand is Json { is_saved = true }
+
+pub data Errands {}
+
+pub Errands is jobs.Queue {
+  name = "errands"
+  Value = Errand
+}
+
+pub fn State.move(self, name: MoveName) -> Move {
+  @moves.get(name) else panic("a move is never removed")
+}
 
 // Returns the move with this name, which is begun with this plan if there isn't one yet.
 pub fn State.begin(edit self, edit tx: Tx, name: MoveName, plan: Plan) -> Move {
   if @moves.get(name) is some(earlier) { return earlier }
   move = Move.new(tx.new_id(), plan, tx.now)
   @moves.insert(name, move)
+  add_errands(edit tx, name)
   move
 }
 
+pub fn State.hear(edit self, edit tx: Tx, errand: Errand, reply: Reply) {
+  var move = @move(errand.move)
+  move.hear(errand.vendor, reply, tx.now)
+  @advance(edit tx, errand.move, move)
+}
+
 pub fn State.expire(edit self, edit tx: Tx, name: MoveName) {
-  var move = @moves.get(name) else panic("a move is never removed")
+  var move = @move(name)
   move.expire(tx.now)
+  @advance(edit tx, name, move)
+}
+
+// Saves a move's progress. A new decision is saved together with the errands that announce it.
+fn State.advance(edit self, edit tx: Tx, name: MoveName, move: Move) {
+  tx.allow_when_full()  // Vendors are holding dates, so a move that has begun has to finish.
+  if move.decision != @move(name).decision { add_errands(edit tx, name) }
   @moves.put(name, move)
+}
+
+// Each vendor owns its errands, so one that's down doesn't hold up the others'.
+fn add_errands(edit tx: Tx, name: MoveName) {
+  for vendor in Vendor.all {
+    Errands {}.add(edit tx, vendor.name, Errand { move: name, vendor })
+  }
 }

@@ -1,0 +1,60 @@
+// Carries each move's messages to its vendors, and saves their replies. An errand is saved with the
+// change that calls for it, and is tried until its reply is saved. That's all the recovery that
+// there is: after a restart, the errands that are left are simply tried again.
+import cli
+import error
+import settings
+import server/jobs { Queue }
+import ../lines
+import ../messages { Message, Reply }
+import ../terms { Vendor }
+import ./state { database, Errand, Errands }
+
+pub data Addresses {
+  venue: settings.Peer,    // where the venue listens
+  caterer: settings.Peer,  // where the caterer listens
+  band: settings.Peer,     // where the band listens
+}
+
+pub Addresses is cli.Cli
+
+const options = jobs.Options {
+  try_timeout: 5s,
+  waits: jobs.doubling(250ms, 5s),
+  give_up: :not_ever,  // A vendor keeps its hold until it's told the outcome.
+}
+
+pub fn run(addresses: Addresses) {
+  Errands {}.run(
+    database,
+    :peer_per_owner,
+    job => carry(addresses, job.value),
+    (state, tx, errand, reply) => {
+      if reply is some(heard) { state.hear(edit tx, errand, heard) }
+    },
+    options,
+  )
+}
+
+// Returns none if the move no longer needs anything of this vendor.
+fn carry(addresses: Addresses, errand: Errand) -> Reply? {
+  // This reads only what has been synced, so no vendor hears a decision that a crash could undo.
+  move = database.state().move(errand.move)
+  order = try move.order_for(errand.vendor)
+  message = Message { vendor: errand.vendor, ticket: move.ticket, order }
+
+  line = lines.ask(addresses.of(errand.vendor), message.line())
+  if Reply.parse(line.words().list()) is some(reply) and messages.is_answer(order, reply) {
+    return reply
+  }
+
+  fail error.other("the {errand.vendor.name} replied {line} about move {errand.move}")
+}
+
+fn Addresses.of(self, vendor: Vendor) -> settings.Peer {
+  match vendor {
+    :venue => @venue
+    :caterer => @caterer
+    :band => @band
+  }
+}
