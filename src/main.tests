@@ -254,3 +254,157 @@ test "a silent vendor aborts the move, and the others don't wait for it to relea
     expect calendars("lee") == [unmoved, unmoved, unmoved]
   })
 }
+
+// ## Crashes and races
+
+test "a vendor that agreed and was cut off for a month still learns the outcome" {
+  with_everyone(() => {
+    caterer_agrees = each(true, false)
+    if not caterer_agrees { _ = ask(:caterer, "BOOK kim 2027-06-19") }
+    host("caterer").kill()
+    _ = ask_coordinator("MOVE m1 {lee_plan}")
+    wait(1s)
+    partition([host("band")])
+    host("caterer").start()
+    wait(20s)
+
+    power_loss()
+    start([])
+    wait(day * 30, jumps: 20)
+    expect ask_coordinator("STATUS m1").ends_with(" awaiting=band")
+    outcome = if caterer_agrees { moved } else { unmoved }
+    expect calendars("lee") == [outcome, outcome, holding]
+
+    heal_network()
+    expect ending("m1").starts_with(if caterer_agrees { "COMMITTED" } else { "ABORTED" })
+    expect calendars("lee") == [outcome, outcome, outcome]
+  })
+}
+
+test "no vendor moves until the coordinator has saved its decision" {
+  with_everyone(() => {
+    host("band").kill()
+    _ = ask_coordinator("MOVE m1 {lee_plan}")
+    wait(1s)
+    set_disk_fault(:slow(10s))
+    host("band").start()
+    wait(5s)
+    expect ask_coordinator("STATUS m1") == "PREPARING {lee_plan} awaiting=band"
+    expect calendars("lee") == [holding, holding, holding]
+
+    // The decision to commit is lost, and the restart comes too late to make it again.
+    power_loss()
+    set_disk_fault(:ok)
+    wait(1m)
+    start([])
+    expect ending("m1") == "ABORTED {lee_plan} cause=band:silent"
+    expect calendars("lee") == [unmoved, unmoved, unmoved]
+  })
+}
+
+// Checks that a move ends, with every calendar showing what the planner is told.
+fn expect_all_or_none(told: [Text]) {
+  status = ending("m1")
+  if status == "COMMITTED {lee_plan}" {
+    expect calendars("lee") == [moved, moved, moved]
+    expect not told.any(line => line.starts_with("ABORT"))
+  } else {
+    expect status.starts_with("ABORTED")
+    expect calendars("lee") == [unmoved, unmoved, unmoved]
+    expect not told.any(line => line.starts_with("COMMIT"))
+  }
+}
+
+// Runs a move under faults, and returns what the planner was told meanwhile.
+fn move_and_watch() -> List<Text> {
+  first = ask_coordinator("MOVE m1 {lee_plan}")
+  wait(1s)
+  [first, ask_coordinator("STATUS m1")]
+}
+
+// The planner sends a request again if it wasn't confirmed. One that was must still be known.
+fn retry_if_unconfirmed(first_reply: Str) {
+  if not first_reply.contains(lee_plan) { _ = ask_coordinator("MOVE m1 {lee_plan}") }
+}
+
+// These run many times, each with a different fault on one of the four machines: a crash, a power
+// loss, a bad disk or a lost message, at each step in turn.
+test "whatever fails, all move or none does" {
+  set_time_limit(120s)
+  with_everyone(() => {
+    told = simulate(() => move_and_watch())
+    retry_if_unconfirmed(told[0])
+    expect_all_or_none(told)
+  })
+}
+
+test "whatever fails, none moves if one refuses" {
+  set_time_limit(120s)
+  with_everyone(() => {
+    _ = ask(:caterer, "BOOK kim 2027-06-19")
+    told = simulate(() => move_and_watch())
+    retry_if_unconfirmed(told[0])
+    expect_all_or_none(told)
+    expect calendars("lee") == [unmoved, unmoved, unmoved]
+  })
+}
+
+test "a move goes through if the coordinator loses power at any moment and is soon back" {
+  set_time_limit(120s)
+  with_everyone(() => {
+    delay = 1ms * each(0..40)
+    (reply, _) = tasks.all(
+      () => ask_coordinator("MOVE m1 {lee_plan}"),
+      () => {
+        wait(delay)
+        power_loss()
+      },
+    )
+
+    start([])
+    retry_if_unconfirmed(reply)
+    expect ending("m1") == "COMMITTED {lee_plan}"
+    expect calendars("lee") == [moved, moved, moved]
+  })
+}
+
+test "of two weddings that want one date at once, at most one gets it, and no hold is left" {
+  set_time_limit(120s)
+  with_everyone(() => {
+    for vendor in Vendor.all { _ = ask(vendor, "BOOK kim 2027-06-05") }
+    simulate(only: [:slow], () => {
+      _ = tasks.all(
+        () => send("lee's planner", "MOVE m1 {lee_plan}"),
+        () => send("kim's planner", "MOVE m2 kim 2027-06-05 2027-06-19"),
+      )
+      wait(1s)
+    })
+
+    expect_all_or_none([])
+    status = ending("m2")
+    if status.starts_with("COMMITTED") {
+      expect calendars("kim") == [moved, moved, moved]
+      expect calendars("lee") == [unmoved, unmoved, unmoved]
+    } else {
+      expect status.starts_with("ABORTED")
+      expect calendars("kim").all(shown => shown == "BOOKED 2027-06-05")
+    }
+  })
+}
+
+test "a reply that doesn't answer the message counts for nothing" {
+  with_coordinator(() => {
+    // The band's address leads to a second caterer.
+    for (machine, vendor) in [("venue", "venue"), ("caterer", "caterer"), ("band", "caterer")] {
+      host(machine).start_service("vendor {vendor} --listen 0.0.0.0:9000 --data data")
+    }
+
+    for vendor in Vendor.all { _ = ask(vendor, "BOOK lee 2027-06-12") }
+    since = checkpoint()
+    _ = ask_coordinator("MOVE m1 {lee_plan}")
+    wait(1m)
+    expect ask_coordinator("STATUS m1") == "ABORTING {lee_plan} cause=band:silent awaiting=band"
+    expect calendars("lee") == [unmoved, unmoved, unmoved]
+    expect since.was_logged("wrong_vendor")
+  })
+}
