@@ -16,7 +16,7 @@ data Options {
 
 type Role =
   | coordinator(courier.Addresses)  // take the planner's moves, and see each one through
-  | vendor(name: Vendor)            // keep one vendor's calendar
+  | vendor(name: Vendor)            // keep the calendar of the venue, caterer or band
 
 Options is cli.Cli { role as "COMMAND" }
 
