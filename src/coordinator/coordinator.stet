@@ -38,6 +38,7 @@ fn respond(words: [Str]) -> Text? {
 
 fn begin(name: MoveName, plan: Plan) -> Text {
   move = database.change(rules.no_caller(), (state, tx) => state.begin(edit tx, name, plan))
+    else return "ERR busy"
   if move.plan == plan { move.status_line() } else { "ERR name_in_use" }
 }
 

@@ -61,12 +61,13 @@ pub fn Move.hear(edit self, vendor: Vendor, reply: Reply, now: Moment) {
 
 pub type Stage = preparing | committing | committed | aborting | aborted
 
+pub fn Move.is_over(self) -> Bool { Vendor.all.all(vendor => @finished.has(vendor)) }
+
 pub fn Move.stage(self) -> Stage {
-  is_over = Vendor.all.all(vendor => @finished.has(vendor))
   match @decision {
     none => :preparing
-    some(:commit) => if is_over { :committed } else { :committing }
-    some(:abort(_)) => if is_over { :aborted } else { :aborting }
+    some(:commit) => if @is_over() { :committed } else { :committing }
+    some(:abort(_)) => if @is_over() { :aborted } else { :aborting }
   }
 }
 

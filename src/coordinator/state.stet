@@ -4,14 +4,19 @@ import server/jobs
 import server/saved_state { Tx }
 import server/store
 import ../messages { Reply }
-import ../terms { MoveName, Plan, Vendor }
+import ../terms { MoveName, Plan, Ticket, Vendor }
 import ./move { Move }
 
-pub data MoveIndexes { deadline: store.Due }
+// A decision adds errands, and the queue refuses those if it's long and memory is short. Without
+// this limit, a flood of moves could leave no room to finish any of them.
+const max_moves_under_way = 1_000
+
+pub data MoveIndexes { deadline: store.Due, under_way: store.Index<Ticket> }
 
 MoveIndexes is store.Indexes<MoveName, Move> {
   fn add_keys(edit self, _name: MoveName, move: Move) {
     if move.decision is none { @deadline.add(move.deadline) }
+    if not move.is_over() { @under_way.add(move.ticket) }
   }
 }
 
@@ -45,9 +50,11 @@ pub fn State.move(self, name: MoveName) -> Move {
   @moves.get(name) else panic("a move is never removed")
 }
 
-// Returns the move with this name, which is begun with this plan if there isn't one yet.
-pub fn State.begin(edit self, edit tx: Tx, name: MoveName, plan: Plan) -> Move {
+// Returns the move with this name, which is begun with this plan if there isn't one yet. Returns
+// none if too many are under way.
+pub fn State.begin(edit self, edit tx: Tx, name: MoveName, plan: Plan) -> Move? {
   if @moves.get(name) is some(earlier) { return earlier }
+  if @moves.all_by(it => it.under_way).count() >= max_moves_under_way { return none }
   move = Move.new(tx.new_id(), plan, tx.now)
   @moves.insert(name, move)
   add_errands(edit tx, name)

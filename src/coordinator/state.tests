@@ -1,0 +1,16 @@
+fn lee_plan() -> Plan {
+  Plan.parse("lee", "2027-06-12", "2027-06-19") else panic("that's a plan")
+}
+
+test "with a thousand moves under way, a new one waits until one of them is over" {
+  var state = State {}, tx = saved_state.fake_tx("", Moment.epoch())
+  for i in 0..1_000 { expect state.begin(edit tx, "m{i}", lee_plan()) is not none }
+  expect state.begin(edit tx, "late", lee_plan()) is none
+  expect state.begin(edit tx, "m0", lee_plan()) == state.move("m0")
+
+  state.hear(edit tx, Errand { move: "m0", vendor: :band }, :no(:date_booked))
+  expect state.begin(edit tx, "late", lee_plan()) is none
+
+  for vendor in Vendor.all { state.hear(edit tx, Errand { move: "m0", vendor }, :aborted) }
+  expect state.begin(edit tx, "late", lee_plan()) is not none
+}

@@ -1,0 +1,74 @@
+// Starts and calls the built program, for the scripts. The test runner sets PROGRAM, and a free
+// PORT for the coordinator. The vendors use the next three.
+import exec
+import net
+import settings
+import system
+import tasks
+import server/listener
+
+pub const vendors: List<Text> = ["venue", "caterer", "band"]
+
+fn port_of(server: Str) -> net.Port {
+  first = settings.port("PORT") else panic("PORT isn't set")
+  offset = if vendors.find_where(name => name == server) is some(at) { at + 1 } else { 0 }
+  net.Port.of(Int(first) + offset) else panic("PORT is too high")
+}
+
+pub fn start(server: Str, memory: system.Setting = "1G") -> exec.Child {
+  var arguments: List<Text> = ["--listen", "127.0.0.1:{port_of(server)}", "--data", server]
+  if server == "coordinator" {
+    arguments.push("coordinator")
+    for vendor in vendors { arguments.push("--{vendor}=127.0.0.1:{port_of(vendor)}") }
+  } else {
+    arguments.append(["vendor", server])
+  }
+
+  program = Env.get("PROGRAM") else panic("PROGRAM isn't set")
+  options = exec.Start {
+    output: :pipe,
+    settings: [exec.EnvVar { name: "STET_MEMORY", value: memory }],
+  }
+
+  :started(child) = exec.start(exec.any_program(program, arguments), options)
+    else panic("the {server} didn't start")
+  if Exec.stream(child, :output)?.next() is none { panic("the {server} didn't listen") }
+  child
+}
+
+// Sends the requests over up to 20 connections at once, and returns their replies in order.
+pub fn ask_all(server: Str, requests: [Text]) -> List<Text> {
+  shares = requests.chunks(requests.size / 20 + 1).map(share => copy share)
+  tasks.map(shares, share => ask_in_turn(server, share)).flat_map(replies => replies)
+}
+
+fn ask_in_turn(server: Str, requests: [Text]) -> List<Text> {
+  socket = net.connect("127.0.0.1", port_of(server))
+  var connection = listener.wrap_outgoing(socket.id(), 30s), replies = List<Text>()
+  for request in requests {
+    connection.send("{request}\n")
+    replies.push(connection.read_line(1_024).utf8_lossy())
+  }
+
+  replies
+}
+
+// Waits for these moves to be over, and returns whether each one committed.
+pub fn outcomes(moves: [Text]) -> List<Bool> {
+  for _ in 0..60 {
+    statuses = ask_all("coordinator", moves.map(move => "STATUS {move}"))
+    if statuses.all(status => status.starts_with("COMMITTED") or status.starts_with("ABORTED")) {
+      return statuses.map(status => status.starts_with("COMMITTED"))
+    }
+
+    _ = tasks.sleep(1s)
+  }
+
+  panic("some moves never ended")
+}
+
+pub fn stop_all(take servers: List<exec.Child>) {
+  for server in take servers {
+    if exec.stop(server, :term, 10s) is not :exited(0) { panic("a server didn't stop cleanly") }
+  }
+}
