@@ -32,10 +32,74 @@ pub type Calendar {
 pub Calendar is store.Tables
 
 pub Calendar is saved_state.Stored {
-  fn rules(_before: Calendar, _after: Calendar, edit _tx: saved_state.Tx) {}
+  // Every change to a calendar comes through here, so these hold whichever request made it.
+  fn rules(before: Calendar, after: Calendar, edit tx: saved_state.Tx) {
+    promises_are_kept =
+      after.promises.all_changes(before.promises, (_, was, now) => { may_become(was, now) })
+    kept = tx.keeps_rule("a hold ends only with an outcome, which is final", promises_are_kept)
+    proved require kept
+
+    if not tx.skips_proof {
+      proved require if before.is_valid() { after.is_valid() }
+    }
+  }
 }
 
 pub const database = saved_state.Database<Calendar>.new()
+
+// ## What always holds
+
+fn may_become(was: Promise?, now: Promise?) -> Bool {
+  match (was, now) {
+    (none, _) | (some(:holding(_)), some(:aborted)) => true
+    (some(:holding(agreed)), some(:committed(plan))) => plan == agreed
+    else => now == was
+  }
+}
+
+spec fn Calendar.is_valid(self) -> Bool {
+  @gives_each_date_once() and @keeps_each_promise() and @has_no_stray_hold()
+}
+
+// Whether this wedding has the date, either booked or held.
+spec fn Calendar.has_date(self, wedding: WeddingName, date: Date) -> Bool {
+  @bookings.row(wedding) is some(booking)
+    and (booking.date == date or (booking.hold is some(hold) and hold.date == date))
+}
+
+spec fn Calendar.is_free(self, date: Date) -> Bool {
+  every wedding: WeddingName { not @has_date(wedding, date) }
+}
+
+spec fn Calendar.gives_each_date_once(self) -> Bool {
+  every a: WeddingName, b: WeddingName, date: Date {
+    if @has_date(a, date) and @has_date(b, date) { a == b }
+  }
+}
+
+// Until a move that it agreed to has an outcome, the wedding has both its old date and its new one.
+spec fn Calendar.keeps_each_promise(self) -> Bool {
+  every ticket: Ticket {
+    if @promises.row(ticket) is some(:holding(plan)) {
+      @bookings.row(plan.wedding) is some(booking)
+        and booking.date == plan.from
+        and booking.hold is some(hold)
+        and hold.ticket == ticket
+        and hold.date == plan.to
+    }
+  }
+}
+
+// A date is only held for a move that has no outcome yet.
+spec fn Calendar.has_no_stray_hold(self) -> Bool {
+  every wedding: WeddingName {
+    if @bookings.row(wedding) is some(booking) and booking.hold is some(hold) {
+      @promises.row(hold.ticket) is some(:holding(plan)) and plan.wedding == wedding
+    }
+  }
+}
+
+pub proof fn new_calendar_is_valid() { claim Calendar {}.is_valid() }
 
 // ## Bookings
 
@@ -43,6 +107,8 @@ pub fn Calendar.booking(self, wedding: WeddingName) -> Booking? { @bookings.get(
 
 // Returns why this date can't be given out, or none if it's free.
 fn Calendar.clash_on(self, date: Date) -> Refusal? {
+  claim (result is none) == @is_free(date)
+
   (_, booking) = try @bookings.find(it => it.date, date)
   if booking.date == date { :date_booked } else { :date_held }
 }
@@ -65,6 +131,37 @@ pub fn Calendar.is_holding(self, ticket: Ticket) -> Bool {
 }
 
 pub fn Calendar.receive(edit self, ticket: Ticket, order: Order) -> Reply {
+  spec before = old self
+  spec was = before.promises.row(ticket)
+
+  // A new move is agreed to exactly when the wedding is where the sender thinks, isn't already
+  // moving, and can have the new date.
+  claim if was is none and order is :prepare(plan) {
+    (result == :yes)
+      == (before.bookings.row(plan.wedding) == Booking { date: plan.from }
+        and before.is_free(plan.to))
+  }
+
+  // An outcome leaves the wedding on the right date, with no hold.
+  claim if was is some(:holding(plan)) {
+    match order {
+      :prepare(_) => identical(self, before)
+      :commit => @bookings.row(plan.wedding) == Booking { date: plan.to }
+      :abort => @bookings.row(plan.wedding) == Booking { date: plan.from }
+    }
+  }
+
+  // Once a move has been refused or has its outcome, no message about it changes anything.
+  claim if was is some(:committed(_) | :refused(_) | :aborted) { identical(self, before) }
+
+  // A message touches no other move, and no other wedding.
+  claim @promises.differs_only_at(before.promises, ticket)
+  claim match (was, order) {
+    (some(:holding(plan)), _) | (none, :prepare(plan)) =>
+      @bookings.differs_only_at(before.bookings, plan.wedding)
+    else => identical(@bookings, before.bookings)
+  }
+
   match order {
     :prepare(plan) => @prepare(ticket, plan)
     :commit => @commit(ticket)

@@ -83,3 +83,22 @@ test "a message that contradicts an earlier one is a conflict" {
   expect calendar.booking("lee") == Booking { date: june(9) }
   expect calendar.booking("kim") == Booking { date: june(2) }
 }
+
+// Returns whether the rules allow this edit, starting from a calendar that holds a date for move a.
+fn is_allowed(make_edit: fn(edit Calendar)) -> Bool {
+  var before = two_weddings()
+  expect before.receive("a", prepare("lee", 1, 9)) == :yes
+  expect before.receive("b", :abort) == :aborted
+
+  var after = copy before, tx = saved_state.fake_tx("", Moment.epoch())
+  make_edit(edit after)
+  saved_state.run_rules(before, after, edit tx)
+  tx.broken_rule is none
+}
+
+test "a promise can't be withdrawn or forgotten" {
+  expect is_allowed(calendar => { _ = calendar.receive("a", :commit) })
+  expect not is_allowed(calendar => calendar.promises.put("a", :refused(:date_held)))
+  expect not is_allowed(calendar => calendar.promises.remove("a"))
+  expect not is_allowed(calendar => calendar.promises.remove("b"))
+}
