@@ -18,6 +18,9 @@ pub type Move {
   pub readonly decision: Decision? = none,
   pub readonly finished: List<Vendor> = [],  // who has carried out the decision
 }
+  // A move commits exactly when all three have agreed.
+  claim (@decision is some(:commit)) == (@agreed.has(:venue) and @agreed.has(:caterer) and @agreed.has(:band))
+  claim @decision is not none or @finished.is_empty()
 
 pub Move is store.Row
 
@@ -40,6 +43,8 @@ pub fn Move.order_for(self, vendor: Vendor) -> Order? {
 
 // Calls the move off if it's still undecided at its deadline.
 pub fn Move.expire(edit self, now: Moment) {
+  claim if now >= @deadline { @decision is not none }
+
   if @decision is none and now >= @deadline { @decision = :abort(:silence) }
 }
 

@@ -30,7 +30,19 @@ pub State is store.Tables
 pub State is saved_state.Stored {
   keeps_jobs = true
 
-  fn rules(_before: State, _after: State, edit _tx: Tx) {}
+  fn rules(before: State, after: State, edit tx: Tx) {
+    moves_are_kept = after.moves.all_changes(before.moves, (_, was, now) => may_become(was, now))
+    kept = tx.keeps_rule("a move keeps its plan and its decision", moves_are_kept)
+    proved require kept
+  }
+}
+
+fn may_become(was: Move?, now: Move?) -> Bool {
+  earlier = was else return true
+  later = now else return false
+  later.ticket == earlier.ticket
+    and later.plan == earlier.plan
+    and (earlier.decision is none or later.decision == earlier.decision)
 }
 
 pub const database = saved_state.Database<State>.new()

@@ -14,3 +14,14 @@ test "with a thousand moves under way, a new one waits until one of them is over
   for vendor in Vendor.all { state.hear(edit tx, Errand { move: "m0", vendor }, :aborted) }
   expect state.begin(edit tx, "late", lee_plan()) is not none
 }
+
+test "a decision can't be taken back, and a move can't be forgotten" {
+  var before = State {}, tx = saved_state.fake_tx("", Moment.epoch())
+  undecided = before.begin(edit tx, "m1", lee_plan()) else panic("there's room")
+  before.hear(edit tx, Errand { move: "m1", vendor: :band }, :no(:date_booked))
+
+  var after = copy before
+  if each(true, false) { after.moves.put("m1", undecided) } else { after.moves.remove("m1") }
+  saved_state.run_rules(before, after, edit tx)
+  expect tx.broken_rule is not none
+}
