@@ -19,7 +19,8 @@ pub type Move {
   pub readonly finished: List<Vendor> = [],  // who has carried out the decision
 }
   // A move commits exactly when all three have agreed.
-  claim (@decision is some(:commit)) == (@agreed.has(:venue) and @agreed.has(:caterer) and @agreed.has(:band))
+  claim (@decision is some(:commit))
+    == (@agreed.has(:venue) and @agreed.has(:caterer) and @agreed.has(:band))
   claim @decision is not none or @finished.is_empty()
 
 pub Move is store.Row

@@ -26,7 +26,7 @@ BookingIndexes is store.Indexes<WeddingName, Booking> {
 
 pub type Calendar {
   bookings: store.Table<WeddingName, Booking, store.InMemory, BookingIndexes> = store.Table(),
-  promises: store.Table<Ticket, Promise> = store.Table(),
+  pub readonly promises: store.Table<Ticket, Promise> = store.Table(),
 }
 
 pub Calendar is store.Tables
