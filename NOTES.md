@@ -17,3 +17,18 @@
 5. A message that comes twice, or late, changes nothing.
 6. Every move ends. Once the servers are up and can reach each other, no hold is left behind.
 7. When the planner is told that a move is over, every vendor's calendar shows it.
+
+## Other rules
+- The 30 seconds run from when the move is saved, by the coordinator's clock, and go on while the
+  coordinator is down. A yes that it reads later than that doesn't count.
+- A move whose two dates are the same is a bad request.
+- Two moves that want one date at the same moment may each be refused by a different vendor, and
+  then both abort. Two weddings can't swap dates without going through a third.
+- A move stays `ABORTING` until all three vendors have confirmed, even one that never heard of it.
+  The others release their holds without waiting for that one.
+- Moves and a vendor's answers are kept for good. A server whose memory is full replies
+  `ERR try_again` to anything new, but still finishes the moves that it has accepted or agreed to.
+- If the coordinator's data is lost, its holds stay. Each vendor logs the tickets that it answers, so
+  that a person can finish the move by hand: `COMMIT` to all three if any has committed, and
+  otherwise `ABORT`.
+- A server closes a connection that has been idle for 5 minutes.

@@ -1,4 +1,91 @@
 # Vendor date change coordinator
 
-A TCP server that moves a wedding's date with its venue, caterer and band together. SPEC.md says
-what it has to do, and NOTES.md has the rules.
+A TCP server that moves a wedding's date with its venue, caterer and band together, by two-phase
+commit. All three move or none does, even if a server is killed at any step. One program runs as
+either the planner's coordinator or one vendor's calendar.
+
+There's no sign-in, so listen only on loopback or on a network that you trust.
+
+## Running it
+Build it with `stet build`. Then, in bash:
+
+    tmp/main vendor venue   --listen 127.0.0.1:7001 --data data/venue &
+    tmp/main vendor caterer --listen 127.0.0.1:7002 --data data/caterer &
+    tmp/main vendor band    --listen 127.0.0.1:7003 --data data/band &
+    tmp/main coordinator    --listen 127.0.0.1:7000 --data data/coordinator \
+      --venue 127.0.0.1:7001 --caterer 127.0.0.1:7002 --band 127.0.0.1:7003 &
+    sleep 1
+
+    ask() { (exec 3<> "/dev/tcp/127.0.0.1/$1"; echo "$2" >&3; head -n 1 <&3); }
+    for port in 7001 7002 7003; do ask $port 'BOOK lee 2027-06-12'; done
+    ask 7000 'MOVE lee-1 lee 2027-06-12 2027-06-19'
+    sleep 1
+    ask 7000 'STATUS lee-1'  # COMMITTED lee 2027-06-12 2027-06-19
+    ask 7003 'SHOW lee'      # BOOKED 2027-06-19
+
+SIGTERM stops a server. Restart it on the same folder, and it carries on. Set `DATA_THERE=1` after
+the first run, so that it refuses to start on an empty folder.
+
+## The protocol
+A request is one line of words, and so is its reply. A name is 1 to 64 of `a-z`, `0-9` and `-`, and
+a date is `yyyy-mm-dd`. **Any request is safe to send again,** so do that if you get no reply, or
+`ERR try_again`, which means that a change may not have been saved. A line that isn't a request gets
+`ERR bad_request`, and the connection is closed.
+
+### The planner to the coordinator
+| Request | Reply |
+|-|-|
+| `MOVE name wedding from to` | The move's status, once it's saved. `ERR name_in_use` if the name has a different plan, or `ERR busy` if 1,000 moves are under way |
+| `STATUS name` | The move's status, or `ERR unknown_move` |
+
+The planner picks each move's name. To try an aborted move again, pick a new one. A status is a
+stage and the plan, then why the move was called off and who has yet to answer, if either applies:
+
+    ABORTING lee 2027-06-12 2027-06-19 cause=band:date_booked awaiting=venue,caterer
+
+| Stage | Meaning |
+|-|-|
+| `PREPARING` | The vendors are being asked. They have 30 seconds, or the move aborts with the cause `VENDOR:silent` |
+| `COMMITTING`, `ABORTING` | The decision is saved and final, but some vendors haven't confirmed it |
+| `COMMITTED`, `ABORTED` | All three have moved, or none has and no date is held |
+
+### Anyone to a vendor
+| Request | Reply |
+|-|-|
+| `BOOK wedding date` | `BOOKED date`, or `NO reason` |
+| `SHOW wedding` | `BOOKED date`, `BOOKED date HOLDING date`, or `ERR unknown_wedding` |
+
+### The coordinator to a vendor
+| Request | Reply |
+|-|-|
+| `PREPARE vendor ticket wedding from to` | `YES` once the new date is held, or `NO reason` |
+| `COMMIT vendor ticket` | `COMMITTED` |
+| `ABORT vendor ticket` | `ABORTED` |
+
+The ticket is the coordinator's unguessable id for the move. The reasons are `date_booked`,
+`date_held`, `unknown_wedding`, `booked_on_other_date`, `already_moving` and `aborted`. A message
+that's meant for another vendor gets `ERR wrong_vendor`, and one that contradicts an earlier message
+gets `ERR conflict`.
+
+Each side saves before it speaks. The coordinator gives each try 5 seconds, and repeats a decision
+until every vendor has confirmed it, through any number of restarts. A vendor never times out.
+
+## What's proved
+These assume that the store keeps what it's given.
+- No request can make a vendor give one date to two weddings, whether it's booked or held.
+- A vendor agrees to a new move exactly when the wedding is on the old date, isn't already moving,
+  and the new date is free. It then keeps both dates until the move is committed or aborted, which
+  leaves the wedding on the right one. After that, or after a refusal, no message about the move
+  changes the calendar. Nor does a repeated PREPARE.
+- The coordinator decides to commit exactly when it has counted a yes from all three, and never
+  changes a decision.
+- However messages are lost, repeated, delayed or reordered, once one vendor has moved, each of the
+  others has moved or is holding the date. A move's stage is `COMMITTED` only if all have moved, and
+  `ABORTED` only if none has moved or holds a date for it. src/agreement.stet proves this one step at
+  a time, of both sides' own functions. It takes tickets to be unique, and the coordinator to be the
+  only sender of its tickets.
+
+The rest is only tested: that moves do end, the timeouts, reading and writing the lines, delivering
+each message to the right move and vendor, and saving before sending. The tests run all four servers
+on simulated machines, with a crash, a power loss, a bad disk or a lost message at each step. The
+scripts in test/ and slow/ run real ones, under kills and floods and with memory full.
