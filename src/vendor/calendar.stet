@@ -39,7 +39,21 @@ pub Calendar is saved_state.Stored {
     kept = tx.keeps_rule("a hold ends only with an outcome, which is final", promises_are_kept)
     proved require kept
 
+    dates_are_kept = after.bookings.all_changes(before.bookings, (_, was, now) => {
+      keeps_date_unless_committed(was, now, after)
+    })
+
+    tx.guard_rule("a wedding stays booked, and only a commit changes its date", dates_are_kept)
+
+    commits_are_shown = after.promises.all_changes(before.promises, (_, _, now) => {
+      now is not some(:committed(plan)) or after.booking(plan.wedding)?.date == plan.to
+    })
+
+    tx.guard_rule("a commit puts the wedding on its new date", commits_are_shown)
+
     if not tx.skips_proof {
+      proved require commits_are_shown
+      proved require if before.is_valid() { dates_are_kept }
       proved require if before.is_valid() { after.is_valid() }
     }
   }
@@ -51,10 +65,19 @@ pub const database = saved_state.Database<Calendar>.new()
 
 fn may_become(was: Promise?, now: Promise?) -> Bool {
   match (was, now) {
+    (none, some(:committed(_))) => false
     (none, _) | (some(:holding(_)), some(:aborted)) => true
     (some(:holding(agreed)), some(:committed(plan))) => plan == agreed
     else => now == was
   }
+}
+
+fn keeps_date_unless_committed(was: Booking?, now: Booking?, after: Calendar) -> Bool {
+  earlier = was else return true
+  later = now else return false
+  if later.date == earlier.date { return true }
+  hold = earlier.hold else return false
+  later.date == hold.date and after.promises.get(hold.ticket) is some(:committed(_))
 }
 
 spec fn Calendar.is_valid(self) -> Bool {
@@ -115,6 +138,24 @@ fn Calendar.clash_on(self, date: Date) -> Refusal? {
 
 // Puts a wedding on the calendar, or returns why it can't. A repeat changes nothing.
 pub fn Calendar.book(edit self, wedding: WeddingName, date: Date) -> Refusal? {
+  spec before = old self
+
+  // A new wedding gets the date exactly when it's free.
+  claim if before.bookings.row(wedding) is none {
+    (result is none) == before.is_free(date)
+      and if result is none { @bookings.row(wedding) == Booking { date } }
+  }
+
+  // A wedding that's already booked stays as it is, and is confirmed only for its own date.
+  claim if before.bookings.row(wedding) is some(booking) {
+    identical(self, before) and (result is none) == (booking.date == date)
+  }
+
+  // A refusal changes nothing, and a booking touches no other wedding and no move.
+  claim if result is not none { identical(self, before) }
+  claim @bookings.differs_only_at(before.bookings, wedding)
+  claim identical(self, Calendar { ..before, bookings: @bookings })
+
   if @bookings.get(wedding) is some(booking) {
     return if booking.date == date { none } else { :booked_on_other_date }
   }

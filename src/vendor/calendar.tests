@@ -102,3 +102,37 @@ test "a promise can't be withdrawn or forgotten" {
   expect not is_allowed(calendar => calendar.promises.remove("a"))
   expect not is_allowed(calendar => calendar.promises.remove("b"))
 }
+
+test "a wedding can't be dropped, and can't be given another date except by a commit" {
+  expect is_allowed(calendar => { _ = calendar.book("roy", june(3)) })
+  expect is_allowed(calendar => { _ = calendar.receive("a", :abort) })
+  expect not is_allowed(calendar => calendar.bookings.remove("kim"))
+  expect not is_allowed(calendar => calendar.bookings.put("kim", Booking { date: june(3) }))
+
+  // Holding the date isn't enough, and nor is the wrong outcome.
+  expect not is_allowed(calendar => calendar.bookings.put("lee", Booking { date: june(9) }))
+  expect not is_allowed(calendar => {
+    calendar.promises.put("a", :aborted)
+    calendar.bookings.put("lee", Booking { date: june(9) })
+  })
+}
+
+test "a commit needs a hold, and has to move the wedding to the date that was held" {
+  date = june(each(1, 8))
+  expect not is_allowed(calendar => {
+    _ = calendar.receive("a", :commit)
+    calendar.bookings.put("lee", Booking { date })
+  })
+
+  unasked = Plan { wedding: "kim", from: june(3), to: june(2) }
+  expect not is_allowed(calendar => calendar.promises.put("c", :committed(unasked)))
+}
+
+test "booking a wedding again leaves its hold alone, and doesn't move it to the held date" {
+  var calendar = two_weddings()
+  expect calendar.receive("a", prepare("lee", 1, 9)) == :yes
+  expect calendar.book("lee", june(1)) is none
+  expect calendar.book("lee", june(9)) == :booked_on_other_date
+  expect calendar.booking("lee")
+    == Booking { date: june(1), hold: Hold { ticket: "a", date: june(9) } }
+}
