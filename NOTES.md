@@ -7,6 +7,9 @@
   `BOOK` command, and nothing cancels or corrects a booking.
 - **May a date be in the past?** It may. The servers know nobody's time zone, and don't compare a
   date with today.
+- **Whose is a folder from before calendars recorded their vendor?** Nothing in it says, so it
+  becomes the first vendor's to start on it. Check `--data` when you upgrade. An older build won't
+  open the folder after that.
 
 ## Rules that must always hold
 1. My wedding is never split: in the end all three vendors move it or none does, whatever crashes.
@@ -17,6 +20,8 @@
 5. A message that comes twice, or late, changes nothing.
 6. Every move ends. Once the servers are up and can reach each other, no hold is left behind.
 7. When the planner is told that a move is over, every vendor's calendar shows it.
+8. A booked wedding stays booked, and its date changes only when a move commits.
+9. A vendor answers only from its own calendar.
 
 ## Other rules
 - The 30 seconds run from when the move is saved, by the coordinator's clock, and go on while the
@@ -31,4 +36,6 @@
 - If the coordinator's data is lost, its holds stay. Each vendor logs the tickets that it answers, so
   that a person can finish the move by hand: `COMMIT` to all three if any has committed, and
   otherwise `ABORT`.
+- A vendor's folder is its own from its first start. A server that's started on another's data exits
+  with code 2 before it listens, and changes nothing.
 - A server closes a connection that has been idle for 5 minutes.

@@ -2,8 +2,8 @@
 import tasks
 import server/listener
 import server/scenarios {
-  checkpoint, close, day, heal_network, host, partition, power_loss, set_disk_fault, start, wait,
-  write_bytes,
+  HostProcess, checkpoint, close, day, heal_network, host, main_host, partition, power_loss,
+  set_disk_fault, start, start_command, wait, write_bytes,
 }
 
 with scenarios
@@ -110,6 +110,58 @@ test "whatever fails, a vendor that said yes has the hold" {
     shown = send("reader", "SHOW lee")
     expect shown == "BOOKED 2027-06-12 HOLDING 2027-06-19"
       or (shown == "BOOKED 2027-06-12" and not replies.has("YES"))
+  })
+}
+
+// ## Data folders
+
+const coordinator_role = "coordinator --venue venue:9000 --caterer caterer:9000 --band band:9000"
+
+// Every role is started on the same folder.
+fn start_as(role: Str) -> HostProcess {
+  server = start_command("{role} --listen 127.0.0.1:8090 --data data")
+  wait(1s)
+  server
+}
+
+test "a vendor refuses another's folder, even an unused one, and leaves it as it was" {
+  scenarios.run(main, autostart: false, () => {
+    is_used = each(true, false)
+    _ = start_as("vendor venue")
+    if is_used {
+      expect send("before", "BOOK lee 2027-06-12") == "BOOKED 2027-06-12"
+    }
+
+    main_host().power_loss()
+
+    band = start_as("vendor band")
+    expect band.exit_code() == 2
+    expect band.stderr().contains("it has the venue's calendar, not the band's")
+    expect band.stdout() == ""
+
+    _ = start_as("vendor venue")
+    expect send("after", "SHOW lee")
+      == if is_used { "BOOKED 2027-06-12" } else { "ERR unknown_wedding" }
+  })
+}
+
+test "the coordinator refuses a vendor's folder, and a vendor refuses the coordinator's" {
+  scenarios.run(main, autostart: false, () => {
+    (first, second, request, check) = each(
+      ("vendor band", coordinator_role, "BOOK lee 2027-06-12", "SHOW lee"),
+      (coordinator_role, "vendor band", "MOVE m1 {lee_plan}", "STATUS m1"),
+    )
+
+    _ = start_as(first)
+    reply = send("before", request)
+    main_host().power_loss()
+
+    intruder = start_as(second)
+    expect intruder.exit_code() == 2
+    expect intruder.stdout() == ""
+
+    _ = start_as(first)
+    expect send("after", check) == reply
   })
 }
 

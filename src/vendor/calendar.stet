@@ -4,7 +4,7 @@ import time { Date }
 import server/saved_state
 import server/store
 import ../messages { Order, Refusal, Reply }
-import ../terms { Plan, Ticket, WeddingName }
+import ../terms { Plan, Ticket, Vendor, WeddingName }
 
 // A new date that's kept for a wedding while a move is undecided.
 pub data Hold { ticket: Ticket, date: Date }
@@ -25,6 +25,7 @@ BookingIndexes is store.Indexes<WeddingName, Booking> {
 }
 
 pub type Calendar {
+  pub readonly owner: Vendor? = none,  // the first vendor whose server opened it
   bookings: store.Table<WeddingName, Booking, store.InMemory, BookingIndexes> = store.Table(),
   pub readonly promises: store.Table<Ticket, Promise> = store.Table(),
 }
@@ -34,6 +35,10 @@ pub Calendar is store.Tables
 pub Calendar is saved_state.Stored {
   // Every change to a calendar comes through here, so these hold whichever request made it.
   fn rules(before: Calendar, after: Calendar, edit tx: saved_state.Tx) {
+    owner_is_kept = before.owner is none or after.owner == before.owner
+    kept_owner = tx.keeps_rule("a calendar never passes to another vendor", owner_is_kept)
+    proved require kept_owner
+
     promises_are_kept =
       after.promises.all_changes(before.promises, (_, was, now) => { may_become(was, now) })
     kept = tx.keeps_rule("a hold ends only with an outcome, which is final", promises_are_kept)
@@ -123,6 +128,18 @@ spec fn Calendar.has_no_stray_hold(self) -> Bool {
 }
 
 pub proof fn new_calendar_is_valid() { claim Calendar {}.is_valid() }
+
+// ## Whose calendar it is
+
+// Makes this the vendor's calendar if it's nobody's yet, and returns whose it is.
+pub fn Calendar.adopt(edit self, vendor: Vendor) -> Vendor {
+  claim result == ((old @owner) else vendor)
+  claim identical(self, Calendar { ..old self, owner: result })
+
+  owner = @owner else vendor
+  @owner = owner
+  owner
+}
 
 // ## Bookings
 

@@ -87,6 +87,7 @@ test "a message that contradicts an earlier one is a conflict" {
 // Returns whether the rules allow this edit, starting from a calendar that holds a date for move a.
 fn is_allowed(make_edit: fn(edit Calendar)) -> Bool {
   var before = two_weddings()
+  expect before.adopt(:band) == :band
   expect before.receive("a", prepare("lee", 1, 9)) == :yes
   expect before.receive("b", :abort) == :aborted
 
@@ -135,4 +136,9 @@ test "booking a wedding again leaves its hold alone, and doesn't move it to the 
   expect calendar.book("lee", june(9)) == :booked_on_other_date
   expect calendar.booking("lee")
     == Booking { date: june(1), hold: Hold { ticket: "a", date: june(9) } }
+}
+
+test "a calendar can't be given to another vendor, or to nobody" {
+  owner = each(some(Vendor.venue), none)
+  expect not is_allowed(calendar => { calendar.owner = owner })
 }

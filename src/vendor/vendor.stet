@@ -1,5 +1,6 @@
 // A vendor's server. It replies to a change only once that's on disk.
 import net
+import settings
 import time { Date }
 import server/rules
 import server/saved_state
@@ -9,9 +10,26 @@ import ../terms { Vendor, WeddingName }
 import ./calendar { database }
 
 pub fn run(vendor: Vendor, address: net.Address, folder: Path) {
+  // A server doesn't listen until it knows that the calendar is its own vendor's.
+  claim before lines.serve(_, _, _) { last owner_of_calendar returned owner and owner == vendor }
+
   with saved_state.Store = database.open_in(folder) {
+    owner = owner_of_calendar(vendor)
+    if owner != vendor {
+      fail settings.invalid("--data", "it has the {owner.name}'s calendar, not the {vendor.name}'s")
+    }
+
     database.upkeep().run(() => lines.serve(address, words => respond(vendor, words)))
   }
+}
+
+// A calendar that has no owner yet becomes this vendor's, even if it has no room for anything else.
+fn owner_of_calendar(vendor: Vendor) -> Vendor {
+  if database.state().owner is some(owner) { return owner }
+  database.change(rules.no_caller(), (state, tx) => {
+    tx.allow_when_full()
+    state.adopt(vendor)
+  })
 }
 
 fn respond(vendor: Vendor, words: [Str]) -> Text? {
