@@ -33,6 +33,10 @@
   The others release their holds without waiting for that one.
 - Moves and a vendor's answers are kept for good. A server whose memory is full replies
   `ERR try_again` to anything new, but still finishes the moves that it has accepted or agreed to.
+  Give each at least 40 MB, since with much less a full one drops connections.
+- A full vendor also confirms the `ABORT` of a move that it never heard of. It saves those in a small
+  reserve, some tens of thousands in 40 MB. Past that, such moves stay `ABORTING` until it's given
+  more memory, though they hold no date and its own holds still end.
 - If the coordinator's data is lost, its holds stay. Each vendor logs the tickets that it answers, so
   that a person can finish the move by hand: `COMMIT` to all three if any has committed, and
   otherwise `ABORT`.

@@ -88,6 +88,29 @@ test "a hold outlasts a power failure and a year of silence" {
   })
 }
 
+test "an outcome that can't be saved isn't confirmed, and can be sent again" {
+  with_band(() => {
+    (request, reply, shown) = each(
+      ("COMMIT band t1", "COMMITTED", moved),
+      ("ABORT band t1", "ABORTED", unmoved),
+      ("ABORT band unheard-of", "ABORTED", holding),
+    )
+
+    _ = send("before", "BOOK lee 2027-06-12")
+    expect send("before", "PREPARE band t1 {lee_plan}") == "YES"
+
+    set_disk_fault(:full)
+    expect send("before", request) == "ERR try_again"
+    expect send("before", "SHOW lee") == holding
+
+    set_disk_fault(:ok)
+    expect send("before", request) == reply
+    power_loss()
+    start([])
+    expect send("after", "SHOW lee") == shown
+  })
+}
+
 test "a vendor doesn't answer for another" {
   with_band(() => {
     _ = send("client", "BOOK lee 2027-06-12")

@@ -184,10 +184,6 @@ pub fn Calendar.book(edit self, wedding: WeddingName, date: Date) -> Refusal? {
 
 // ## Moves
 
-pub fn Calendar.is_holding(self, ticket: Ticket) -> Bool {
-  @promises.get(ticket) is some(:holding(_))
-}
-
 pub fn Calendar.receive(edit self, ticket: Ticket, order: Order) -> Reply {
   spec before = old self
   spec was = before.promises.row(ticket)

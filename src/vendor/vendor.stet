@@ -55,8 +55,9 @@ fn show(wedding: WeddingName) -> Text {
 fn receive(vendor: Vendor, message: Message) -> Text {
   if message.vendor != vendor { return "ERR wrong_vendor" }
   reply = database.change(rules.no_caller(), (state, tx) => {
-    // Having agreed, a vendor has to be able to finish, even if it has no room for anything new.
-    if state.is_holding(message.ticket) { tx.allow_when_full() }
+    // A move can't end until every vendor has confirmed its outcome, even one that had no room to
+    // hear of the move.
+    if message.order is :commit | :abort { tx.allow_when_full() }
     state.receive(message.ticket, message.order)
   })
 
