@@ -6,9 +6,9 @@ import error
 import settings
 import server/jobs { Queue }
 import ../lines
-import ../messages { Message, Reply }
+import ../messages { Reply }
 import ../terms { Vendor }
-import ./state { database, Errand, Errands }
+import ./state { database, Errand, Errands, State }
 
 pub data Addresses {
   venue: settings.Peer,    // where the venue listens
@@ -29,22 +29,37 @@ pub fn run(addresses: Addresses) {
     database,
     :peer_per_owner,
     job => carry(addresses, job.value),
-    (state, tx, errand, reply) => {
-      if reply is some(heard) { state.hear(edit tx, errand, heard) }
-    },
+    (state, tx, errand, reply) => state.hear(edit tx, errand, reply),
     options,
   )
 }
 
 // Returns none if the move no longer needs anything of this vendor.
 fn carry(addresses: Addresses, errand: Errand) -> Reply? {
+  // It sends only the errand's own message, and only to that vendor.
+  claim before lines.ask(peer, line) {
+    last State.message_for(_, asked) returned some(message)
+      and asked == errand
+      and line == message.line()
+      and peer == addresses.of(errand.vendor)
+  }
+
+  // An errand ends only if it had nothing to send, or with the vendor's answer to what it sent.
+  claim if succeeds and result is none { last State.message_for(_, errand) returned none }
+  claim if succeeds and result is some(reply) {
+    last State.message_for(_, errand) returned some(message)
+      and messages.is_answer(message.order, reply)
+  }
+
+  claim if succeeds and result is some(reply) {
+    last lines.ask(_, _) returned line and Reply.parse(line.words().list()) == reply
+  }
+
   // This reads only what has been synced, so no vendor hears a decision that a crash could undo.
-  move = database.state().move(errand.move)
-  order = try move.order_for(errand.vendor)
-  message = Message { vendor: errand.vendor, ticket: move.ticket, order }
+  message = try database.state().message_for(errand)
 
   line = lines.ask(addresses.of(errand.vendor), message.line())
-  if Reply.parse(line.words().list()) is some(reply) and messages.is_answer(order, reply) {
+  if Reply.parse(line.words().list()) is some(reply) and messages.is_answer(message.order, reply) {
     return reply
   }
 

@@ -26,6 +26,9 @@ pub type Move {
 pub Move is store.Row
 
 pub fn Move.new(ticket: Ticket, plan: Plan, now: Moment) -> Move {
+  claim result.ticket == ticket and result.plan == plan and result.deadline == now + 30s
+  claim every vendor: Vendor { result.order_for(vendor) == :prepare(plan) }
+
   Move { ticket, plan, deadline: now + time_to_agree }
 }
 
@@ -45,12 +48,29 @@ pub fn Move.order_for(self, vendor: Vendor) -> Order? {
 // Calls the move off if it's still undecided at its deadline.
 pub fn Move.expire(edit self, now: Moment) {
   claim if now >= @deadline { @decision is not none }
+  claim if now < @deadline or (old @decision) is not none { self == old self }
 
   if @decision is none and now >= @deadline { @decision = :abort(:silence) }
 }
 
 // A reply that's late or repeated changes nothing.
 pub fn Move.hear(edit self, vendor: Vendor, reply: Reply, now: Moment) {
+  spec before = old self
+  spec is_in_time = before.decision is none and now < before.deadline
+
+  // A reply counts for its own vendor and no other, and a yes counts exactly when it's in time.
+  claim every each: Vendor {
+    @agreed.has(each)
+      == (before.agreed.has(each) or (each == vendor and reply is :yes and is_in_time))
+  }
+
+  claim every other: Vendor {
+    if other != vendor { @finished.has(other) == before.finished.has(other) }
+  }
+
+  // Before its deadline, a move is called off exactly when a vendor refuses.
+  claim if is_in_time { (@decision is some(:abort(_))) == (reply is :no(_)) }
+
   @expire(now)
   match (@decision, reply) {
     (none, :yes) => {

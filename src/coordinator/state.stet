@@ -3,7 +3,7 @@ import json { Json }
 import server/jobs
 import server/saved_state { Tx }
 import server/store
-import ../messages { Reply }
+import ../messages { Message, Reply }
 import ../terms { MoveName, Plan, Ticket, Vendor }
 import ./move { Move }
 
@@ -32,17 +32,26 @@ pub State is saved_state.Stored {
 
   fn rules(before: State, after: State, edit tx: Tx) {
     moves_are_kept = after.moves.all_changes(before.moves, (_, was, now) => may_become(was, now))
-    kept = tx.keeps_rule("a move keeps its plan and its decision", moves_are_kept)
+    kept = tx.keeps_rule("a move keeps its plan, its decision and its answers", moves_are_kept)
     proved require kept
   }
 }
 
-fn may_become(was: Move?, now: Move?) -> Bool {
+pub fn may_become(was: Move?, now: Move?) -> Bool {
   earlier = was else return true
   later = now else return false
   later.ticket == earlier.ticket
     and later.plan == earlier.plan
+    and later.deadline == earlier.deadline
     and (earlier.decision is none or later.decision == earlier.decision)
+    and keeps_answers(earlier, later, :venue)
+    and keeps_answers(earlier, later, :caterer)
+    and keeps_answers(earlier, later, :band)
+}
+
+fn keeps_answers(earlier: Move, later: Move, vendor: Vendor) -> Bool {
+  (later.agreed.has(vendor) or not earlier.agreed.has(vendor))
+    and (later.finished.has(vendor) or not earlier.finished.has(vendor))
 }
 
 pub const database = saved_state.Database<State>.new()
@@ -62,9 +71,32 @@ pub fn State.move(self, name: MoveName) -> Move {
   @moves.get(name) else panic("a move is never removed")
 }
 
+// Returns what this errand has to send now, or none if its move isn't waiting for its vendor.
+pub fn State.message_for(self, errand: Errand) -> Message? {
+  claim @moves.row(errand.move) is some(move)
+    and result?.order == move.order_for(errand.vendor)
+    and if result is some(message) {
+      message.vendor == errand.vendor and message.ticket == move.ticket
+    }
+
+  move = @move(errand.move)
+  Message { vendor: errand.vendor, ticket: move.ticket, order: try move.order_for(errand.vendor) }
+}
+
 // Returns the move with this name, which is begun with this plan if there isn't one yet. Returns
 // none if too many are under way.
 pub fn State.begin(edit self, edit tx: Tx, name: MoveName, plan: Plan) -> Move? {
+  spec before = old self
+
+  // A name that's in use starts nothing. A new one is saved with the plan that was asked for.
+  claim result == @moves.row(name)
+  claim if before.moves.row(name) is not none { identical(self, before) }
+  claim if before.moves.row(name) is none and result is some(move) {
+    move == Move.new(move.ticket, plan, (old tx).now)
+  }
+
+  claim @moves.differs_only_at(before.moves, name)
+
   if @moves.get(name) is some(earlier) { return earlier }
   if @moves.all_by(it => it.under_way).count() >= max_moves_under_way { return none }
   move = Move.new(tx.new_id(), plan, tx.now)
@@ -73,13 +105,33 @@ pub fn State.begin(edit self, edit tx: Tx, name: MoveName, plan: Plan) -> Move? 
   move
 }
 
-pub fn State.hear(edit self, edit tx: Tx, errand: Errand, reply: Reply) {
-  var move = @move(errand.move)
-  move.hear(errand.vendor, reply, tx.now)
+// Saves what came of an errand. It has no reply if it had nothing to send.
+pub fn State.hear(edit self, edit tx: Tx, errand: Errand, reply: Reply?) {
+  spec before = old self
+
+  // A reply counts for the errand's own move and vendor, and for no other.
+  claim @moves.differs_only_at(before.moves, errand.move)
+  claim if reply is none { identical(self, before) }
+  claim if reply is some(heard) and before.moves.row(errand.move) is some(move) {
+    @moves.row(errand.move) == after_hearing(move, errand.vendor, heard, (old tx).now)
+  }
+
+  heard = reply else return
+  move = after_hearing(@move(errand.move), errand.vendor, heard, tx.now)
   @advance(edit tx, errand.move, move)
 }
 
+fn after_hearing(take move: Move, vendor: Vendor, reply: Reply, now: Moment) -> Move {
+  move.hear(vendor, reply, now)
+  move
+}
+
 pub fn State.expire(edit self, edit tx: Tx, name: MoveName) {
+  claim @moves.differs_only_at((old self).moves, name)
+  claim @moves.row(name) is some(move)
+    and (move.decision is none)
+      == ((old self).moves.row(name)?.decision is none and (old tx).now < move.deadline)
+
   var move = @move(name)
   move.expire(tx.now)
   @advance(edit tx, name, move)

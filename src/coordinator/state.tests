@@ -25,3 +25,27 @@ test "a decision can't be taken back, and a move can't be forgotten" {
   saved_state.run_rules(before, after, edit tx)
   expect tx.broken_rule is not none
 }
+
+test "a vendor's answer can't be forgotten, and a deadline can't be put off" {
+  var state = State {}, tx = saved_state.fake_tx("", Moment.epoch())
+  errand = Errand { move: "m1", vendor: each(Vendor.all) }
+  begun = state.begin(edit tx, "m1", lee_plan()) else panic("there's room")
+  expect not may_become(begun, Move.new(begun.ticket, begun.plan, tx.now + 1s))
+
+  for reply in [Reply.yes, :no(:date_held), :aborted] {
+    earlier = copy state.move("m1")
+    state.hear(edit tx, errand, reply)
+    expect may_become(earlier, state.move("m1"))
+    expect not may_become(state.move("m1"), earlier)
+  }
+}
+
+test "a reply counts only for its own move and vendor, even if two moves have one plan" {
+  var state = State {}, tx = saved_state.fake_tx("", Moment.epoch())
+  for name in ["m1", "m2"] { _ = state.begin(edit tx, name, lee_plan()) }
+  state.hear(edit tx, Errand { move: "m1", vendor: :venue }, :yes)
+  state.hear(edit tx, Errand { move: "m2", vendor: :band }, :yes)
+  expect state.move("m1").agreed == [:venue]
+  expect state.move("m2").agreed == [:band]
+  expect state.move("m1").ticket != state.move("m2").ticket
+}

@@ -5,9 +5,9 @@ import time { Date }
 import server/rules
 import server/saved_state
 import ../lines
-import ../messages { Message }
+import ../messages { Message, Reply }
 import ../terms { Vendor, WeddingName }
-import ./calendar { database }
+import ./calendar { database, Calendar }
 
 pub fn run(vendor: Vendor, address: net.Address, folder: Path) {
   // A server doesn't listen until it knows that the calendar is its own vendor's.
@@ -53,6 +53,16 @@ fn show(wedding: WeddingName) -> Text {
 }
 
 fn receive(vendor: Vendor, message: Message) -> Text {
+  // Only a message for this vendor reaches its calendar, and under its own ticket.
+  claim before Calendar.receive(_, ticket, order) {
+    message.vendor == vendor and ticket == message.ticket and order == message.order
+  }
+
+  // The reply is that of a change that has been saved.
+  claim if succeeds and message.vendor == vendor {
+    any saved_state.Database<Calendar>.change<Reply>(_, _) returned reply { result == reply.line() }
+  }
+
   if message.vendor != vendor { return "ERR wrong_vendor" }
   reply = database.change(rules.no_caller(), (state, tx) => {
     // A move can't end until every vendor has confirmed its outcome, even one that had no room to
