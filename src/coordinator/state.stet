@@ -71,6 +71,15 @@ pub fn State.move(self, name: MoveName) -> Move {
   @moves.get(name) else panic("a move is never removed")
 }
 
+// Whether an errand was added for each vendor who has a new order to answer.
+spec fn has_errand_for_each_new_order(name: MoveName, was: Move?, now: Move?) -> Bool {
+  every vendor: Vendor {
+    if now?.order_for(vendor) is some(order) and was?.order_for(vendor) != order {
+      any add_errand(_, errand) returned _ { errand.move == name and errand.vendor == vendor }
+    }
+  }
+}
+
 // Returns what this errand has to send now, or none if its move isn't waiting for its vendor.
 pub fn State.message_for(self, errand: Errand) -> Message? {
   claim @moves.row(errand.move) is some(move)
@@ -96,6 +105,7 @@ pub fn State.begin(edit self, edit tx: Tx, name: MoveName, plan: Plan) -> Move? 
   }
 
   claim @moves.differs_only_at(before.moves, name)
+  claim has_errand_for_each_new_order(name, before.moves.row(name), @moves.row(name))
 
   if @moves.get(name) is some(earlier) { return earlier }
   if @moves.all_by(it => it.under_way).count() >= max_moves_under_way { return none }
@@ -116,6 +126,12 @@ pub fn State.hear(edit self, edit tx: Tx, errand: Errand, reply: Reply?) {
     @moves.row(errand.move) == after_hearing(move, errand.vendor, heard, (old tx).now)
   }
 
+  claim has_errand_for_each_new_order(
+    errand.move,
+    before.moves.row(errand.move),
+    @moves.row(errand.move),
+  )
+
   heard = reply else return
   move = after_hearing(@move(errand.move), errand.vendor, heard, tx.now)
   @advance(edit tx, errand.move, move)
@@ -127,10 +143,13 @@ fn after_hearing(take move: Move, vendor: Vendor, reply: Reply, now: Moment) -> 
 }
 
 pub fn State.expire(edit self, edit tx: Tx, name: MoveName) {
-  claim @moves.differs_only_at((old self).moves, name)
+  spec before = old self
+
+  claim @moves.differs_only_at(before.moves, name)
+  claim has_errand_for_each_new_order(name, before.moves.row(name), @moves.row(name))
   claim @moves.row(name) is some(move)
     and (move.decision is none)
-      == ((old self).moves.row(name)?.decision is none and (old tx).now < move.deadline)
+      == (before.moves.row(name)?.decision is none and (old tx).now < move.deadline)
 
   var move = @move(name)
   move.expire(tx.now)
@@ -144,9 +163,13 @@ fn State.advance(edit self, edit tx: Tx, name: MoveName, move: Move) {
   @moves.put(name, move)
 }
 
-// Each vendor owns its errands, so one that's down doesn't hold up the others'.
 fn add_errands(edit tx: Tx, name: MoveName) {
-  for vendor in Vendor.all {
-    Errands {}.add(edit tx, vendor.name, Errand { move: name, vendor })
-  }
+  for vendor in Vendor.all { add_errand(edit tx, Errand { move: name, vendor }) }
+}
+
+// Each vendor owns its errands, so one that's down doesn't hold up the others'.
+fn add_errand(edit tx: Tx, errand: Errand) {
+  claim any jobs.Queue.add(_, _, owner, _) returned _ { owner == errand.vendor.name }
+
+  Errands {}.add(edit tx, errand.vendor.name, errand)
 }
