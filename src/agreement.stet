@@ -9,11 +9,11 @@ import ./messages { Order, Reply }
 import ./terms { Plan, Ticket, Vendor }
 import ./vendor/calendar { Calendar, Promise }
 
-spec fn promise_for(move: Move, calendar: Calendar) -> Promise? {
+pub spec fn promise_for(move: Move, calendar: Calendar) -> Promise? {
   calendar.promises.row(move.ticket)
 }
 
-spec fn agrees(move: Move, vendor: Vendor, promise: Promise?) -> Bool {
+pub spec fn agrees(move: Move, vendor: Vendor, promise: Promise?) -> Bool {
   is_aborted = move.decision is some(:abort(_))
   match promise {
     none => not move.agreed.has(vendor) and not move.finished.has(vendor)
@@ -25,7 +25,7 @@ spec fn agrees(move: Move, vendor: Vendor, promise: Promise?) -> Bool {
 }
 
 // Whether this order can be on its way, however long ago it was sent.
-spec fn may_have_ordered(move: Move, order: Order) -> Bool {
+pub spec fn may_have_ordered(move: Move, order: Order) -> Bool {
   match order {
     :prepare(plan) => plan == move.plan
     :commit => move.decision is some(:commit)
@@ -34,7 +34,7 @@ spec fn may_have_ordered(move: Move, order: Order) -> Bool {
 }
 
 // Whether this reply can be on its way, however long ago it was sent.
-spec fn may_have_replied(promise: Promise?, reply: Reply) -> Bool {
+pub spec fn may_have_replied(promise: Promise?, reply: Reply) -> Bool {
   match reply {
     :yes => promise is some(:holding(_) | :committed(_) | :aborted)
     :committed => promise is some(:committed(_))

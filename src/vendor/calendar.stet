@@ -26,7 +26,8 @@ BookingIndexes is store.Indexes<WeddingName, Booking> {
 
 pub type Calendar {
   pub readonly owner: Vendor? = none,  // the first vendor whose server opened it
-  bookings: store.Table<WeddingName, Booking, store.InMemory, BookingIndexes> = store.Table(),
+  pub readonly bookings: store.Table<WeddingName, Booking, store.InMemory, BookingIndexes> =
+    store.Table(),
   pub readonly promises: store.Table<Ticket, Promise> = store.Table(),
 }
 
@@ -85,7 +86,7 @@ fn keeps_date_unless_committed(was: Booking?, now: Booking?, after: Calendar) ->
   later.date == hold.date and after.promises.get(hold.ticket) is some(:committed(_))
 }
 
-spec fn Calendar.is_valid(self) -> Bool {
+pub spec fn Calendar.is_valid(self) -> Bool {
   @gives_each_date_once() and @keeps_each_promise() and @has_no_stray_hold()
 }
 

@@ -1,0 +1,259 @@
+// The proof that the dates on the calendars are those that the coordinator has decided. The servers
+// never run this code.
+//
+// agreement.stet is about one move and one promise. This is about all that's saved: the
+// coordinator's State, with any number of moves, beside the whole Calendar of any one vendor.
+// There's a function for each change that a server can make. Each keeps the two `in_step`, and
+// keeps every wedding on its Course. The one exception is a decision to commit, which gives its
+// wedding a new Course at all three vendors at once.
+import time { Date }
+import server/saved_state { Tx }
+import ./agreement { agrees, may_have_ordered, may_have_replied, promise_for }
+import ./coordinator/move { Move }
+import ./coordinator/state { Errand, State, may_become }
+import ./messages { Order, Reply }
+import ./terms { MoveName, Plan, Ticket, Vendor, WeddingName }
+import ./vendor/calendar { Calendar }
+
+spec fn in_step(state: State, vendor: Vendor, calendar: Calendar) -> Bool {
+  calendar.is_valid() and has_unique_tickets(state) and every name: MoveName {
+    if state.moves.row(name) is some(move) { agrees(move, vendor, promise_for(move, calendar)) }
+  }
+}
+
+spec fn has_unique_tickets(state: State) -> Bool {
+  every a: MoveName, b: MoveName {
+    if state.moves.row(a) is some(x) and state.moves.row(b) is some(y) and x.ticket == y.ticket {
+      a == b
+    }
+  }
+}
+
+spec fn has_issued(state: State, ticket: Ticket) -> Bool {
+  any name: MoveName {
+    state.moves.row(name) is some(move) and move.ticket == ticket
+  }
+}
+
+spec fn has_committed(state: State, ticket: Ticket) -> Bool {
+  any name: MoveName {
+    state.moves.row(name) is some(move) and move.ticket == ticket and move.decision is some(:commit)
+  }
+}
+
+// The date that a wedding should have, and the move that gave it that date, if one did.
+pub data Course { wedding: WeddingName, date: Date, moved_by: Ticket? = none }
+
+// Whether the calendar has the wedding on that date, or will as soon as it hears of that move's
+// commit. No other decision is waiting to change the date.
+spec fn is_on(course: Course, state: State, calendar: Calendar) -> Bool {
+  booking = calendar.bookings.row(course.wedding) else return false
+  if booking.hold is some(hold) and has_committed(state, hold.ticket) {
+    hold.date == course.date and course.moved_by == hold.ticket
+  } else {
+    booking.date == course.date
+  }
+}
+
+// A new calendar is valid, and every change keeps it so (vendor/calendar.stet).
+pub proof fn new_coordinator_is_in_step(state: State, vendor: Vendor, calendar: Calendar) {
+  require calendar.is_valid(), every name: MoveName { state.moves.row(name) is none }
+
+  claim in_step(state, vendor, calendar)
+}
+
+// ## A vendor's changes
+
+pub fn vendor_starts(state: State, vendor: Vendor, edit calendar: Calendar) {
+  proved require in_step(state, vendor, calendar)
+
+  claim in_step(state, vendor, calendar)
+  claim every course: Course {
+    if is_on(course, state, old calendar) { is_on(course, state, calendar) }
+  }
+
+  _ = calendar.adopt(vendor)
+}
+
+pub fn vendor_books(
+  state: State,
+  vendor: Vendor,
+  edit calendar: Calendar,
+  wedding: WeddingName,
+  date: Date,
+) -> Bool {
+  proved require in_step(state, vendor, calendar)
+
+  claim in_step(state, vendor, calendar)
+  claim every course: Course {
+    if is_on(course, state, old calendar) { is_on(course, state, calendar) }
+  }
+
+  claim if result and (old calendar).bookings.row(wedding) is none {
+    is_on(Course { wedding, date }, state, calendar)
+  }
+
+  calendar.book(wedding, date) is none
+}
+
+// The courier chose this message from the state `seen`, however long ago.
+pub fn message_arrives(seen: State, errand: Errand, state: State, edit calendar: Calendar) {
+  proved require in_step(state, errand.vendor, calendar)
+  proved require may_become(seen.moves.row(errand.move), state.moves.row(errand.move))
+
+  claim in_step(state, errand.vendor, calendar)
+  claim every course: Course {
+    if is_on(course, state, old calendar) { is_on(course, state, calendar) }
+  }
+
+  message = seen.message_for(errand) else return
+  _ = calendar.receive(message.ticket, message.order)
+}
+
+// Another planner who shares this vendor can only affect the wedding that their own move is about.
+pub fn other_planner_sends(
+  state: State,
+  vendor: Vendor,
+  edit calendar: Calendar,
+  ticket: Ticket,
+  order: Order,
+) {
+  proved require in_step(state, vendor, calendar), not has_issued(state, ticket)
+
+  claim in_step(state, vendor, calendar)
+  claim every course: Course {
+    if is_on(course, state, old calendar) {
+      is_on(course, state, calendar)
+        or (calendar.promises.row(ticket) is some(:committed(plan))
+          and plan.wedding == course.wedding)
+    }
+  }
+
+  _ = calendar.receive(ticket, order)
+}
+
+// ## The coordinator's changes
+
+// This takes the new move's ticket to be one that nobody has used.
+pub fn planner_asks(
+  edit state: State,
+  edit tx: Tx,
+  name: MoveName,
+  plan: Plan,
+  vendor: Vendor,
+  calendar: Calendar,
+) {
+  proved require in_step(state, vendor, calendar)
+  spec before = old state
+
+  claim if before.moves.row(name) is none and state.moves.row(name) is some(move) {
+    has_issued(before, move.ticket)
+      or promise_for(move, calendar) is not none
+      or in_step(state, vendor, calendar)
+  } else {
+    in_step(state, vendor, calendar)
+  }
+
+  claim every course: Course {
+    if is_on(course, before, calendar) { is_on(course, state, calendar) }
+  }
+
+  _ = state.begin(edit tx, name, plan)
+}
+
+pub fn deadline_comes(
+  edit state: State,
+  edit tx: Tx,
+  name: MoveName,
+  vendor: Vendor,
+  calendar: Calendar,
+) {
+  proved require in_step(state, vendor, calendar)
+
+  claim in_step(state, vendor, calendar)
+  claim every course: Course {
+    if is_on(course, old state, calendar) { is_on(course, state, calendar) }
+  }
+
+  state.expire(edit tx, name)
+}
+
+spec fn newly_committed(before: State, after: State, name: MoveName) -> Move? {
+  move = try after.moves.row(name)
+  if before.moves.row(name)?.decision is none and move.decision is some(:commit) {
+    move
+  } else {
+    none
+  }
+}
+
+// `vendor` is any of the three. If it's the one that replied, it did so at some time in the past.
+pub fn reply_arrives(
+  edit state: State,
+  edit tx: Tx,
+  errand: Errand,
+  reply: Reply,
+  vendor: Vendor,
+  calendar: Calendar,
+) {
+  proved require in_step(state, vendor, calendar)
+  proved require if vendor == errand.vendor and state.moves.row(errand.move) is some(move) {
+    may_have_replied(promise_for(move, calendar), reply)
+  }
+
+  spec before = old state
+
+  claim in_step(state, vendor, calendar)
+
+  // The decision takes the wedding from its old date to its new one, whichever vendor this is.
+  claim if newly_committed(before, state, errand.move) is some(move) {
+    is_on(Course { wedding: move.plan.wedding, date: move.plan.from }, before, calendar)
+      and is_on(
+        Course { wedding: move.plan.wedding, date: move.plan.to, moved_by: move.ticket },
+        state,
+        calendar,
+      )
+  }
+
+  claim every course: Course {
+    if is_on(course, before, calendar) {
+      is_on(course, state, calendar)
+        or newly_committed(before, state, errand.move)?.plan.wedding == course.wedding
+    }
+  }
+
+  state.hear(edit tx, errand, reply)
+}
+
+// ## What a calendar shows
+
+// A wedding is on its Course's date, unless the move that gave it that date is still COMMITTING.
+pub proof fn calendar_shows_the_decided_date(
+  state: State,
+  vendor: Vendor,
+  calendar: Calendar,
+  course: Course,
+) {
+  require in_step(state, vendor, calendar), is_on(course, state, calendar)
+
+  claim calendar.bookings.row(course.wedding)?.date == course.date or any name: MoveName {
+    state.moves.row(name) is some(move)
+      and course.moved_by == move.ticket
+      and move.stage() is :committing
+  }
+}
+
+// Once the planner is told that a move is over, no date is held for it.
+pub proof fn no_hold_outlasts_its_move(
+  state: State,
+  vendor: Vendor,
+  calendar: Calendar,
+  name: MoveName,
+  wedding: WeddingName,
+) {
+  require in_step(state, vendor, calendar)
+
+  claim if state.moves.row(name) is some(move) and move.stage() is :committed | :aborted {
+    calendar.bookings.row(wedding)?.hold?.ticket != move.ticket
+  }
+}
