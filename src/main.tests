@@ -483,3 +483,101 @@ test "a reply that doesn't answer the message counts for nothing" {
     expect since.was_logged("wrong_vendor")
   })
 }
+
+test "a vendor that wakes to find a PREPARE that's been called off is left with no hold" {
+  with_everyone(() => {
+    _ = ask(:caterer, "BOOK kim 2027-06-19")
+
+    // After the short pause its YES still reaches the coordinator, and after the long one it
+    // doesn't.
+    host("band").pause(each(2s, 40s))
+    _ = ask_coordinator("MOVE m1 {lee_plan}")
+    expect ending("m1") == "ABORTED {lee_plan} cause=caterer:date_booked"
+    expect calendars("lee") == [unmoved, unmoved, unmoved]
+  })
+}
+
+// ## Many moves, one after another and overlapping
+
+type Couple = lee | kim
+type Day = Int where 11 <= it <= 14  // With so few days, moves often want the same one.
+
+type Event =
+  | move(Couple, Day)
+  | vendor_loses_power(Vendor)
+  | coordinator_loses_power
+  | cut_off(Vendor)
+  | reconnect
+  | pause(is_past_deadline: Bool)
+
+type Events = List<Event> where it.size <= 12
+
+fn june(number: Int) -> Text { "2027-06-{number}" }
+
+fn booked_date(vendor: Vendor, couple: Couple) -> Text {
+  ask(vendor, "SHOW {couple.name}").words().get(1) else panic("a reply has two words")
+}
+
+// Returns how many moves were begun. Each starts from the date that the venue shows.
+fn play(events: [Event]) -> Int {
+  var move_count = 0
+  for event in events {
+    match event {
+      :move(couple, wanted) => {
+        from = booked_date(:venue, couple)
+        if from == june(wanted) { continue }
+        _ = ask_coordinator("MOVE m{move_count} {couple.name} {from} {june(wanted)}")
+        move_count += 1
+      }
+      :vendor_loses_power(vendor) => {
+        host(vendor.name).power_loss()
+        host(vendor.name).start()
+      }
+      :coordinator_loses_power => {
+        power_loss()
+        start([])
+      }
+      :cut_off(vendor) => partition([host(vendor.name)])
+      :reconnect => heal_network()
+      :pause(is_past_deadline) => wait(if is_past_deadline { 31s } else { 2s })
+    }
+  }
+
+  move_count
+}
+
+test "after any run of moves and failures, the calendars show just the moves that committed" (
+  events: Events,
+) {
+  set_time_limit(120s)
+  with_everyone(() => {
+    for vendor in Vendor.all { _ = ask(vendor, "BOOK kim 2027-06-11") }
+    move_count = play(events)
+    heal_network()
+    statuses = List.filled_by(move_count, i => ending("m{i}"))
+    expect not statuses.any(status => status.starts_with("still"))
+
+    for (couple, first_day) in [(Couple.lee, 12), (:kim, 11)] {
+      date = booked_date(:venue, couple)
+      expect calendars(couple.name).all(shown => shown == "BOOKED {date}")
+
+      // In whatever order its moves committed, it has left every date that it reached but the last.
+      var reached: List<Text> = [june(first_day)], left: List<Text> = [date]
+      for status in statuses {
+        if status.words().list() is ["COMMITTED", wedding, from, to] and wedding == couple.name {
+          left.push(from)
+          reached.push(to)
+        }
+      }
+
+      expect reached.sorted() == left.sorted()
+    }
+
+    expect booked_date(:venue, :lee) != booked_date(:venue, :kim)
+
+    // Nothing that's left over stops the next move.
+    _ = ask_coordinator("MOVE last lee {booked_date(:venue, :lee)} 2027-06-19")
+    expect ending("last").starts_with("COMMITTED")
+    expect calendars("lee") == [moved, moved, moved]
+  })
+}
