@@ -211,6 +211,8 @@ test "a move's name starts one move, even after a power failure" {
     power_loss()
     start([])
     expect send("after", "MOVE m1 lee 2027-06-12 2027-06-26") == "ERR name_in_use"
+    expect send("after", "MOVE m1 lee 2027-06-05 2027-06-19") == "ERR name_in_use"
+    expect send("after", "MOVE m1 kim 2027-06-12 2027-06-19") == "ERR name_in_use"
     expect send("after", "MOVE m1 {lee_plan}") == preparing
     expect send("after", "STATUS m1") == preparing
     expect send("after", "MOVE m2 lee 2027-06-12 2027-06-12") == "ERR bad_request"
@@ -327,6 +329,21 @@ test "a silent vendor aborts the move, and the others don't wait for it to relea
     heal_network()
     expect ending("m1") == "ABORTED {lee_plan} cause=band:silent"
     expect calendars("lee") == [unmoved, unmoved, unmoved]
+  })
+}
+
+test "a lone vendor that agreed is released at the deadline, even across a restart" {
+  with_everyone(() => {
+    lone = each(Vendor.all)
+    partition(Vendor.all.filter(vendor => vendor != lone).map(vendor => host(vendor.name)))
+    _ = ask_coordinator("MOVE m1 {lee_plan}")
+    wait(10s)
+    power_loss()
+    start([])
+    expect ask(lone, "SHOW lee") == holding
+
+    wait(21s)
+    expect ask(lone, "SHOW lee") == unmoved
   })
 }
 

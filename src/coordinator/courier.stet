@@ -24,6 +24,8 @@ const options = jobs.Options {
   give_up: :not_ever,  // A vendor keeps its hold until it's told the outcome.
 }
 
+pub proof fn no_errand_is_given_up() { claim options.give_up is :not_ever }
+
 pub fn run(addresses: Addresses) {
   Errands {}.run(
     database,

@@ -104,6 +104,11 @@ pub fn State.begin(edit self, edit tx: Tx, name: MoveName, plan: Plan) -> Move? 
     move == Move.new(move.ticket, plan, (old tx).now)
   }
 
+  // Its ticket is a new id, since vendors would take a ticket that they knew for an earlier move's.
+  claim if before.moves.row(name) is none and result is some(move) {
+    any Tx.new_id(_) returned id { move.ticket == id }
+  }
+
   claim @moves.differs_only_at(before.moves, name)
   claim has_errand_for_each_new_order(name, before.moves.row(name), @moves.row(name))
 
@@ -147,6 +152,8 @@ pub fn State.expire(edit self, edit tx: Tx, name: MoveName) {
 
   claim @moves.differs_only_at(before.moves, name)
   claim has_errand_for_each_new_order(name, before.moves.row(name), @moves.row(name))
+
+  // The move is still undecided afterward exactly when it was before, and has time left.
   claim @moves.row(name) is some(move)
     and (move.decision is none)
       == (before.moves.row(name)?.decision is none and (old tx).now < move.deadline)
