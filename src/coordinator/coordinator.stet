@@ -7,9 +7,16 @@ import server/saved_state
 import ../lines
 import ../terms { MoveName, Plan }
 import ./courier
-import ./state { database }
+import ./state { database, State }
 
 pub fn run(address: net.Address, folder: Path, vendors: courier.Addresses) {
+  // dates.stet has a step for each of these changes, and a new one needs a step there too.
+  claim never uses saved_state.Database.change except [begin, expire_moves, courier.run]
+
+  // Only the courier speaks to a vendor, or says what one replied.
+  claim never uses lines.ask except [courier.carry]
+  claim never uses State.hear except [courier.run]
+
   with saved_state.Store = database.open_in(folder) {
     database.upkeep().run(() => {
       lines.serve(address, words => respond(words), background: () => {

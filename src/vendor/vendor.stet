@@ -13,6 +13,11 @@ pub fn run(vendor: Vendor, address: net.Address, folder: Path) {
   // A server doesn't listen until it knows that the calendar is its own vendor's.
   claim before lines.serve(_, _, _) { last owner_of_calendar returned owner and owner == vendor }
 
+  // dates.stet has a step for each of these changes. A new one, such as a timer that ends a hold,
+  // needs a step there too.
+  claim never uses saved_state.Database.change except [owner_of_calendar, book, receive]
+  claim never uses Calendar.receive except [receive]
+
   with saved_state.Store = database.open_in(folder) {
     owner = owner_of_calendar(vendor)
     if owner != vendor {
