@@ -24,7 +24,8 @@ Build it with `stet build`. Then, in bash:
     ask 7003 'SHOW lee'      # BOOKED 2027-06-19
 
 SIGTERM stops a server. Restart it on the same folder, and it carries on. Set `DATA_THERE=1` after
-the first run, so that it refuses to start on an empty folder.
+the first run, so that it refuses to start on an empty folder. A server also refuses another's data,
+so the band can't start on the venue's folder.
 
 ## The protocol
 A request is one line of words, and so is its reply. A name is 1 to 64 of `a-z`, `0-9` and `-`, and
@@ -72,20 +73,58 @@ until every vendor has confirmed it, through any number of restarts. A vendor ne
 
 ## What's proved
 These assume that the store keeps what it's given.
-- No request can make a vendor give one date to two weddings, whether it's booked or held.
+
+**At a vendor** (src/vendor/). The first three hold for every request, including any added later.
+- No date goes to two weddings, whether it's booked or held.
+- A booked wedding stays booked. Its date changes only when a move commits, and then to the date
+  that was held for that move.
+- A hold ends only with an outcome, which is final, and a calendar never passes to another vendor.
+- `BOOK` gives a new wedding its date exactly when that's free, and changes nothing else.
 - A vendor agrees to a new move exactly when the wedding is on the old date, isn't already moving,
   and the new date is free. It then keeps both dates until the move is committed or aborted, which
   leaves the wedding on the right one. After that, or after a refusal, no message about the move
   changes the calendar. Nor does a repeated PREPARE.
-- The coordinator decides to commit exactly when it has counted a yes from all three, and never
-  changes a decision.
-- However messages are lost, repeated, delayed or reordered, once one vendor has moved, each of the
-  others has moved or is holding the date. A move's stage is `COMMITTED` only if all have moved, and
-  `ABORTED` only if none has moved or holds a date for it. src/agreement.stet proves this one step at
-  a time, of both sides' own functions. It takes tickets to be unique, and the coordinator to be the
-  only sender of its tickets.
+- A message for another vendor never reaches the calendar. A server listens only once it has checked
+  that the calendar's owner is its own vendor. Reading and saving that owner are only tested.
 
-The rest is only tested: that moves do end, the timeouts, reading and writing the lines, delivering
-each message to the right move and vendor, and saving before sending. The tests run all four servers
-on simulated machines, with a crash, a power loss, a bad disk or a lost message at each step. The
-scripts in test/ and slow/ run real ones, under kills and floods and with memory full.
+**At the coordinator** (src/coordinator/).
+- No change can remove a move, or alter its plan, its deadline, its decision or an answer that it
+  has counted.
+- It decides to commit exactly when it has counted a yes from all three. A yes counts exactly when
+  the move is undecided and its 30 seconds aren't up. Until then, only a refusal aborts it.
+- A message goes out with its own move's ticket and its own vendor's name. A reply counts only if it
+  answers that message, and only for that move and vendor.
+- Each vendor that a move is waiting for has an errand, which is a saved job that carries its
+  message (src/progress.stet). One is added with each new order, and it ends only when that order is
+  no longer awaited. The proof stops at the job queue: that a job is really put there, kept and
+  tried again is only tested.
+
+**Between them** (src/agreement.stet for one move, and src/dates.stet for any number). These hold
+however messages are lost, repeated, delayed or reordered.
+- A decision to commit finds the wedding on the old date at all three vendors. From then on, each
+  has it on the new date or is holding that date, until a later move of it commits. Nothing else
+  changes a wedding's date, so a move that aborts changes none.
+- When a move is `COMMITTED`, all three calendars have the wedding on its new date, unless a later
+  move of it has been decided to commit. When it's `COMMITTED` or `ABORTED`, no date is held for it.
+
+Those two are proved one step at a time, of both sides' own functions. That every run is made of
+those steps is argued in the files' comments, though the compiler does check that only a few named
+functions save a change or send a vendor a message. They assume that a new ticket has never been
+used, that only the coordinator sends its tickets, and that no server loses its data. Another
+planner may share a vendor, as long as they move other weddings.
+
+## What's checked at run time
+The rules about what a change may do to a booking, a promise, an owner or a move are also checked at
+every save, and so is that no date has two weddings. A change that broke one would be refused.
+
+## What's only tested
+- That moves do end, that a deadline is acted on, and the other timeouts and the limit of 1,000
+  moves.
+- Reading and writing the lines, including what `SHOW` and `STATUS` say, and each vendor's address.
+- That nothing is sent or shown before it's on disk, and that a restart finds it there.
+- That a server refuses another's folder.
+- That a server whose memory is full still ends its moves, within the limits in NOTES.md.
+
+The tests run all four servers on simulated machines, with a crash, a power loss, a bad disk or a
+lost message at each step, and through generated runs of overlapping moves. The scripts in test/ and
+slow/ run real ones, under kills and floods and with memory full.
