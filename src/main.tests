@@ -188,6 +188,17 @@ test "the coordinator refuses a vendor's folder, and a vendor refuses the coordi
   })
 }
 
+test "a vendor can't take the folder of a coordinator that has had no move yet" {
+  scenarios.run(main, autostart: false, () => {
+    _ = start_as(coordinator_role)
+    main_host().power_loss()
+    expect start_as("vendor band").exit_code() == 2
+
+    _ = start_as(coordinator_role)
+    expect send("planner", "STATUS m1") == "ERR unknown_move"
+  })
+}
+
 // ## The coordinator
 
 const lee_plan = "lee 2027-06-12 2027-06-19"
