@@ -199,6 +199,20 @@ test "a vendor can't take the folder of a coordinator that has had no move yet" 
   })
 }
 
+test "from its first start, a folder opens for that server and for no other" {
+  scenarios.run(main, autostart: false, () => {
+    roles = Vendor.all.map(vendor => "vendor {vendor.name}") + [coordinator_role]
+    (first, second) = (each(roles), each(roles))
+    _ = start_as(first)
+    for role in [second, first] {
+      main_host().power_loss()
+      server = start_as(role)
+      expect server.stdout().starts_with("listening") == (role == first)
+      expect server.exit_code() == if role == first { none } else { some(2) }
+    }
+  })
+}
+
 // ## The coordinator
 
 const lee_plan = "lee 2027-06-12 2027-06-19"
