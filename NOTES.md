@@ -40,6 +40,6 @@
 - If the coordinator's data is lost, its holds stay. Each vendor logs the tickets that it answers, so
   that a person can finish the move by hand: `COMMIT` to all three if any has committed, and
   otherwise `ABORT`.
-- A vendor's folder is its own from its first start. A server that's started on another's data exits
-  with code 2 before it listens, and changes nothing.
+- A server's folder is its own from its first start. One that's started on another's exits with
+  code 2 before it listens, and changes no booking or move.
 - A server closes a connection that has been idle for 5 minutes.

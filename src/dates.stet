@@ -134,6 +134,17 @@ pub fn other_planner_sends(
 
 // ## The coordinator's changes
 
+pub fn coordinator_starts(edit state: State, vendor: Vendor, calendar: Calendar) {
+  proved require in_step(state, vendor, calendar)
+
+  claim in_step(state, vendor, calendar)
+  claim every course: Course {
+    if is_on(course, old state, calendar) { is_on(course, state, calendar) }
+  }
+
+  state.adopt()
+}
+
 // This takes the new move's ticket to be one that nobody has used.
 pub fn planner_asks(
   edit state: State,

@@ -1,4 +1,5 @@
 // These tests run the real main on a simulated network, disk and clock.
+import runtime
 import tasks
 import server/listener
 import server/scenarios {
@@ -210,6 +211,13 @@ test "from its first start, a folder opens for that server and for no other" {
       expect server.stdout().starts_with("listening") == (role == first)
       expect server.exit_code() == if role == first { none } else { some(2) }
     }
+  })
+}
+
+test "a server takes its folder even when memory is short" {
+  scenarios.run(main, autostart: false, () => {
+    runtime.simulate_memory_shortage(true)
+    expect start_as(each("vendor band", coordinator_role)).stdout().starts_with("listening")
   })
 }
 

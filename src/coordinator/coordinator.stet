@@ -11,19 +11,33 @@ import ./state { database, State }
 
 pub fn run(address: net.Address, folder: Path, vendors: courier.Addresses) {
   // dates.stet has a step for each of these changes, and a new one needs a step there too.
-  claim never uses saved_state.Database.change except [begin, expire_moves, courier.run]
+  claim never uses saved_state.Database.change except [
+    adopt_folder,
+    begin,
+    expire_moves,
+    courier.run,
+  ]
 
   // Only the courier speaks to a vendor, or says what one replied.
   claim never uses lines.ask except [courier.carry]
   claim never uses State.hear except [courier.run]
 
   with saved_state.Store = database.open_in(folder) {
+    adopt_folder()
     database.upkeep().run(() => {
       lines.serve(address, words => respond(words), background: () => {
         _ = tasks.all(() => courier.run(vendors), () => expire_moves())
       })
     })
   }
+}
+
+fn adopt_folder() {
+  if database.state().is_adopted { return }
+  database.change(rules.no_caller(), (state, tx) => {
+    tx.allow_when_full()
+    state.adopt()
+  })
 }
 
 fn expire_moves() {

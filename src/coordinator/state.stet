@@ -22,6 +22,8 @@ MoveIndexes is store.Indexes<MoveName, Move> {
 
 // A move is kept for good, so that its name can't start another.
 pub type State {
+  // Set at the first start. A vendor would have to drop this to open the folder, so it refuses to.
+  pub readonly is_adopted: Bool = false,
   pub readonly moves: store.Table<MoveName, Move, store.InMemory, MoveIndexes> = store.Table(),
 }
 
@@ -65,6 +67,13 @@ pub data Errands {}
 pub Errands is jobs.Queue {
   name = "errands"
   Value = Errand
+}
+
+// Marks the folder as a coordinator's.
+pub fn State.adopt(edit self) {
+  claim @is_adopted and identical(@moves, old @moves)
+
+  @is_adopted = true
 }
 
 pub fn State.move(self, name: MoveName) -> Move {
