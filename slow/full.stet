@@ -1,18 +1,32 @@
 // Fills the coordinator's memory with finished moves, a thousand at a time. The vendors are down as
 // each thousand arrives, so the last has the longest backlog when there's the least room. Every
-// move that was accepted has to end.
+// move that was accepted has to end, and a full coordinator has to keep its deadlines.
 //
 // It takes a few minutes. Run it in an empty folder, with PROGRAM and PORT set as for test/.
-import ../test/support/servers { ask_all, outcomes, start, stop_all, vendors }
+import tasks
+import ../test/support/servers { ask_all, outcomes, random_name, start, stop_all, vendors }
+
+fn let_deadline_pass(moves: [Text]) {
+  _ = tasks.sleep(33s)
+  for status in ask_all("coordinator", moves.map(move => "STATUS {move}")) {
+    if not status.starts_with("ABORTING") { panic("after its deadline, a move is {status}") }
+  }
+}
 
 fn main() {
   coordinator = start("coordinator", memory: "40M")
+  var has_been_full = false
   for batch in 0..1_000 {
-    names = List.filled_by(1_000, i => (batch * 1_000 + i).zero_pad(64))
+    names = List.filled_by(1_000, _ => random_name())
     replies = ask_all("coordinator", names.map(name => "MOVE {name} {name} 2027-06-12 2027-06-19"))
     var accepted = List<Text>()
     for i, reply in replies {
       if reply != "ERR try_again" { accepted.push(names[i]) }
+    }
+
+    if accepted.size < names.size and not has_been_full {
+      has_been_full = true
+      let_deadline_pass(accepted)
     }
 
     running = vendors.map(vendor => start(vendor))

@@ -1,9 +1,8 @@
 // Fills the memory of a vendor that's holding dates. It still has to commit or release each hold,
 // and to confirm the end of a move that it had no room to hear of.
-import codec
 import exec
 import time { Date }
-import ./support/servers { ask_all, outcomes, start, stop_all }
+import ./support/servers { ask_all, outcomes, random_name, start, stop_all }
 
 const batch_size = 1_000
 
@@ -30,9 +29,6 @@ fn check(request: Text, expected: Str) {
   reply = ask_all("band", [request])[0]
   if reply != expected { panic("{request} got {reply}") }
 }
-
-// The store would pack similar names into little room.
-fn random_name() -> Text { codec.hex(Random.bytes(32)) }
 
 fn spare_date(number: Int) -> Date {
   Date { year: 3000, month: 1, day: 1 }.plus_days(number) else panic("the date is too far off")

@@ -1,5 +1,6 @@
 // Starts and calls the built program, for the scripts. The test runner sets PROGRAM, and a free
 // PORT for the coordinator. The vendors use the next three.
+import codec
 import exec
 import net
 import settings
@@ -35,6 +36,9 @@ pub fn start(server: Str, memory: system.Setting = "1G") -> exec.Child {
   if Exec.stream(child, :output)?.next() is none { panic("the {server} didn't listen") }
   child
 }
+
+// The store would pack similar names into little room.
+pub fn random_name() -> Text { codec.hex(Random.bytes(32)) }
 
 // Sends the requests over up to 20 connections at once, and returns their replies in order.
 pub fn ask_all(server: Str, requests: [Text]) -> List<Text> {
