@@ -4,7 +4,9 @@
 //
 // It takes a few minutes. Run it in an empty folder, with PROGRAM and PORT set as for test/.
 import tasks
-import ../test/support/servers { ask_all, outcomes, random_name, start, stop_all, vendors }
+import ../test/support/servers {
+  ask_all, outcomes, random_name, restart_with_less_memory, start, stop_all, vendors,
+}
 
 fn let_deadline_pass(moves: [Text]) {
   _ = tasks.sleep(33s)
@@ -14,8 +16,7 @@ fn let_deadline_pass(moves: [Text]) {
 }
 
 fn main() {
-  coordinator = start("coordinator", memory: "40M")
-  var has_been_full = false
+  var coordinator = start("coordinator", memory: "40M"), has_been_full = false
   for batch in 0..1_000 {
     names = List.filled_by(1_000, _ => random_name())
     replies = ask_all("coordinator", names.map(name => "MOVE {name} {name} 2027-06-12 2027-06-19"))
@@ -26,6 +27,7 @@ fn main() {
 
     if accepted.size < names.size and not has_been_full {
       has_been_full = true
+      coordinator = restart_with_less_memory(coordinator, "coordinator")
       let_deadline_pass(accepted)
     }
 

@@ -2,7 +2,9 @@
 // and to confirm the end of a move that it had no room to hear of.
 import exec
 import time { Date }
-import ./support/servers { ask_all, outcomes, random_name, start, stop_all }
+import ./support/servers {
+  ask_all, outcomes, random_name, restart_with_less_memory, start, stop_all,
+}
 
 const batch_size = 1_000
 
@@ -89,9 +91,8 @@ fn main() {
   fill(_ => "ABORT band {random_name()}")
   end_holds(1)
 
-  // Nor must a restart with no more room than before.
-  _ = exec.stop(band, :kill, 10s)
-  restarted = start("band", memory: "40M")
+  // Nor must a restart.
+  restarted = restart_with_less_memory(band, "band")
   end_holds(2)
   stop_all([restarted])
 }
