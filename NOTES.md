@@ -31,12 +31,14 @@
   then both abort. Two weddings can't swap dates without going through a third.
 - A move stays `ABORTING` until all three vendors have confirmed, even one that never heard of it.
   The others release their holds without waiting for that one.
-- Moves and a vendor's answers are kept for good. A server whose memory is full replies
-  `ERR try_again` to anything new, but still finishes the moves that it has accepted or agreed to.
-  Give each at least 40 MB, since with much less a full one drops connections.
-- A full vendor also confirms the `ABORT` of a move that it never heard of. It saves those in a small
-  reserve, some tens of thousands in 40 MB. Past that, such moves stay `ABORTING` until it's given
-  more memory, though they hold no date and its own holds still end.
+- A server is full at half of its memory limit (`STET_MEMORY`). It then replies `ERR try_again` to
+  anything new, and uses the rest to finish the moves that it has accepted or agreed to. Give each at
+  least 40 MB.
+- Don't start a server with a limit that its data fills two thirds of. It may then drop connections,
+  and a coordinator may leave moves undecided, with their dates held, until it's given more.
+- A full vendor also confirms the `ABORT` of a move that it never heard of, until 65% of its memory
+  is used. Past that, such moves stay `ABORTING` until it's given more, though they hold no date and
+  its own holds still end.
 - If the coordinator's data is lost, its holds stay. Each vendor logs the tickets that it answers, so
   that a person can finish the move by hand: `COMMIT` to all three if any has committed, and
   otherwise `ABORT`.

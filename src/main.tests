@@ -547,6 +547,44 @@ test "a vendor that wakes to find a PREPARE that's been called off is left with 
   })
 }
 
+// ## When memory is short
+// A simulated shortage is past the store's own limit too, so the log tells who refused.
+
+test "a full vendor takes nothing new, but answers repeats and ends its holds" {
+  with_band(() => {
+    _ = send("client", "BOOK lee 2027-06-12")
+    _ = send("client", "PREPARE band t1 {lee_plan}")
+    runtime.simulate_memory_shortage(true)
+
+    (request, percent) = each(
+      ("BOOK kim 2027-06-05", 50),
+      ("PREPARE band t2 kim 2027-06-05 2027-06-06", 50),
+      ("ABORT band t2", 65),
+    )
+    since = checkpoint()
+    expect send("client", request) == "ERR try_again"
+    expect since.was_logged("over {percent}% full")
+
+    expect send("client", "BOOK lee 2027-06-12") == unmoved
+    expect send("client", "PREPARE band t1 {lee_plan}") == "YES"
+    (order, reply, shown) = each(("COMMIT", "COMMITTED", moved), ("ABORT", "ABORTED", unmoved))
+    expect send("client", "{order} band t1") == reply
+    expect send("client", "SHOW lee") == shown
+  })
+}
+
+test "a full coordinator takes no new move, but answers a repeat" {
+  with_coordinator(() => {
+    status = send("planner", "MOVE m1 {lee_plan}")
+    runtime.simulate_memory_shortage(true)
+
+    since = checkpoint()
+    expect send("planner", "MOVE m2 {lee_plan}") == "ERR try_again"
+    expect since.was_logged("over 50% full")
+    expect send("planner", "MOVE m1 {lee_plan}") == status
+  })
+}
+
 // ## Many moves, one after another and overlapping
 
 type Couple = lee | kim

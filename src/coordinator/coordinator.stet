@@ -5,6 +5,7 @@ import server/jobs
 import server/rules
 import server/saved_state
 import ../lines
+import ../room
 import ../terms { MoveName, Plan }
 import ./courier
 import ./state { database, State }
@@ -58,6 +59,7 @@ fn respond(words: [Str]) -> Text? {
 }
 
 fn begin(name: MoveName, plan: Plan) -> Text {
+  if not database.state().moves.has(name) { room.check(:new_work) }
   move = database.change(rules.no_caller(), (state, tx) => state.begin(edit tx, name, plan))
     else return "ERR busy"
   if move.plan == plan { move.status_line() } else { "ERR name_in_use" }

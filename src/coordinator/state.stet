@@ -7,8 +7,8 @@ import ../messages { Message, Reply }
 import ../terms { MoveName, Plan, Ticket, Vendor }
 import ./move { Move }
 
-// A decision adds errands, and the queue refuses those if it's long and memory is short. Without
-// this limit, a flood of moves could leave no room to finish any of them.
+// A decision adds errands. With this limit, those of every move under way fit in the memory that
+// room.stet keeps free.
 const max_moves_under_way = 1_000
 
 pub data MoveIndexes { deadline: store.Due, under_way: store.Index<Ticket> }

@@ -6,6 +6,7 @@ import server/rules
 import server/saved_state
 import ../lines
 import ../messages { Message, Reply }
+import ../room
 import ../terms { Vendor, WeddingName }
 import ./calendar { database, Calendar }
 
@@ -46,6 +47,7 @@ fn respond(vendor: Vendor, words: [Str]) -> Text? {
 }
 
 fn book(wedding: WeddingName, date: Date) -> Text {
+  if not database.state().bookings.has(wedding) { room.check(:new_work) }
   refusal = database.change(rules.no_caller(), (state, _) => state.book(wedding, date))
   if refusal is some(reason) { "NO {reason.name}" } else { "BOOKED {date}" }
 }
@@ -69,13 +71,23 @@ fn receive(vendor: Vendor, message: Message) -> Text {
   }
 
   if message.vendor != vendor { return "ERR wrong_vendor" }
+  check_room_for(message)
   reply = database.change(rules.no_caller(), (state, tx) => {
-    // A move can't end until every vendor has confirmed its outcome, even one that had no room to
-    // hear of the move.
+    // A move can't end until every vendor has confirmed its outcome.
     if message.order is :commit | :abort { tx.allow_when_full() }
     state.receive(message.ticket, message.order)
   })
 
   Log.line("answered {message.line()} with {reply.line()}")
   reply.line()
+}
+
+// Only the first message about a move adds to the calendar.
+fn check_room_for(message: Message) {
+  if database.state().promises.has(message.ticket) { return }
+  match message.order {
+    :prepare(_) => room.check(:new_work)
+    :abort => room.check(:unknown_abort)
+    :commit => {}
+  }
 }
