@@ -226,9 +226,9 @@ test "a server takes its folder even when memory is short" {
 const lee_plan = "lee 2027-06-12 2027-06-19"
 
 // The coordinator is on the scene's main machine. No vendor is running.
-fn with_coordinator(scene: fn()) {
+fn with_coordinator(band_port: Int = 9000, scene: fn()) {
   command = "coordinator --listen 0.0.0.0:8090 --data data"
-    + " --venue venue:9000 --caterer caterer:9000 --band band:9000"
+    + " --venue venue:9000 --caterer caterer:9000 --band band:{band_port}"
   scenarios.run(main, settings: command.words().list(), () => {
     for vendor in Vendor.all { _ = host(vendor.name) }
     scene()
@@ -270,8 +270,8 @@ const holding = "BOOKED 2027-06-12 HOLDING 2027-06-19"
 const moved = "BOOKED 2027-06-19"
 
 // Each vendor has a machine of its own, and has Lee booked on 12 June.
-fn with_everyone(scene: fn()) {
-  with_coordinator(() => {
+fn with_everyone(band_port: Int = 9000, scene: fn()) {
+  with_coordinator(band_port, () => {
     for vendor in Vendor.all {
       host(vendor.name).start_service("vendor {vendor.name} --listen 0.0.0.0:9000 --data data")
       expect ask(vendor, "BOOK lee 2027-06-12") == unmoved
@@ -544,6 +544,47 @@ test "a vendor that wakes to find a PREPARE that's been called off is left with 
     _ = ask_coordinator("MOVE m1 {lee_plan}")
     expect ending("m1") == "ABORTED {lee_plan} cause=caterer:date_booked"
     expect calendars("lee") == [unmoved, unmoved, unmoved]
+  })
+}
+
+// ## A slow link
+
+const relay_port = 9001
+
+// Passes one request on to the band, and its reply back, taking `delay` in all.
+fn relay_slowly(socket: net.Conn, delay: Duration) {
+  band_socket = net.connect("127.0.0.1", 9000)
+  var caller = listener.wrap_outgoing(socket.id(), forever)
+  var band = listener.wrap_outgoing(band_socket.id(), forever)
+  request = caller.read_line(1_024)
+  _ = tasks.sleep(delay)
+  band.send(concat([request, "\n"]))
+  caller.send(concat([band.read_line(1_024), "\n"]))
+  caller.flush()
+}
+
+// Returns a move's status after some minutes, if each of the band's replies takes this long.
+fn status_over_slow_link(delay: Duration) -> Text {
+  tasks.cancel_when(
+    () => {
+      _ = ask_coordinator("MOVE m1 {lee_plan}")
+      wait(3m)
+      ask_coordinator("STATUS m1")
+    },
+    () => host("band").run_function(() => {
+      door = net.listen("0.0.0.0", relay_port) catch e { panic("{e}") }
+      _ = tasks.map_index(10, _ => {
+        while Net.accept(door) is :ok(socket) {
+          relay_slowly(socket, delay) catch _ {}
+        }
+      })
+    }),
+  )
+}
+
+test "a vendor whose replies take six seconds still moves" {
+  with_everyone(band_port: relay_port, () => {
+    expect status_over_slow_link(6s) == "COMMITTED {lee_plan}"
   })
 }
 
