@@ -588,6 +588,15 @@ test "a vendor whose replies take six seconds still moves" {
   })
 }
 
+test "a move ends if each of a vendor's replies takes anything under 30 seconds" {
+  set_time_limit(120s)
+  with_everyone(band_port: relay_port, () => {
+    status = status_over_slow_link(1s * each(1, 5, 10, 14, 15, 20, 25, 29))
+    expect status == "COMMITTED {lee_plan}" or status == "ABORTED {lee_plan} cause=band:silent"
+    expect_all_or_none([status])
+  })
+}
+
 // ## When memory is short
 // A simulated shortage is past the store's own limit too, so the log tells who refused.
 
