@@ -68,8 +68,9 @@ The ticket is the coordinator's unguessable id for the move. The reasons are `da
 that's meant for another vendor gets `ERR wrong_vendor`, and one that contradicts an earlier message
 gets `ERR conflict`.
 
-Each side saves before it speaks. The coordinator gives each try 5 seconds, and repeats a decision
-until every vendor has confirmed it, through any number of restarts. A vendor never times out.
+Each side saves before it speaks. The coordinator gives a message's first try 5 seconds, and each
+later one 5 more, up to 30. It repeats a decision until every vendor has confirmed it, through any
+number of restarts. A vendor never times out.
 
 ## What's proved
 These assume that the store keeps what it's given.

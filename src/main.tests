@@ -351,6 +351,16 @@ test "a vendor that's back before the deadline doesn't stop the move" {
   })
 }
 
+test "a vendor that's cut off for up to 24 seconds doesn't stop the move" {
+  with_everyone(() => {
+    partition([host("band")])
+    _ = ask_coordinator("MOVE m1 {lee_plan}")
+    wait(1s * each(1, 6, 12, 17, 24))
+    heal_network()
+    expect ending("m1") == "COMMITTED {lee_plan}"
+  })
+}
+
 test "a silent vendor aborts the move, and the others don't wait for it to release their holds" {
   with_everyone(() => {
     partition([host("band")])

@@ -4,6 +4,7 @@
 import cli
 import error
 import settings
+import tasks
 import server/jobs { Queue }
 import ../lines
 import ../messages { Reply }
@@ -19,25 +20,29 @@ pub data Addresses {
 pub Addresses is cli.Cli
 
 const options = jobs.Options {
-  try_timeout: 5s,
+  try_timeout: 30s,
   waits: jobs.doubling(250ms, 5s),
   give_up: :not_ever,  // A vendor keeps its hold until it's told the outcome.
 }
 
 pub proof fn no_errand_is_given_up() { claim options.give_up is :not_ever }
 
+// The first tries are short, so that a lost message is soon sent again. Each is longer than the
+// last, up to `try_timeout`, so that a slow vendor is heard in the end.
+fn time_for_try(earlier_tries: Int) -> Duration { 5s + 5s * earlier_tries }
+
 pub fn run(addresses: Addresses) {
   Errands {}.run(
     database,
     :peer_per_owner,
-    job => carry(addresses, job.value),
+    job => carry(addresses, job.value, time_for_try(job.earlier_tries)),
     (state, tx, errand, reply) => state.hear(edit tx, errand, reply),
     options,
   )
 }
 
 // Returns none if the move no longer needs anything of this vendor.
-fn carry(addresses: Addresses, errand: Errand) -> Reply? {
+fn carry(addresses: Addresses, errand: Errand, time_limit: Duration) -> Reply? {
   // It sends only the errand's own message, and only to that vendor.
   claim before lines.ask(peer, line) {
     last State.message_for(_, asked) returned some(message)
@@ -60,7 +65,7 @@ fn carry(addresses: Addresses, errand: Errand) -> Reply? {
   // This reads only what has been synced, so no vendor hears a decision that a crash could undo.
   message = try database.state().message_for(errand)
 
-  line = lines.ask(addresses.of(errand.vendor), message.line())
+  line = tasks.limit_waits(time_limit, () => lines.ask(addresses.of(errand.vendor), message.line()))
   if Reply.parse(line.words().list()) is some(reply) and messages.is_answer(message.order, reply) {
     return reply
   }
