@@ -123,6 +123,10 @@ pub proof fn planner_is_told_the_truth(move: Move, vendor: Vendor, promise: Prom
 
   claim if move.stage() is :committed { promise is some(:committed(plan)) and plan == move.plan }
   claim if move.stage() is :aborted { promise is some(:refused(_) | :aborted) }
+
+  // A couple can rely on the decision even before the move is over.
+  claim if move.stage() is :committing { promise is some(:holding(_) | :committed(_)) }
+  claim if move.stage() is :preparing | :aborting { promise is not some(:committed(_)) }
 }
 
 // The coordinator never runs out of things to send before a move is over.

@@ -21,6 +21,7 @@ pub fn run(address: net.Address, folder: Path, vendors: courier.Addresses) {
 
   // Only the courier speaks to a vendor, or says what one replied.
   claim never uses lines.ask except [courier.carry]
+  claim never uses Net.connect except [courier.carry]
   claim never uses State.hear except [courier.run]
 
   with saved_state.Store = database.open_in(folder) {

@@ -209,6 +209,16 @@ pub fn Calendar.receive(edit self, ticket: Ticket, order: Order) -> Reply {
   // Once a move has been refused or has its outcome, no message about it changes anything.
   claim if was is some(:committed(_) | :refused(_) | :aborted) { identical(self, before) }
 
+  // A repeated PREPARE gets the same answer as the first, unless the move was called off meanwhile.
+  claim if order is :prepare(plan) {
+    match @promises.row(ticket) {
+      some(:holding(agreed) | :committed(agreed)) => (result == :yes) == (agreed == plan)
+      some(:refused(refusal)) => result == :no(refusal)
+      some(:aborted) => result == :no(:aborted)
+      none => false
+    }
+  }
+
   // A message touches no other move, and no other wedding.
   claim @promises.differs_only_at(before.promises, ticket)
   claim match (was, order) {
