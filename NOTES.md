@@ -9,7 +9,18 @@
   date with today.
 - **Whose is a folder from before calendars recorded their vendor?** Nothing in it says, so it
   becomes the first vendor's to start on it. Check `--data` when you upgrade. An older build won't
-  open the folder after that.
+  open the folder after that, and nor will it open a coordinator's once this build has.
+- **Should the coordinator notice that a vendor has a different calendar?** It doesn't. A band that's
+  started on an empty folder, or another band at `--band`, confirms any `ABORT`. The move is then
+  `ABORTED` while the real calendar keeps its hold, until a person sends it that `ABORT`. Set
+  `DATA_THERE=1`, and only change vendors when no move is under way. The alternative is an id for
+  each calendar, which the messages would have to carry.
+- **May old moves be forgotten?** SPEC.md has repeated messages change nothing, with no time limit, so
+  moves and a vendor's answers are kept for good, and memory fills in the end. 40 MB holds about
+  85,000 moves. The alternatives are an age limit, or tables on disk.
+- **Should the 30 seconds start only when a vendor is asked?** They start when the move is saved, and
+  a vendor gets eight messages at a time. So in a burst, such as 1,000 moves to a vendor who takes
+  0.3 seconds over each, the last ones abort with the cause `silent` before it has been asked.
 
 ## Rules that must always hold
 1. My wedding is never split: in the end all three vendors move it or none does, whatever crashes.
@@ -25,7 +36,9 @@
 
 ## Other rules
 - The 30 seconds run from when the move is saved, by the coordinator's clock, and go on while the
-  coordinator is down. A yes that it reads later than that doesn't count.
+  coordinator is down. A yes that it reads later than that doesn't count, and setting that clock back
+  puts the deadline off. A vendor that comes back late in that time may miss its last try.
+- A vendor that takes over 30 seconds for every reply is never heard, so its moves can't end.
 - A move whose two dates are the same is a bad request.
 - Two moves that want one date at the same moment may each be refused by a different vendor, and
   then both abort. Two weddings can't swap dates without going through a third.

@@ -25,7 +25,8 @@ Build it with `stet build`. Then, in bash:
 
 SIGTERM stops a server. Restart it on the same folder, and it carries on. Set `DATA_THERE=1` after
 the first run, so that it refuses to start on an empty folder. A server also refuses another's data,
-so the band can't start on the venue's folder.
+so the band can't start on the venue's folder. A server takes nothing new once half of its memory
+limit is used, which `STET_MEMORY` sets, as in `STET_MEMORY=1G`.
 
 ## The protocol
 A request is one line of words, and so is its reply. A name is 1 to 64 of `a-z`, `0-9` and `-`, and
@@ -84,7 +85,8 @@ These assume that the store keeps what it's given.
 - A vendor agrees to a new move exactly when the wedding is on the old date, isn't already moving,
   and the new date is free. It then keeps both dates until the move is committed or aborted, which
   leaves the wedding on the right one. After that, or after a refusal, no message about the move
-  changes the calendar. Nor does a repeated PREPARE.
+  changes the calendar. Nor does a repeated PREPARE, which gets the same answer unless the move has
+  been aborted.
 - A message for another vendor never reaches the calendar. A server listens only once it has checked
   that the calendar's owner is its own vendor. Reading and saving that owner are only tested.
 
@@ -93,8 +95,9 @@ These assume that the store keeps what it's given.
   has counted.
 - It decides to commit exactly when it has counted a yes from all three. A yes counts exactly when
   the move is undecided and its 30 seconds aren't up. Until then, only a refusal aborts it.
-- A message goes out with its own move's ticket and its own vendor's name. A reply counts only if it
-  answers that message, and only for that move and vendor.
+- A message goes out with its own move's ticket and its own vendor's name. A reply is accepted only if
+  it answers that message, and it's counted for just one move and one vendor. Passing it from
+  the one step to the other, through the job queue, is only tested.
 - Each vendor that a move is waiting for has an errand, which is a saved job that carries its
   message (src/progress.stet). One is added with each new order, and it ends only when that order is
   no longer awaited. The proof stops at the job queue: that a job is really put there, kept and
@@ -105,6 +108,8 @@ however messages are lost, repeated, delayed or reordered.
 - A decision to commit finds the wedding on the old date at all three vendors. From then on, each
   has it on the new date or is holding that date, until a later move of it commits. Nothing else
   changes a wedding's date, so a move that aborts changes none.
+- When a move is `COMMITTING`, each vendor has moved or is holding the date. While it's `PREPARING` or
+  `ABORTING`, none has moved.
 - When a move is `COMMITTED`, all three calendars have the wedding on its new date, unless a later
   move of it has been decided to commit. When it's `COMMITTED` or `ABORTED`, no date is held for it.
 
@@ -124,7 +129,8 @@ every save, and so is that no date has two weddings. A change that broke one wou
 - Reading and writing the lines, including what `SHOW` and `STATUS` say, and each vendor's address.
 - That nothing is sent or shown before it's on disk, and that a restart finds it there.
 - That a server refuses another's folder.
-- That a server whose memory is full still ends its moves, within the limits in NOTES.md.
+- That a server whose memory is full still ends its moves, within the limits in NOTES.md. The proofs
+  say what a change does, and not that there's room to save it.
 
 The tests run all four servers on simulated machines, with a crash, a power loss, a bad disk or a
 lost message at each step, and through generated runs of overlapping moves. The scripts in test/ and
