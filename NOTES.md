@@ -1,49 +1,50 @@
 # Notes
 
 ## Open questions
-- **Who may connect?** SPEC.md has no sign-in, so there's none. Anyone who can reach a server can
-  book, hold or move dates there, so listen only on loopback or on a network that you trust.
-- **How does a wedding get onto a calendar, and off it?** SPEC.md doesn't say. Each vendor takes a
-  `BOOK` command, and nothing cancels or corrects a booking.
-- **May a date be in the past?** It may. The servers know nobody's time zone, and don't compare a
-  date with today.
-- **Whose is a folder from before calendars recorded their vendor?** Nothing in it says, so it
-  becomes the first vendor's to start on it. Check `--data` when you upgrade. An older build won't
-  open the folder after that, and nor will it open a coordinator's once this build has.
-- **Should the coordinator notice that a vendor has a different calendar?** It doesn't. A band that's
-  started on an empty folder, or another band at `--band`, confirms any `ABORT`. The move is then
-  `ABORTED` while the real calendar keeps its hold, until a person sends it that `ABORT`. Set
-  `DATA_THERE=1`, and only change vendors when no move is under way. The alternative is an id for
-  each calendar, which the messages would have to carry.
-- **May old moves be forgotten?** SPEC.md has repeated messages change nothing, with no time limit, so
-  moves and a vendor's answers are kept for good, and memory fills in the end. 40 MB holds about
-  85,000 moves. The alternatives are an age limit, or tables on disk.
-- **Should the 30 seconds start only when a vendor is asked?** They start when the move is saved, and
-  a vendor gets eight messages at a time. So in a burst, such as 1,000 moves to a vendor who takes
-  0.3 seconds over each, the last ones abort with the cause `silent` before it has been asked.
+- **What if a reservation and a cancellation of one wedding are both under way?** Usually a vendor
+  agrees to one and refuses the other. But one's messages can be held up until the other is over, and
+  would then bring back a cancelled wedding, or cancel one that has been booked again. The ticket
+  forbids that, and names no cause for it. So the decision to commit either one aborts the other,
+  with the cause `VENDOR:already_moving`, which is what every vendor would say at that moment.
 
 ## Rules that must always hold
-1. My wedding is never split: in the end all three vendors move it or none does, whatever crashes.
+Here and below, a move is any of the planner's `MOVE`, `RESERVE` and `CANCEL`.
+
+1. My wedding is never split: in the end a move reaches all three calendars or none, whatever
+   crashes. One that aborts leaves every wedding as it was.
 2. No vendor gives one date to two weddings, whether it's booked or only held.
-3. A vendor that has agreed keeps both my old date and my new one until it learns the outcome,
-   however long that takes.
+3. A vendor that has agreed keeps both the date that my wedding has there and any new one until it
+   learns the outcome, however long that takes.
 4. A decision is on disk before anyone hears of it, and never changes.
-5. A message that comes twice, or late, changes nothing.
+5. A message that comes twice, or late, changes nothing. So none brings back a cancelled wedding, or
+   cancels one that has been booked again.
 6. Every move ends. Once the servers are up and can reach each other, no hold is left behind.
 7. When the planner is told that a move is over, every vendor's calendar shows it.
-8. A booked wedding stays booked, and its date changes only when a move commits.
+8. A booked wedding stays booked until a cancellation commits. It loses its date only when a `MOVE`
+   or a `CANCEL` of it commits.
 9. A vendor answers only from its own calendar.
+10. A cancellation commits only if some vendor has the wedding booked on the date that I gave.
+11. A cancelled wedding stays cancelled until a new reservation commits.
 
 ## Other rules
+- There's no sign-in. Anyone who can reach a server can book, hold, move or cancel dates there.
+- A date may be in the past. The servers don't compare a date with today.
+- While a vendor awaits the outcome for a cancelled wedding, `BOOK` gets `NO already_moving` and not
+  `NO cancelled`, and `SHOW` leaves out `CANCELLED`. After an abort it's `CANCELLED` again.
+- Cancelling a wedding that's already cancelled, under a new name, aborts with `not_booked`.
 - The 30 seconds run from when the move is saved, by the coordinator's clock, and go on while the
   coordinator is down. A yes that it reads later than that doesn't count, and setting that clock back
   puts the deadline off. A vendor that comes back late in that time may miss its last try.
+- A vendor gets eight messages at a time. So in a burst, such as 1,000 moves to a vendor who takes
+  0.3 seconds over each, the last ones abort with the cause `silent` before it has been asked.
 - A vendor that takes over 30 seconds for every reply is never heard, so its moves can't end.
-- A move whose two dates are the same is a bad request.
+- A `MOVE` whose two dates are the same is a bad request.
 - Two moves that want one date at the same moment may each be refused by a different vendor, and
   then both abort. Two weddings can't swap dates without going through a third.
 - A move stays `ABORTING` until all three vendors have confirmed, even one that never heard of it.
   The others release their holds without waiting for that one.
+- Moves, a vendor's answers and cancelled weddings are kept for good, so memory fills in the end.
+  40 MB holds about 85,000 moves.
 - A server is full at half of its memory limit (`STET_MEMORY`). It then replies `ERR try_again` to
   anything new, and uses the rest to finish the moves that it has accepted or agreed to. Give each at
   least 40 MB.
@@ -57,4 +58,10 @@
   otherwise `ABORT`.
 - A server's folder is its own from its first start. One that's started on another's exits with
   code 2 before it listens, and changes no booking or move.
+- A folder from before calendars recorded their vendor becomes the first vendor's to start on it, so
+  check `--data` when you upgrade. An older build won't open a folder once this one has.
+- The coordinator doesn't notice that a vendor has a different calendar. A band that's started on an
+  empty folder, or another band at `--band`, confirms any `ABORT`. The move is then `ABORTED` while
+  the real calendar keeps its hold, until a person sends it that `ABORT`. Set `DATA_THERE=1`, and
+  only change vendors when no move is under way.
 - A server closes a connection that has been idle for 5 minutes.
