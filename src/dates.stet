@@ -42,7 +42,7 @@ spec fn has_committed(state: State, ticket: Ticket) -> Bool {
 }
 
 // The date that a wedding should have, and the move that gave it that date, if one did.
-pub data Course { wedding: WeddingName, date: Date, moved_by: Ticket? = none }
+pub data Course { wedding: WeddingName, date: Date?, moved_by: Ticket? = none }
 
 // Whether the calendar has the wedding on that date, or will as soon as it hears of that move's
 // commit. No other decision is waiting to change the date.

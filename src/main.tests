@@ -89,6 +89,21 @@ test "a hold outlasts a power failure and a year of silence" {
   })
 }
 
+test "a reservation's hold outlasts a power failure, whether or not the wedding is booked there" {
+  with_band(() => {
+    (is_booked, shown) = each((false, "HOLDING 2027-06-12"), (true, "{unmoved} HOLDING 2027-06-12"))
+    if is_booked { _ = send("before", "BOOK lee 2027-06-12") }
+    expect send("before", "PREPARE_RESERVE band t1 lee 2027-06-12") == "YES"
+
+    power_loss()
+    start([])
+    wait(day * 365, jumps: 10)
+    expect send("after", "SHOW lee") == shown
+    expect send("after", "COMMIT band t1") == "COMMITTED"
+    expect send("after", "SHOW lee") == unmoved
+  })
+}
+
 test "an outcome that can't be saved isn't confirmed, and can be sent again" {
   with_band(() => {
     (request, reply, shown) = each(

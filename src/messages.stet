@@ -29,16 +29,21 @@ pub table is_answer(order: Order, reply: Reply) -> Bool {
 }
 
 pub fn Message.line(self) -> Text {
+  address = "{@vendor.name} {@ticket}"
   match @order {
-    :prepare(plan) => "PREPARE {@vendor.name} {@ticket} {plan.words()}"
-    :commit => "COMMIT {@vendor.name} {@ticket}"
-    :abort => "ABORT {@vendor.name} {@ticket}"
+    :prepare(plan) => match plan.from {
+      none => "PREPARE_RESERVE {address} {plan.wedding} {plan.to}"
+      some(_) => "PREPARE {address} {plan.words()}"
+    }
+    :commit => "COMMIT {address}"
+    :abort => "ABORT {address}"
   }
 }
 
 pub fn Message.parse(words: [Str]) -> Message? {
   order: Order = match words {
     ["PREPARE", _, _, wedding, from, to] => :prepare(try Plan.parse(wedding, from, to))
+    ["PREPARE_RESERVE", _, _, wedding, date] => :prepare(try Plan.parse_reservation(wedding, date))
     ["COMMIT", _, _] => :commit
     ["ABORT", _, _] => :abort
     else => return none

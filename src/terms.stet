@@ -12,8 +12,8 @@ pub type MoveName = Text where is_name(it)
 // can't clash, and a stranger can't guess it.
 pub type Ticket = Text where is_name(it)
 
-// What a move is to do.
-pub data Plan { wedding: WeddingName, from: Date, to: Date } where from != to
+// What a move is to do. A reservation is a move from no date.
+pub data Plan { wedding: WeddingName, from: Date?, to: Date } where from != to
 
 pub fn Plan.parse(wedding: Str, from: Str, to: Str) -> Plan? {
   (old_date, new_date) = (try Date.parse(from), try Date.parse(to))
@@ -21,7 +21,15 @@ pub fn Plan.parse(wedding: Str, from: Str, to: Str) -> Plan? {
   Plan { wedding: try WeddingName.of(wedding), from: old_date, to: new_date }
 }
 
-pub fn Plan.words(self) -> Text { "{@wedding} {@from} {@to}" }
+pub fn Plan.parse_reservation(wedding: Str, date: Str) -> Plan? {
+  Plan { wedding: try WeddingName.of(wedding), from: none, to: try Date.parse(date) }
+}
+
+pub fn Plan.words(self) -> Text { "{@wedding} {word_for(@from)} {word_for(@to)}" }
+
+fn word_for(date: Date?) -> Text {
+  if date is some(day) { "{day}" } else { "none" }
+}
 
 fn is_name(text: Str) -> Bool {
   1 <= text.size <= 64 and text.bytes.all(c => c is 'a'..='z' | '0'..='9' | '-')

@@ -9,7 +9,9 @@ import ../terms { Plan, Ticket, Vendor, WeddingName }
 // A new date that's kept for a wedding while a move is undecided.
 pub data Hold { ticket: Ticket, date: Date }
 
-pub data Booking { date: Date, hold: Hold? = none }
+// What a calendar has of one wedding. A wedding that it doesn't know is `Booking {}`, and has no
+// row.
+pub data Booking { date: Date? = none, hold: Hold? = none }
 
 // What this vendor has done about one move. It's kept for good, so that a message that comes late
 // or twice is recognized.
@@ -19,8 +21,8 @@ data BookingIndexes { date: store.Index<Date> }
 
 BookingIndexes is store.Indexes<WeddingName, Booking> {
   fn add_keys(edit self, _wedding: WeddingName, booking: Booking) {
-    @date.add_unique(booking.date)
-    if booking.hold is some(hold) { @date.add_unique(hold.date) }
+    if booking.date is some(booked) { @date.add_unique(booked) }
+    if booking.hold?.date is some(held) and held != booking.date { @date.add_unique(held) }
   }
 }
 
@@ -46,13 +48,13 @@ pub Calendar is saved_state.Stored {
     proved require kept
 
     dates_are_kept = after.bookings.all_changes(before.bookings, (_, was, now) => {
-      keeps_date_unless_committed(was, now, after)
+      keeps_date_unless_committed(was else Booking {}, now else Booking {}, after)
     })
 
     tx.guard_rule("a wedding stays booked, and only a commit changes its date", dates_are_kept)
 
     commits_are_shown = after.promises.all_changes(before.promises, (_, _, now) => {
-      now is not some(:committed(plan)) or after.booking(plan.wedding)?.date == plan.to
+      now is not some(:committed(plan)) or after.booking(plan.wedding).date == plan.to
     })
 
     tx.guard_rule("a commit puts the wedding on its new date", commits_are_shown)
@@ -78,10 +80,8 @@ fn may_become(was: Promise?, now: Promise?) -> Bool {
   }
 }
 
-fn keeps_date_unless_committed(was: Booking?, now: Booking?, after: Calendar) -> Bool {
-  earlier = was else return true
-  later = now else return false
-  if later.date == earlier.date { return true }
+fn keeps_date_unless_committed(earlier: Booking, later: Booking, after: Calendar) -> Bool {
+  if earlier == Booking {} or later.date == earlier.date { return true }
   hold = earlier.hold else return false
   later.date == hold.date and after.promises.get(hold.ticket) is some(:committed(_))
 }
@@ -106,12 +106,17 @@ spec fn Calendar.gives_each_date_once(self) -> Bool {
   }
 }
 
+// Whether a wedding is where a plan expects to find it.
+pub spec fn Booking.suits(self, plan: Plan) -> Bool {
+  if plan.from is none { @date is none or @date == plan.to } else { @date == plan.from }
+}
+
 // Until a move that it agreed to has an outcome, the wedding has both its old date and its new one.
 spec fn Calendar.keeps_each_promise(self) -> Bool {
   every ticket: Ticket {
     if @promises.row(ticket) is some(:holding(plan)) {
       @bookings.row(plan.wedding) is some(booking)
-        and booking.date == plan.from
+        and booking.suits(plan)
         and booking.hold is some(hold)
         and hold.ticket == ticket
         and hold.date == plan.to
@@ -144,7 +149,15 @@ pub fn Calendar.adopt(edit self, vendor: Vendor) -> Vendor {
 
 // ## Bookings
 
-pub fn Calendar.booking(self, wedding: WeddingName) -> Booking? { @bookings.get(wedding) }
+pub fn Calendar.booking(self, wedding: WeddingName) -> Booking {
+  claim result == (@bookings.row(wedding) else Booking {})
+
+  @bookings.get(wedding) else Booking {}
+}
+
+fn Calendar.set_booking(edit self, wedding: WeddingName, booking: Booking) {
+  if booking == Booking {} { @bookings.remove(wedding) } else { @bookings.put(wedding, booking) }
+}
 
 // Returns why this date can't be given out, or none if it's free.
 fn Calendar.clash_on(self, date: Date) -> Refusal? {
@@ -157,16 +170,17 @@ fn Calendar.clash_on(self, date: Date) -> Refusal? {
 // Puts a wedding on the calendar, or returns why it can't. A repeat changes nothing.
 pub fn Calendar.book(edit self, wedding: WeddingName, date: Date) -> Refusal? {
   spec before = old self
+  spec was = before.booking(wedding)
 
   // A new wedding gets the date exactly when it's free.
-  claim if before.bookings.row(wedding) is none {
+  claim if was == Booking {} {
     (result is none) == before.is_free(date)
-      and if result is none { @bookings.row(wedding) == Booking { date } }
+      and if result is none { @booking(wedding) == Booking { date } }
   }
 
-  // A wedding that's already booked stays as it is, and is confirmed only for its own date.
-  claim if before.bookings.row(wedding) is some(booking) {
-    identical(self, before) and (result is none) == (booking.date == date)
+  // Any other stays as it is, and is confirmed only for a date that it's booked on.
+  claim if was != Booking {} {
+    identical(self, before) and (result is none) == (was.date == date)
   }
 
   // A refusal changes nothing, and a booking touches no other wedding and no move.
@@ -174,12 +188,12 @@ pub fn Calendar.book(edit self, wedding: WeddingName, date: Date) -> Refusal? {
   claim @bookings.differs_only_at(before.bookings, wedding)
   claim identical(self, Calendar { ..before, bookings: @bookings })
 
-  if @bookings.get(wedding) is some(booking) {
-    return if booking.date == date { none } else { :booked_on_other_date }
-  }
-
+  booking = @booking(wedding)
+  if booking.date == date { return none }
+  if booking.date is not none { return :booked_on_other_date }
+  if booking.hold is not none { return :already_moving }
   if @clash_on(date) is some(refusal) { return refusal }
-  @bookings.insert(wedding, Booking { date })
+  @set_booking(wedding, Booking { date })
   none
 }
 
@@ -193,16 +207,27 @@ pub fn Calendar.receive(edit self, ticket: Ticket, order: Order) -> Reply {
   // moving, and can have the new date.
   claim if was is none and order is :prepare(plan) {
     (result == :yes)
-      == (before.bookings.row(plan.wedding) == Booking { date: plan.from }
-        and before.is_free(plan.to))
+      == (before.booking(plan.wedding).hold is none
+        and before.booking(plan.wedding).suits(plan)
+        and (before.booking(plan.wedding).date == plan.to or before.is_free(plan.to)))
+  }
+
+  // Agreeing adds a hold and nothing else, and refusing changes no wedding.
+  claim if was is none and order is :prepare(plan) {
+    if result is :no(_) {
+      identical(@bookings, before.bookings)
+    } else {
+      @booking(plan.wedding)
+        == Booking { ..before.booking(plan.wedding), hold: Hold { ticket, date: plan.to } }
+    }
   }
 
   // An outcome leaves the wedding on the right date, with no hold.
   claim if was is some(:holding(plan)) {
     match order {
       :prepare(_) => identical(self, before)
-      :commit => @bookings.row(plan.wedding) == Booking { date: plan.to }
-      :abort => @bookings.row(plan.wedding) == Booking { date: plan.from }
+      :commit => @booking(plan.wedding) == Booking { date: plan.to }
+      :abort => @booking(plan.wedding) == Booking { ..before.booking(plan.wedding), hold: none }
     }
   }
 
@@ -235,10 +260,13 @@ pub fn Calendar.receive(edit self, ticket: Ticket, order: Order) -> Reply {
 }
 
 fn Calendar.reason_to_refuse(self, plan: Plan) -> Refusal? {
-  booking = @bookings.get(plan.wedding) else return :unknown_wedding
+  booking = @booking(plan.wedding)
   if booking.hold is not none { return :already_moving }
-  if booking.date != plan.from { return :booked_on_other_date }
-  @clash_on(plan.to)
+  if booking.date == plan.from { return @clash_on(plan.to) }
+  if booking.date is none { return :unknown_wedding }
+
+  // A reservation may complete a half booking.
+  if plan.from is none and booking.date == plan.to { none } else { :booked_on_other_date }
 }
 
 fn Calendar.prepare(edit self, ticket: Ticket, plan: Plan) -> Reply {
@@ -255,7 +283,8 @@ fn Calendar.prepare(edit self, ticket: Ticket, plan: Plan) -> Reply {
     return :no(refusal)
   }
 
-  @bookings.put(plan.wedding, Booking { date: plan.from, hold: Hold { ticket, date: plan.to } })
+  booking = @booking(plan.wedding)
+  @set_booking(plan.wedding, Booking { ..booking, hold: Hold { ticket, date: plan.to } })
   @promises.insert(ticket, :holding(plan))
   :yes
 }
@@ -263,7 +292,7 @@ fn Calendar.prepare(edit self, ticket: Ticket, plan: Plan) -> Reply {
 fn Calendar.commit(edit self, ticket: Ticket) -> Reply {
   match @promises.get(ticket) {
     some(:holding(plan)) => {
-      @bookings.put(plan.wedding, Booking { date: plan.to })
+      @set_booking(plan.wedding, Booking { date: plan.to })
       @promises.put(ticket, :committed(plan))
       :committed
     }
@@ -275,7 +304,7 @@ fn Calendar.commit(edit self, ticket: Ticket) -> Reply {
 fn Calendar.abort(edit self, ticket: Ticket) -> Reply {
   match @promises.get(ticket) {
     some(:holding(plan)) => {
-      @bookings.put(plan.wedding, Booking { date: plan.from })
+      @set_booking(plan.wedding, Booking { ..@booking(plan.wedding), hold: none })
       @promises.put(ticket, :aborted)
     }
 

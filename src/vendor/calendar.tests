@@ -40,7 +40,7 @@ test "a wedding has to be booked on the old date, with no other move under way" 
 
   // Calling off the refused move leaves the other's hold alone.
   expect calendar.receive("d", :abort) == :aborted
-  expect calendar.booking("lee")?.hold == Hold { ticket: "c", date: june(9) }
+  expect calendar.booking("lee").hold == Hold { ticket: "c", date: june(9) }
 }
 
 test "a refusal stands after the date has become free" {
@@ -84,11 +84,15 @@ test "a message that contradicts an earlier one is a conflict" {
   expect calendar.booking("kim") == Booking { date: june(2) }
 }
 
-// Returns whether the rules allow this edit, starting from a calendar that holds a date for move a.
+// Returns whether the rules allow this edit, starting from a calendar that has agreed to move a.
 fn is_allowed(make_edit: fn(edit Calendar)) -> Bool {
+  is_allowed_after(prepare("lee", 1, 9), make_edit)
+}
+
+fn is_allowed_after(agreed: Order, make_edit: fn(edit Calendar)) -> Bool {
   var before = two_weddings()
   expect before.adopt(:band) == :band
-  expect before.receive("a", prepare("lee", 1, 9)) == :yes
+  expect before.receive("a", agreed) == :yes
   expect before.receive("b", :abort) == :aborted
 
   var after = copy before, tx = saved_state.fake_tx("", Moment.epoch())
@@ -141,4 +145,49 @@ test "booking a wedding again leaves its hold alone, and doesn't move it to the 
 test "a calendar can't be given to another vendor, or to nobody" {
   owner = each(some(Vendor.venue), none)
   expect not is_allowed(calendar => { calendar.owner = owner })
+}
+
+// ## Reservations
+
+fn reserve(wedding: WeddingName, day: Int) -> Order {
+  :prepare(Plan { wedding, from: none, to: june(day) })
+}
+
+test "a reservation holds a free date, and its abort leaves no trace of the wedding" {
+  var calendar = two_weddings()
+  expect calendar.receive("a", reserve("roy", 1)) == :no(:date_booked)
+  expect calendar.receive("b", reserve("roy", 9)) == :yes
+  expect calendar.receive("c", reserve("ito", 9)) == :no(:date_held)
+  expect calendar.book("ito", june(9)) == :date_held
+
+  expect calendar.receive("b", :abort) == :aborted
+  expect not calendar.bookings.has("roy")
+  expect calendar.book("ito", june(9)) is none
+}
+
+test "a vendor that has the wedding on a reservation's date keeps it whatever the outcome" {
+  var calendar = two_weddings()
+  expect calendar.receive("a", reserve("lee", 9)) == :no(:booked_on_other_date)
+  expect calendar.receive("b", reserve("lee", 1)) == :yes
+  expect calendar.book("lee", june(1)) is none
+  expect calendar.book("roy", june(1)) == :date_booked
+
+  _ = calendar.receive("b", each(Order.commit, :abort))
+  expect calendar.booking("lee") == Booking { date: june(1) }
+  expect calendar.book("roy", june(1)) == :date_booked
+}
+
+test "a wedding that's only being reserved can't be booked, moved or reserved again" {
+  var calendar = two_weddings()
+  expect calendar.receive("a", reserve("roy", 9)) == :yes
+  expect calendar.book("roy", june(each(1, 8, 9))) == :already_moving
+  expect calendar.receive("b", each(prepare("roy", 9, 8), reserve("roy", 9), reserve("roy", 1)))
+    == :no(:already_moving)
+}
+
+test "a held date becomes a booking only by a commit" {
+  expect is_allowed_after(reserve("roy", 9), calendar => { _ = calendar.receive("a", :commit) })
+  expect not is_allowed_after(reserve("roy", 9), calendar => {
+    calendar.bookings.put("roy", Booking { date: june(9) })
+  })
 }

@@ -54,9 +54,11 @@ fn book(wedding: WeddingName, date: Date) -> Text {
 
 // This leaves out the hold's ticket, since whoever has that can commit or abort the move here.
 fn show(wedding: WeddingName) -> Text {
-  booking = database.state().booking(wedding) else return "ERR unknown_wedding"
-  hold = booking.hold else return "BOOKED {booking.date}"
-  "BOOKED {booking.date} HOLDING {hold.date}"
+  booking = database.state().booking(wedding)
+  var parts = List<Text>()
+  if booking.date is some(date) { parts.push("BOOKED {date}") }
+  if booking.hold is some(hold) { parts.push("HOLDING {hold.date}") }
+  if parts.is_empty() { "ERR unknown_wedding" } else { parts.join(" ") }
 }
 
 fn receive(vendor: Vendor, message: Message) -> Text {
