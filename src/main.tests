@@ -405,6 +405,39 @@ test "a lone vendor that agreed is released at the deadline, even across a resta
   })
 }
 
+// ## Reserving and cancelling
+
+const unknown = "ERR unknown_wedding"
+
+fn thrice(shown: Text) -> List<Text> { [shown, shown, shown] }
+
+// Sends the planner's request, and returns its final status.
+fn outcome_of(request: Str) -> Text {
+  _ = ask_coordinator(request)
+  ending(request.words().get(1) else panic("a request has a name"))
+}
+
+test "a reservation books a wedding with all three, and completes a half booking" {
+  with_everyone(() => {
+    for vendor in Vendor.all.first_items(each(0..=3)) { _ = ask(vendor, "BOOK kim 2027-07-03") }
+    expect outcome_of("RESERVE r1 kim 2027-07-03") == "COMMITTED kim none 2027-07-03"
+    expect calendars("kim") == thrice("BOOKED 2027-07-03")
+    expect ask_coordinator("RESERVE r1 kim 2027-07-03") == "COMMITTED kim none 2027-07-03"
+    expect ask_coordinator("MOVE r1 kim 2027-06-26 2027-07-03") == "ERR name_in_use"
+  })
+}
+
+test "a reservation that one vendor refuses leaves the other two as they were" {
+  with_everyone(() => {
+    _ = ask(:venue, "BOOK kim 2027-07-03")
+    _ = ask(:band, "BOOK gig 2027-07-03")
+    expect outcome_of("RESERVE r1 kim 2027-07-03")
+      == "ABORTED kim none 2027-07-03 cause=band:date_booked"
+    expect calendars("kim") == ["BOOKED 2027-07-03", unknown, unknown]
+    expect ask(:caterer, "BOOK roy 2027-07-03") == "BOOKED 2027-07-03"
+  })
+}
+
 // ## Crashes and races
 
 test "a vendor that agreed and was cut off for a month still learns the outcome" {

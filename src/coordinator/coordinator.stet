@@ -54,6 +54,8 @@ fn respond(words: [Str]) -> Text? {
   match words {
     ["MOVE", name, wedding, from, to] =>
       begin(try MoveName.of(name), try Plan.parse(wedding, from, to))
+    ["RESERVE", name, wedding, date] =>
+      begin(try MoveName.of(name), try Plan.parse_reservation(wedding, date))
     ["STATUS", name] => status(try MoveName.of(name))
     else => none
   }
