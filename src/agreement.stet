@@ -36,7 +36,7 @@ pub spec fn may_have_ordered(move: Move, order: Order) -> Bool {
 // Whether this reply can be on its way, however long ago it was sent.
 pub spec fn may_have_replied(promise: Promise?, reply: Reply) -> Bool {
   match reply {
-    :yes => promise is some(:holding(_) | :committed(_) | :aborted)
+    :yes | :yes_not_booked => promise is some(:holding(_) | :committed(_) | :aborted)
     :committed => promise is some(:committed(_))
     :aborted => promise is some(:refused(_) | :aborted)
     :no(_) | :conflict => true

@@ -104,6 +104,28 @@ test "a reservation's hold outlasts a power failure, whether or not the wedding 
   })
 }
 
+test "a cancellation outlasts a power failure, both before and after its commit" {
+  with_band(() => {
+    (is_booked, answer, shown) =
+      each((true, "YES", "{unmoved} CANCELLING"), (false, "YES not_booked", "CANCELLING"))
+
+    if is_booked { _ = send("before", "BOOK lee 2027-06-12") }
+    expect send("before", "PREPARE_CANCEL band t1 lee 2027-06-12") == answer
+
+    power_loss()
+    start([])
+    wait(day * 365, jumps: 10)
+    expect send("during", "SHOW lee") == shown
+    expect send("during", "COMMIT band t1") == "COMMITTED"
+
+    power_loss()
+    start([])
+    expect send("after", "PREPARE_CANCEL band t1 lee 2027-06-12") == answer
+    expect send("after", "BOOK lee 2027-06-12") == "NO cancelled"
+    expect send("after", "SHOW lee") == "CANCELLED"
+  })
+}
+
 test "an outcome that can't be saved isn't confirmed, and can be sent again" {
   with_band(() => {
     (request, reply, shown) = each(

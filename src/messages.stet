@@ -13,27 +13,31 @@ pub type Refusal =
   | booked_on_other_date  // The vendor has this wedding on a different date than the sender thinks.
   | already_moving        // Another move of this wedding is under way.
   | aborted               // This move has already been called off.
+  | cancelled             // The wedding has been cancelled, and only a reservation books it again.
 
 pub type Reply =
   | yes
+  | yes_not_booked  // It agrees to a cancellation, but doesn't have the wedding on that date.
   | no(Refusal)
   | committed
   | aborted
   | conflict  // The message contradicts what the vendor knows of the move, and changed nothing.
 
-pub table is_answer(order: Order, reply: Reply) -> Bool {
-  :prepare(_) | :yes or :no(_) => true
-  :commit     | :committed     => true
-  :abort      | :aborted       => true
-  _           | _              => false
+pub fn is_answer(order: Order, reply: Reply) -> Bool {
+  match (order, reply) {
+    (:prepare(_), :yes | :no(_)) | (:commit, :committed) | (:abort, :aborted) => true
+    (:prepare(plan), :yes_not_booked) => plan.is_cancellation()
+    else => false
+  }
 }
 
 pub fn Message.line(self) -> Text {
   address = "{@vendor.name} {@ticket}"
   match @order {
-    :prepare(plan) => match plan.from {
-      none => "PREPARE_RESERVE {address} {plan.wedding} {plan.to}"
-      some(_) => "PREPARE {address} {plan.words()}"
+    :prepare(plan) => match (plan.from, plan.to) {
+      (none, some(date)) => "PREPARE_RESERVE {address} {plan.wedding} {date}"
+      (some(date), none) => "PREPARE_CANCEL {address} {plan.wedding} {date}"
+      else => "PREPARE {address} {plan.words()}"
     }
     :commit => "COMMIT {address}"
     :abort => "ABORT {address}"
@@ -44,6 +48,7 @@ pub fn Message.parse(words: [Str]) -> Message? {
   order: Order = match words {
     ["PREPARE", _, _, wedding, from, to] => :prepare(try Plan.parse(wedding, from, to))
     ["PREPARE_RESERVE", _, _, wedding, date] => :prepare(try Plan.parse_reservation(wedding, date))
+    ["PREPARE_CANCEL", _, _, wedding, date] => :prepare(try Plan.parse_cancellation(wedding, date))
     ["COMMIT", _, _] => :commit
     ["ABORT", _, _] => :abort
     else => return none
@@ -55,6 +60,7 @@ pub fn Message.parse(words: [Str]) -> Message? {
 pub fn Reply.line(self) -> Text {
   match self {
     :yes => "YES"
+    :yes_not_booked => "YES not_booked"
     :no(refusal) => "NO {refusal.name}"
     :committed => "COMMITTED"
     :aborted => "ABORTED"
@@ -65,6 +71,7 @@ pub fn Reply.line(self) -> Text {
 pub fn Reply.parse(words: [Str]) -> Reply? {
   match words {
     ["YES"] => :yes
+    ["YES", "not_booked"] => :yes_not_booked
     ["NO", refusal] => :no(try Refusal.from_name(refusal))
     ["COMMITTED"] => :committed
     ["ABORTED"] => :aborted

@@ -12,8 +12,8 @@ pub type MoveName = Text where is_name(it)
 // can't clash, and a stranger can't guess it.
 pub type Ticket = Text where is_name(it)
 
-// What a move is to do. A reservation is a move from no date.
-pub data Plan { wedding: WeddingName, from: Date?, to: Date } where from != to
+// What a move is to do. A reservation is a move from no date, and a cancellation is one to no date.
+pub data Plan { wedding: WeddingName, from: Date?, to: Date? } where from != to
 
 pub fn Plan.parse(wedding: Str, from: Str, to: Str) -> Plan? {
   (old_date, new_date) = (try Date.parse(from), try Date.parse(to))
@@ -24,6 +24,13 @@ pub fn Plan.parse(wedding: Str, from: Str, to: Str) -> Plan? {
 pub fn Plan.parse_reservation(wedding: Str, date: Str) -> Plan? {
   Plan { wedding: try WeddingName.of(wedding), from: none, to: try Date.parse(date) }
 }
+
+pub fn Plan.parse_cancellation(wedding: Str, date: Str) -> Plan? {
+  Plan { wedding: try WeddingName.of(wedding), from: try Date.parse(date), to: none }
+}
+
+pub fn Plan.is_reservation(self) -> Bool { @from is none }
+pub fn Plan.is_cancellation(self) -> Bool { @to is none }
 
 pub fn Plan.words(self) -> Text { "{@wedding} {word_for(@from)} {word_for(@to)}" }
 

@@ -6,12 +6,21 @@ import server/store
 import ../messages { Order, Refusal, Reply }
 import ../terms { Plan, Ticket, Vendor, WeddingName }
 
-// A new date that's kept for a wedding while a move is undecided.
-pub data Hold { ticket: Ticket, date: Date }
+// An undecided move that the vendor has agreed to, and the new date that's kept for the wedding
+// meanwhile. A cancellation has none.
+pub data Hold { ticket: Ticket, date: Date? }
 
-// What a calendar has of one wedding. A wedding that it doesn't know is `Booking {}`, and has no
-// row.
-pub data Booking { date: Date? = none, hold: Hold? = none }
+// What a calendar has of one wedding. One that it doesn't know is `Booking {}`, and has no row. One
+// that's cancelled keeps its row, so that a late BOOK can't bring it back.
+pub data Booking { date: Date? = none, hold: Hold? = none, is_cancelled: Bool = false }
+  where date is none or not is_cancelled
+
+// What a commit leaves, given the date that was held for it.
+fn Booking.committed_to(date: Date?) -> Booking {
+  claim result.date == date and result.hold is none and result.is_cancelled == (date is none)
+
+  Booking { date, is_cancelled: date is none }
+}
 
 // What this vendor has done about one move. It's kept for good, so that a message that comes late
 // or twice is recognized.
@@ -31,6 +40,9 @@ pub type Calendar {
   pub readonly bookings: store.Table<WeddingName, Booking, store.InMemory, BookingIndexes> =
     store.Table(),
   pub readonly promises: store.Table<Ticket, Promise> = store.Table(),
+
+  // The cancellations that it answered `yes_not_booked`, so that a repeat gets the same answer.
+  pub readonly not_booked: store.Table<Ticket, WeddingName> = store.Table(),
 }
 
 pub Calendar is store.Tables
@@ -51,13 +63,14 @@ pub Calendar is saved_state.Stored {
       keeps_date_unless_committed(was else Booking {}, now else Booking {}, after)
     })
 
-    tx.guard_rule("a wedding stays booked, and only a commit changes its date", dates_are_kept)
+    tx.guard_rule("only a commit moves, cancels or brings back a wedding", dates_are_kept)
 
     commits_are_shown = after.promises.all_changes(before.promises, (_, _, now) => {
-      now is not some(:committed(plan)) or after.booking(plan.wedding).date == plan.to
+      now is not some(:committed(plan))
+        or after.booking(plan.wedding) == Booking.committed_to(plan.to)
     })
 
-    tx.guard_rule("a commit puts the wedding on its new date", commits_are_shown)
+    tx.guard_rule("a commit puts the wedding on its new date, or cancels it", commits_are_shown)
 
     if not tx.skips_proof {
       proved require commits_are_shown
@@ -81,9 +94,13 @@ fn may_become(was: Promise?, now: Promise?) -> Bool {
 }
 
 fn keeps_date_unless_committed(earlier: Booking, later: Booking, after: Calendar) -> Bool {
-  if earlier == Booking {} or later.date == earlier.date { return true }
+  if later.is_cancelled == earlier.is_cancelled {
+    if later.date == earlier.date or earlier == Booking {} { return true }
+  }
+
   hold = earlier.hold else return false
-  later.date == hold.date and after.promises.get(hold.ticket) is some(:committed(_))
+  later == Booking.committed_to(hold.date)
+    and after.promises.get(hold.ticket) is some(:committed(_))
 }
 
 pub spec fn Calendar.is_valid(self) -> Bool {
@@ -108,7 +125,11 @@ spec fn Calendar.gives_each_date_once(self) -> Bool {
 
 // Whether a wedding is where a plan expects to find it.
 pub spec fn Booking.suits(self, plan: Plan) -> Bool {
-  if plan.from is none { @date is none or @date == plan.to } else { @date == plan.from }
+  match (plan.from, plan.to) {
+    (some(from), some(_)) => @date == from
+    (none, _) => @date is none or @date == plan.to
+    (_, none) => true
+  }
 }
 
 // Until a move that it agreed to has an outcome, the wedding has both its old date and its new one.
@@ -192,6 +213,7 @@ pub fn Calendar.book(edit self, wedding: WeddingName, date: Date) -> Refusal? {
   if booking.date == date { return none }
   if booking.date is not none { return :booked_on_other_date }
   if booking.hold is not none { return :already_moving }
+  if booking.is_cancelled { return :cancelled }
   if @clash_on(date) is some(refusal) { return refusal }
   @set_booking(wedding, Booking { date })
   none
@@ -206,10 +228,12 @@ pub fn Calendar.receive(edit self, ticket: Ticket, order: Order) -> Reply {
   // A new move is agreed to exactly when the wedding is where the sender thinks, isn't already
   // moving, and can have the new date.
   claim if was is none and order is :prepare(plan) {
-    (result == :yes)
+    (result is :yes | :yes_not_booked)
       == (before.booking(plan.wedding).hold is none
         and before.booking(plan.wedding).suits(plan)
-        and (before.booking(plan.wedding).date == plan.to or before.is_free(plan.to)))
+        and if plan.to is some(date) {
+          before.booking(plan.wedding).date == date or before.is_free(date)
+        })
   }
 
   // Agreeing adds a hold and nothing else, and refusing changes no wedding.
@@ -226,7 +250,7 @@ pub fn Calendar.receive(edit self, ticket: Ticket, order: Order) -> Reply {
   claim if was is some(:holding(plan)) {
     match order {
       :prepare(_) => identical(self, before)
-      :commit => @booking(plan.wedding) == Booking { date: plan.to }
+      :commit => @booking(plan.wedding) == Booking { date: plan.to, is_cancelled: plan.to is none }
       :abort => @booking(plan.wedding) == Booking { ..before.booking(plan.wedding), hold: none }
     }
   }
@@ -237,7 +261,8 @@ pub fn Calendar.receive(edit self, ticket: Ticket, order: Order) -> Reply {
   // A repeated PREPARE gets the same answer as the first, unless the move was called off meanwhile.
   claim if order is :prepare(plan) {
     match @promises.row(ticket) {
-      some(:holding(agreed) | :committed(agreed)) => (result == :yes) == (agreed == plan)
+      some(:holding(agreed) | :committed(agreed)) => result
+        == if agreed == plan { @yes_to(ticket) } else { :conflict }
       some(:refused(refusal)) => result == :no(refusal)
       some(:aborted) => result == :no(:aborted)
       none => false
@@ -262,17 +287,29 @@ pub fn Calendar.receive(edit self, ticket: Ticket, order: Order) -> Reply {
 fn Calendar.reason_to_refuse(self, plan: Plan) -> Refusal? {
   booking = @booking(plan.wedding)
   if booking.hold is not none { return :already_moving }
-  if booking.date == plan.from { return @clash_on(plan.to) }
-  if booking.date is none { return :unknown_wedding }
+  wanted = plan.to else return none  // A cancellation suits any calendar.
+  if booking.date == plan.from { return @clash_on(wanted) }
+  if booking.date is none {
+    return if booking.is_cancelled { :cancelled } else { :unknown_wedding }
+  }
 
   // A reservation may complete a half booking.
-  if plan.from is none and booking.date == plan.to { none } else { :booked_on_other_date }
+  if plan.is_reservation() and booking.date == wanted { none } else { :booked_on_other_date }
+}
+
+// Returns the answer to a move that this vendor has agreed to.
+pub fn Calendar.yes_to(self, ticket: Ticket) -> Reply {
+  if @not_booked.has(ticket) { :yes_not_booked } else { :yes }
 }
 
 fn Calendar.prepare(edit self, ticket: Ticket, plan: Plan) -> Reply {
   if @promises.get(ticket) is some(promise) {
     return match promise {
-      :holding(agreed) | :committed(agreed) => if agreed == plan { :yes } else { :conflict }
+      :holding(agreed) | :committed(agreed) => if agreed == plan {
+        @yes_to(ticket)
+      } else {
+        :conflict
+      }
       :refused(refusal) => :no(refusal)
       :aborted => :no(:aborted)
     }
@@ -286,13 +323,14 @@ fn Calendar.prepare(edit self, ticket: Ticket, plan: Plan) -> Reply {
   booking = @booking(plan.wedding)
   @set_booking(plan.wedding, Booking { ..booking, hold: Hold { ticket, date: plan.to } })
   @promises.insert(ticket, :holding(plan))
-  :yes
+  if plan.is_cancellation() and booking.date != plan.from { @not_booked.put(ticket, plan.wedding) }
+  @yes_to(ticket)
 }
 
 fn Calendar.commit(edit self, ticket: Ticket) -> Reply {
   match @promises.get(ticket) {
     some(:holding(plan)) => {
-      @set_booking(plan.wedding, Booking { date: plan.to })
+      @set_booking(plan.wedding, Booking.committed_to(plan.to))
       @promises.put(ticket, :committed(plan))
       :committed
     }

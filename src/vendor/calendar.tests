@@ -191,3 +191,96 @@ test "a held date becomes a booking only by a commit" {
     calendar.bookings.put("roy", Booking { date: june(9) })
   })
 }
+
+// ## Cancellations
+
+const cancelled = Booking { is_cancelled: true }
+
+fn cancel(wedding: WeddingName, day: Int) -> Order {
+  :prepare(Plan { wedding, from: june(day), to: none })
+}
+
+// Lee was booked on the 1st, and has been cancelled under ticket c.
+fn with_lee_cancelled() -> Calendar {
+  var calendar = two_weddings()
+  expect calendar.receive("c", cancel("lee", 1)) == :yes
+  expect calendar.receive("c", :commit) == :committed
+  calendar
+}
+
+test "a cancellation is agreed to wherever the wedding is, and a repeat gets the same answer" {
+  (wedding, day, answer) = each(
+    (WeddingName("lee"), 1, Reply.yes),
+    (WeddingName("lee"), 2, Reply.yes_not_booked),
+    (WeddingName("roy"), 1, Reply.yes_not_booked),
+  )
+
+  var calendar = two_weddings()
+  for _ in 0..2 { expect calendar.receive("c", cancel(wedding, day)) == answer }
+  expect calendar.receive("c", :commit) == :committed
+  expect calendar.receive("c", cancel(wedding, day)) == answer
+  expect calendar.booking(wedding) == cancelled
+  expect calendar.booking("kim") == Booking { date: june(2) }
+}
+
+test "a wedding keeps its date until its cancellation commits" {
+  var calendar = two_weddings()
+  _ = calendar.receive("c", cancel("lee", each(1, 9)))
+  expect calendar.book("lee", june(1)) is none
+  expect calendar.book("lee", june(9)) == :booked_on_other_date
+  expect calendar.book("roy", june(1)) == :date_booked
+
+  _ = calendar.receive("c", :commit)
+  expect calendar.book("roy", june(1)) is none
+}
+
+test "an abort leaves a wedding as it was, whether that's booked, unknown or cancelled" {
+  wedding: WeddingName = each("kim", "roy", "lee")
+  var calendar = with_lee_cancelled()
+  was = calendar.bookings.get(wedding)
+  _ = calendar.receive("a", each(cancel(wedding, 2), cancel(wedding, 9), reserve(wedding, 9)))
+  expect calendar.receive("a", :abort) == :aborted
+  expect calendar.bookings.get(wedding) == was
+}
+
+test "while any move of a wedding awaits its outcome, every other is refused as already moving" {
+  orders = [prepare("lee", 1, 9), reserve("lee", 1), cancel("lee", 1), cancel("lee", 8)]
+  var calendar = two_weddings()
+  _ = calendar.receive("a", each(orders))
+  for i, order in orders[..] + [prepare("lee", 3, 2), reserve("lee", 2)] {
+    expect calendar.receive("b{i}", order) == :no(:already_moving)
+  }
+}
+
+test "only a new reservation books a cancelled wedding again" {
+  var calendar = with_lee_cancelled()
+  expect calendar.book("lee", june(each(1, 2, 9))) == :cancelled
+  expect calendar.receive("a", prepare("lee", 1, 9)) == :no(:cancelled)
+  expect calendar.receive("b", reserve("lee", 9)) == :yes
+  expect calendar.book("lee", june(9)) == :already_moving
+  expect calendar.receive("b", :commit) == :committed
+  expect calendar.booking("lee") == Booking { date: june(9) }
+}
+
+test "old messages neither cancel a wedding that's booked again, nor bring back a cancelled one" {
+  var calendar = with_lee_cancelled()
+  for order in [reserve("lee", 1), :commit] { _ = calendar.receive("r", order) }
+  for order in [cancel("lee", 1), :commit, :abort] { _ = calendar.receive("c", order) }
+  expect calendar.booking("lee") == Booking { date: june(1) }
+
+  for order in [cancel("lee", 1), :commit] { _ = calendar.receive("d", order) }
+  for order in [reserve("lee", 1), :commit, :abort] { _ = calendar.receive("r", order) }
+  expect calendar.booking("lee") == cancelled
+}
+
+test "a wedding can't be cancelled, or stop being so, except by a commit" {
+  expect is_allowed_after(cancel("lee", 1), calendar => { _ = calendar.receive("a", :commit) })
+  wedding: WeddingName = each("lee", "kim", "roy")
+  expect not is_allowed_after(cancel("lee", 1), it => it.bookings.put(wedding, cancelled))
+
+  before = with_lee_cancelled()
+  var after = copy before, tx = saved_state.fake_tx("", Moment.epoch())
+  after.set_booking("lee", each(Booking {}, Booking { date: june(1) }))
+  saved_state.run_rules(before, after, edit tx)
+  expect tx.broken_rule is not none
+}

@@ -57,7 +57,12 @@ fn show(wedding: WeddingName) -> Text {
   booking = database.state().booking(wedding)
   var parts = List<Text>()
   if booking.date is some(date) { parts.push("BOOKED {date}") }
-  if booking.hold is some(hold) { parts.push("HOLDING {hold.date}") }
+  if booking.hold is some(hold) {
+    parts.push(if hold.date is some(date) { "HOLDING {date}" } else { "CANCELLING" })
+  } else if booking.is_cancelled {
+    parts.push("CANCELLED")
+  }
+
   if parts.is_empty() { "ERR unknown_wedding" } else { parts.join(" ") }
 }
 
