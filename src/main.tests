@@ -460,6 +460,38 @@ test "a reservation that one vendor refuses leaves the other two as they were" {
   })
 }
 
+test "a cancellation clears a half booking, and frees whichever date each vendor had" {
+  with_everyone(() => {
+    _ = ask(:venue, "BOOK kim 2027-07-03")
+    _ = ask(:caterer, "BOOK kim 2027-07-10")
+    date = each("2027-07-03", "2027-07-10")
+    expect outcome_of("CANCEL c1 kim {date}") == "COMMITTED kim {date} none"
+    expect calendars("kim") == thrice("CANCELLED")
+    expect ask(:venue, "BOOK roy 2027-07-03") == "BOOKED 2027-07-03"
+    expect ask(:caterer, "BOOK roy 2027-07-10") == "BOOKED 2027-07-10"
+
+    expect outcome_of("CANCEL c2 kim {date}") == "ABORTED kim {date} none cause=not_booked"
+    expect calendars("kim") == thrice("CANCELLED")
+  })
+}
+
+test "a cancelled wedding shows only what's awaited, and is cancelled again if that aborts" {
+  with_everyone(() => {
+    _ = outcome_of("CANCEL c1 lee 2027-06-12")
+    (verb, shown) = each(("RESERVE", "HOLDING 2027-06-12"), ("CANCEL", "CANCELLING"))
+    partition([host("band")])
+    _ = ask_coordinator("{verb} m1 lee 2027-06-12")
+    wait(1s)
+    expect calendars("lee") == [shown, shown, "CANCELLED"]
+    expect ask(:venue, "BOOK lee 2027-06-12") == "NO already_moving"
+
+    wait(30s)
+    heal_network()
+    expect ending("m1").ends_with(" cause=band:silent")
+    expect calendars("lee") == thrice("CANCELLED")
+  })
+}
+
 // ## Crashes and races
 
 test "a vendor that agreed and was cut off for a month still learns the outcome" {

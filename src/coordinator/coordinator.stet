@@ -56,6 +56,8 @@ fn respond(words: [Str]) -> Text? {
       begin(try MoveName.of(name), try Plan.parse(wedding, from, to))
     ["RESERVE", name, wedding, date] =>
       begin(try MoveName.of(name), try Plan.parse_reservation(wedding, date))
+    ["CANCEL", name, wedding, date] =>
+      begin(try MoveName.of(name), try Plan.parse_cancellation(wedding, date))
     ["STATUS", name] => status(try MoveName.of(name))
     else => none
   }

@@ -1,4 +1,5 @@
-// One move, as the coordinator sees it: its side of two-phase commit. Nothing here waits.
+// One move, as the coordinator sees it: its side of two-phase commit. A reservation or a
+// cancellation is a move too. Nothing here waits.
 import server/store
 import ../messages { Order, Refusal, Reply }
 import ../terms { Plan, Ticket, Vendor }
@@ -7,20 +8,25 @@ import ../terms { Plan, Ticket, Vendor }
 // have agreed don't hold a date for long on a silent one's account.
 const time_to_agree = 30s
 
-pub type Cause = refused(Vendor, Refusal) | silence
+pub type Cause = refused(Vendor, Refusal) | silence | not_booked
 pub type Decision = commit | abort(Cause)
 
 pub type Move {
   pub readonly ticket: Ticket,
   pub readonly plan: Plan,
   pub readonly deadline: Moment,
-  pub readonly agreed: List<Vendor> = [],  // who said yes before the decision
+  pub readonly agreed: List<Vendor> = [],      // who said yes before the decision
+  pub readonly not_booked: List<Vendor> = [],  // which of those lacked a cancellation's date
   pub readonly decision: Decision? = none,
   pub readonly finished: List<Vendor> = [],  // who has carried out the decision
 }
-  // A move commits exactly when all three have agreed.
+  // A move commits exactly when all three have agreed, unless it's a cancellation and none of them
+  // has the wedding on its date.
   claim (@decision is some(:commit))
-    == (@agreed.has(:venue) and @agreed.has(:caterer) and @agreed.has(:band))
+    == (@agreed.has(:venue)
+      and @agreed.has(:caterer)
+      and @agreed.has(:band)
+      and not (@not_booked.has(:venue) and @not_booked.has(:caterer) and @not_booked.has(:band)))
   claim @decision is not none or @finished.is_empty()
 
 pub Move is store.Row
@@ -61,21 +67,38 @@ pub fn Move.hear(edit self, vendor: Vendor, reply: Reply, now: Moment) {
   // A reply counts for its own vendor and no other, and a yes counts exactly when it's in time.
   claim every each: Vendor {
     @agreed.has(each)
-      == (before.agreed.has(each) or (each == vendor and reply is :yes and is_in_time))
+      == (before.agreed.has(each)
+        or (each == vendor and reply is :yes | :yes_not_booked and is_in_time))
+  }
+
+  claim every each: Vendor {
+    @not_booked.has(each)
+      == (before.not_booked.has(each)
+        or (each == vendor and reply is :yes_not_booked and is_in_time))
   }
 
   claim every other: Vendor {
     if other != vendor { @finished.has(other) == before.finished.has(other) }
   }
 
-  // Before its deadline, a move is called off exactly when a vendor refuses.
-  claim if is_in_time { (@decision is some(:abort(_))) == (reply is :no(_)) }
+  // Before its deadline, a move is called off exactly when a vendor refuses, or when all three have
+  // agreed to a cancellation without having the wedding on its date.
+  claim if is_in_time {
+    (@decision is some(:abort(_)))
+      == (reply is :no(_)
+        or (reply is :yes | :yes_not_booked
+          and every each: Vendor { @agreed.has(each) and @not_booked.has(each) }))
+  }
 
   @expire(now)
   match (@decision, reply) {
-    (none, :yes) => {
+    (none, :yes | :yes_not_booked) => {
       _ = @agreed.push_unique(vendor)
-      if Vendor.all.all(each => @agreed.has(each)) { @decision = :commit }
+      if reply is :yes_not_booked { @not_booked.push_unique(vendor) }
+      if Vendor.all.all(each => @agreed.has(each)) {
+        is_booked = Vendor.all.any(each => not @not_booked.has(each))
+        @decision = if is_booked { :commit } else { :abort(:not_booked) }
+      }
     }
     (none, :no(refusal)) => @decision = :abort(:refused(vendor, refusal))
     (some(:commit), :committed) | (some(:abort(_)), :aborted) => _ = @finished.push_unique(vendor)
@@ -112,6 +135,7 @@ pub fn Move.status_line(self) -> Text {
 fn Move.describe(self, cause: Cause) -> Text {
   match cause {
     :refused(vendor, refusal) => "{vendor.name}:{refusal.name}"
+    :not_booked => "not_booked"
     :silence => {
       silent = Vendor.all.filter(vendor => not @agreed.has(vendor))
       silent.map(vendor => "{vendor.name}:silent").join(",")

@@ -47,3 +47,33 @@ test "once a move is decided, only a reply that confirms the decision counts" {
   move.hear(:band, each(Reply.yes, :no(:aborted), :aborted, :conflict), began + 1h)
   expect move == decided
 }
+
+test "a cancellation that all three agree to commits unless none has the wedding on its date" {
+  plan = Plan.parse_cancellation("lee", "2027-06-12") else panic("that's a plan")
+  replies = Vendor.all.map(_ => each(Reply.yes, :yes_not_booked))
+  var move = Move.new("t1", plan, began)
+  for i, vendor in Vendor.all {
+    expect move.stage() == :preparing
+    for _ in 0..2 { move.hear(vendor, replies[i], began) }
+  }
+
+  expect move.status_line()
+    == if replies.has(:yes) {
+      "COMMITTING lee 2027-06-12 none awaiting=venue,caterer,band"
+    } else {
+      "ABORTING lee 2027-06-12 none cause=not_booked awaiting=venue,caterer,band"
+    }
+}
+
+test "a cancellation blames a vendor's refusal or silence, and not the others' lack of the date" {
+  plan = Plan.parse_cancellation("lee", "2027-06-12") else panic("that's a plan")
+  (reply, delay, cause) = each(
+    (Reply.no(:already_moving), 1s, "band:already_moving"),
+    (Reply.yes_not_booked, 30s, "band:silent"),
+  )
+
+  var move = Move.new("t1", plan, began)
+  for vendor in [Vendor.venue, :caterer] { move.hear(vendor, :yes_not_booked, began) }
+  move.hear(:band, reply, began + delay)
+  expect move.status_line().contains(" cause={cause} ")
+}

@@ -53,6 +53,7 @@ pub fn may_become(was: Move?, now: Move?) -> Bool {
 
 fn keeps_answers(earlier: Move, later: Move, vendor: Vendor) -> Bool {
   (later.agreed.has(vendor) or not earlier.agreed.has(vendor))
+    and (later.not_booked.has(vendor) or not earlier.not_booked.has(vendor))
     and (later.finished.has(vendor) or not earlier.finished.has(vendor))
 }
 

@@ -32,7 +32,7 @@ test "a vendor's answer can't be forgotten, and a deadline can't be put off" {
   begun = state.begin(edit tx, "m1", lee_plan()) else panic("there's room")
   expect not may_become(begun, Move.new(begun.ticket, begun.plan, tx.now + 1s))
 
-  for reply in [Reply.yes, :no(:date_held), :aborted] {
+  for reply in [Reply.yes, :yes_not_booked, :no(:date_held), :aborted] {
     earlier = copy state.move("m1")
     state.hear(edit tx, errand, reply)
     expect may_become(earlier, state.move("m1"))
