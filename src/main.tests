@@ -306,14 +306,21 @@ const unmoved = "BOOKED 2027-06-12"
 const holding = "BOOKED 2027-06-12 HOLDING 2027-06-19"
 const moved = "BOOKED 2027-06-19"
 
-// Each vendor has a machine of its own, and has Lee booked on 12 June.
-fn with_everyone(band_port: Int = 9000, scene: fn()) {
+// Each vendor has a machine of its own.
+fn with_empty_calendars(band_port: Int = 9000, scene: fn()) {
   with_coordinator(band_port, () => {
     for vendor in Vendor.all {
       host(vendor.name).start_service("vendor {vendor.name} --listen 0.0.0.0:9000 --data data")
-      expect ask(vendor, "BOOK lee 2027-06-12") == unmoved
     }
 
+    scene()
+  })
+}
+
+// The same, with Lee booked on 12 June.
+fn with_everyone(band_port: Int = 9000, scene: fn()) {
+  with_empty_calendars(band_port, () => {
+    for vendor in Vendor.all { expect ask(vendor, "BOOK lee 2027-06-12") == unmoved }
     scene()
   })
 }
@@ -489,6 +496,104 @@ test "a cancelled wedding shows only what's awaited, and is cancelled again if t
     heal_network()
     expect ending("m1").ends_with(" cause=band:silent")
     expect calendars("lee") == thrice("CANCELLED")
+  })
+}
+
+// ## A planner's season
+// These are the ticket's cases, which run in order on one set of servers.
+
+fn reserve_and_move() {
+  expect outcome_of("RESERVE r1 lee 2027-06-12") == "COMMITTED lee none 2027-06-12"
+  expect calendars("lee") == thrice("BOOKED 2027-06-12")
+  expect ask_coordinator("CANCEL r1 lee 2027-06-12") == "ERR name_in_use"
+  expect outcome_of("MOVE m1 {lee_plan}") == "COMMITTED {lee_plan}"
+}
+
+fn reserve_a_taken_date() {
+  expect ask(:band, "BOOK gig 2027-07-03") == "BOOKED 2027-07-03"
+  expect outcome_of("RESERVE r2 kim 2027-07-03")
+    == "ABORTED kim none 2027-07-03 cause=band:date_booked"
+  expect calendars("kim") == thrice(unknown)
+}
+
+fn clear_up_a_half_booking() {
+  expect ask(:venue, "BOOK kim 2027-07-03") == "BOOKED 2027-07-03"
+  expect ask(:caterer, "BOOK kim 2027-07-10") == "BOOKED 2027-07-10"
+  expect outcome_of("RESERVE r3 kim 2027-07-10")
+    == "ABORTED kim none 2027-07-10 cause=venue:booked_on_other_date"
+  expect ask(:caterer, "SHOW kim") == "BOOKED 2027-07-10"
+  expect outcome_of("CANCEL c1 kim 2027-07-03") == "COMMITTED kim 2027-07-03 none"
+  expect calendars("kim") == thrice("CANCELLED")
+  expect ask(:band, "SHOW gig") == "BOOKED 2027-07-03"
+}
+
+fn book_a_cancelled_wedding_again() {
+  expect ask(:venue, "BOOK kim 2027-07-03") == "NO cancelled"
+  expect ask(:venue, "BOOK ito 2027-07-03") == "BOOKED 2027-07-03"
+  status = outcome_of("MOVE m2 kim 2027-07-10 2027-07-17")
+  expect Vendor.all.any(
+    it => status == "ABORTED kim 2027-07-10 2027-07-17 cause={it.name}:cancelled"
+  )
+  expect outcome_of("RESERVE r4 kim 2027-07-10") == "COMMITTED kim none 2027-07-10"
+  expect ask_coordinator("CANCEL c1 kim 2027-07-03") == "COMMITTED kim 2027-07-03 none"
+  wait(5s)
+  expect calendars("kim") == thrice("BOOKED 2027-07-10")
+}
+
+fn cancel_by_mistake() {
+  expect outcome_of("CANCEL c2 lee 2027-06-12") == "ABORTED lee 2027-06-12 none cause=not_booked"
+  expect calendars("lee") == thrice("BOOKED 2027-06-19")
+  expect outcome_of("CANCEL c3 le 2027-06-19") == "ABORTED le 2027-06-19 none cause=not_booked"
+  expect calendars("le") == thrice(unknown)
+}
+
+fn cancel_through_a_crash() {
+  host("band").kill()
+  _ = ask_coordinator("CANCEL c4 lee 2027-06-19")
+  wait(1s)
+  expect ask_coordinator("STATUS c4") == "PREPARING lee 2027-06-19 none awaiting=band"
+  expect ask(:venue, "SHOW lee") == "BOOKED 2027-06-19 CANCELLING"
+  expect ask(:venue, "BOOK roy 2027-06-19") == "NO date_booked"
+
+  main_host().kill()
+  start([])
+  host("band").start()
+  expect ending("c4") == "COMMITTED lee 2027-06-19 none"
+  expect outcome_of("RESERVE r5 roy 2027-06-19") == "COMMITTED roy none 2027-06-19"
+}
+
+fn complete_a_half_booking() {
+  expect ask(:venue, "BOOK ana 2027-08-07") == "BOOKED 2027-08-07"
+  host("band").kill()
+  _ = ask_coordinator("RESERVE r6 ana 2027-08-07")
+  wait(1s)
+  expect ask_coordinator("STATUS r6") == "PREPARING ana none 2027-08-07 awaiting=band"
+  expect ask(:venue, "SHOW ana") == "BOOKED 2027-08-07 HOLDING 2027-08-07"
+  expect ask(:caterer, "SHOW ana") == "HOLDING 2027-08-07"
+  expect ask(:caterer, "BOOK ana 2027-08-07") == "NO already_moving"
+  expect ask(:caterer, "BOOK joy 2027-08-07") == "NO date_held"
+
+  host("band").start()
+  expect ending("r6") == "COMMITTED ana none 2027-08-07"
+  expect calendars("ana") == thrice("BOOKED 2027-08-07")
+}
+
+fn send_bad_requests() {
+  for line in ["RESERVE r7 zoe 2027-02-29", "CANCEL c5 kim", "MOVE m3 kim 2027-07-10 none"] {
+    expect ask_coordinator(line) == "ERR bad_request"
+  }
+}
+
+test "a planner reserves, moves and cancels weddings" {
+  with_empty_calendars(scene: () => {
+    reserve_and_move()
+    reserve_a_taken_date()
+    clear_up_a_half_booking()
+    book_a_cancelled_wedding_again()
+    cancel_by_mistake()
+    cancel_through_a_crash()
+    complete_a_half_booking()
+    send_bad_requests()
   })
 }
 

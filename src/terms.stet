@@ -46,3 +46,4 @@ expect WeddingName.of("lee-kim-2") is not none
 expect WeddingName.of("a".repeat(64)) is not none
 expect WeddingName.of(each("", "Lee", "lee kim", "a".repeat(65)[..])) is none
 expect Plan.parse("lee", "2027-06-12", "2027-06-12") is none
+expect Plan.parse("lee", "none", "2027-06-12") is none
