@@ -764,6 +764,24 @@ test "a vendor that wakes to find a PREPARE that's been called off is left with 
   })
 }
 
+test "a reservation or cancellation whose messages were held up doesn't undo a later one" {
+  with_everyone(() => {
+    (first, second, shown) =
+      each(("RESERVE", "CANCEL", "CANCELLED"), ("CANCEL", "RESERVE", unmoved))
+
+    // Every vendor misses the first request, and hears the second before that's tried again.
+    partition(Vendor.all.map(vendor => host(vendor.name)))
+    _ = ask_coordinator("{first} first lee 2027-06-12")
+    wait(1s)
+    heal_network()
+    expect outcome_of("{second} second lee 2027-06-12").starts_with("COMMITTED")
+
+    status = ending("first")
+    expect status.starts_with("ABORTED") and status.ends_with(":already_moving")
+    expect calendars("lee") == thrice(shown)
+  })
+}
+
 // ## A slow link
 
 const relay_port = 9001

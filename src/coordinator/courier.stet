@@ -6,6 +6,7 @@ import error
 import settings
 import tasks
 import server/jobs { Queue }
+import server/saved_state { Tx }
 import ../lines
 import ../messages { Reply }
 import ../terms { Vendor }
@@ -36,7 +37,7 @@ pub fn run(addresses: Addresses) {
     database,
     :peer_per_owner,
     job => carry(addresses, job.value, time_for_try(job.earlier_tries)),
-    (state, tx, errand, reply) => state.hear(edit tx, errand, reply),
+    (state, tx, errand, reply) => save_reply(edit state, edit tx, errand, reply),
     options,
   )
 }
@@ -71,6 +72,22 @@ fn carry(addresses: Addresses, errand: Errand, time_limit: Duration) -> Reply? {
   }
 
   fail error.other("the {errand.vendor.name} replied {line} about move {errand.move}")
+}
+
+// A decision to commit also calls off its rivals. Their PREPAREs may be held up until it's over,
+// and would then bring back a cancelled wedding, or cancel one that has been booked again. Every
+// vendor is holding the wedding at this moment, so each rival is given the answer that it would get
+// now.
+fn save_reply(edit state: State, edit tx: Tx, errand: Errand, reply: Reply?) {
+  was_undecided = state.move(errand.move).decision is none
+  state.hear(edit tx, errand, reply)
+
+  move = state.move(errand.move)
+  if was_undecided and move.decision is some(:commit) {
+    for rival in state.rivals_of(move.plan) {
+      state.hear(edit tx, Errand { move: rival, vendor: errand.vendor }, :no(:already_moving))
+    }
+  }
 }
 
 fn Addresses.of(self, vendor: Vendor) -> settings.Peer {

@@ -4,18 +4,26 @@ import server/jobs
 import server/saved_state { Tx }
 import server/store
 import ../messages { Message, Reply }
-import ../terms { MoveName, Plan, Ticket, Vendor }
+import ../terms { MoveName, Plan, Ticket, Vendor, WeddingName }
 import ./move { Move }
 
 // A decision adds errands. With this limit, those of every move under way fit in the memory that
 // room.stet keeps free.
 const max_moves_under_way = 1_000
 
-pub data MoveIndexes { deadline: store.Due, under_way: store.Index<Ticket> }
+pub data MoveIndexes {
+  deadline: store.Due,
+  under_way: store.Index<Ticket>,
+  undecided: store.Index<WeddingName>,
+}
 
 MoveIndexes is store.Indexes<MoveName, Move> {
   fn add_keys(edit self, _name: MoveName, move: Move) {
-    if move.decision is none { @deadline.add(move.deadline) }
+    if move.decision is none {
+      @deadline.add(move.deadline)
+      @undecided.add(move.plan.wedding)
+    }
+
     if not move.is_over() { @under_way.add(move.ticket) }
   }
 }
@@ -79,6 +87,12 @@ pub fn State.adopt(edit self) {
 
 pub fn State.move(self, name: MoveName) -> Move {
   @moves.get(name) else panic("a move is never removed")
+}
+
+// Returns the undecided moves that would undo this plan if they committed after it.
+pub fn State.rivals_of(self, plan: Plan) -> List<MoveName> {
+  undecided = @moves.all_with_key(it => it.undecided, plan.wedding).keys()
+  undecided.filter(name => @move(name).plan.opposes(plan))
 }
 
 // Whether an errand was added for each vendor who has a new order to answer.

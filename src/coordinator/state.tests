@@ -1,3 +1,6 @@
+// For the tests of other modules, which can't build a State.
+pub fn new_state() -> State { State {} }
+
 fn lee_plan() -> Plan {
   Plan.parse("lee", "2027-06-12", "2027-06-19") else panic("that's a plan")
 }
