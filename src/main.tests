@@ -15,6 +15,30 @@ fn send(connection: Str, request: Str) -> Text {
   write_bytes(connection, "{request}\n", 10s).bytes().utf8_lossy().trim_end()
 }
 
+// The three kinds of request, and a cancellation with the wrong date, for when Lee is booked on 12
+// June. SHOW says `before` at first, `agreed` once the vendor has agreed, and `after` on a commit.
+table Kind     | verb: Str | plan: Str             | before: Str | agreed: Str | after: Str {
+  move         | "MOVE"    | lee_plan              | unmoved     | holding     | moved
+  reservation  | "RESERVE" | "ana none 2027-06-19" | unknown     | reserving   | moved
+  cancellation | "CANCEL"  | "lee 2027-06-12 none" | unmoved     | cancelling  | "CANCELLED"
+  mistake      | "CANCEL"  | "lee 2027-06-19 none" | unmoved     | cancelling  | "CANCELLED"
+}
+
+fn each_kind() -> Kind { each(Kind.move, :reservation, :cancellation) }
+
+// These abort if a vendor has given 19 June to Kim.
+fn each_doomed_kind() -> Kind { each(Kind.move, :reservation, :mistake) }
+
+fn Kind.wedding(self) -> Text { @plan.cut(' ').0 }
+fn Kind.arguments(self) -> Text { @plan.replace(" none", "") }
+fn Kind.request(self) -> Text { "{@verb} m1 {@arguments()}" }
+fn Kind.show(self) -> Text { "SHOW {@wedding()}" }
+
+fn Kind.prepare(self, ticket: Str) -> Text {
+  verb = if self is :move { "PREPARE" } else { "PREPARE_{@verb}" }
+  "{verb} band {ticket} {@arguments()}"
+}
+
 // ## A vendor by itself
 
 fn with_band(scene: fn()) {
@@ -128,49 +152,51 @@ test "a cancellation outlasts a power failure, both before and after its commit"
 
 test "an outcome that can't be saved isn't confirmed, and can be sent again" {
   with_band(() => {
+    kind = each_kind()
     (request, reply, shown) = each(
-      ("COMMIT band t1", "COMMITTED", moved),
-      ("ABORT band t1", "ABORTED", unmoved),
-      ("ABORT band unheard-of", "ABORTED", holding),
+      ("COMMIT band t1", "COMMITTED", kind.after),
+      ("ABORT band t1", "ABORTED", kind.before),
+      ("ABORT band unheard-of", "ABORTED", kind.agreed),
     )
 
     _ = send("before", "BOOK lee 2027-06-12")
-    expect send("before", "PREPARE band t1 {lee_plan}") == "YES"
+    expect send("before", kind.prepare("t1")) == "YES"
 
     set_disk_fault(:full)
     expect send("before", request) == "ERR try_again"
-    expect send("before", "SHOW lee") == holding
+    expect send("before", kind.show()) == kind.agreed
 
     set_disk_fault(:ok)
     expect send("before", request) == reply
     power_loss()
     start([])
-    expect send("after", "SHOW lee") == shown
+    expect send("after", kind.show()) == shown
   })
 }
 
 test "a vendor doesn't answer for another" {
   with_band(() => {
+    kind = each_kind()
     _ = send("client", "BOOK lee 2027-06-12")
-    expect send("client", "PREPARE venue t1 lee 2027-06-12 2027-06-19") == "ERR wrong_vendor"
-    expect send("client", "SHOW lee") == "BOOKED 2027-06-12"
+    expect send("client", kind.prepare("t1").replace("band", "venue")) == "ERR wrong_vendor"
+    expect send("client", kind.show()) == kind.before
   })
 }
 
 test "whatever fails, a vendor that said yes has the hold" {
   with_band(() => {
+    kind = each_kind()
     _ = send("setup", "BOOK lee 2027-06-12")
 
     // A repeat mustn't be answered ahead of the first message's save.
     replies = simulate(() => {
-      tasks.map_index(2, i => send("client {i}", "PREPARE band t1 lee 2027-06-12 2027-06-19"))
+      tasks.map_index(2, i => send("client {i}", kind.prepare("t1")))
     })
 
     power_loss()
     start([])
-    shown = send("reader", "SHOW lee")
-    expect shown == "BOOKED 2027-06-12 HOLDING 2027-06-19"
-      or (shown == "BOOKED 2027-06-12" and not replies.has("YES"))
+    shown = send("reader", kind.show())
+    expect shown == kind.agreed or (shown == kind.before and not replies.has("YES"))
   })
 }
 
@@ -305,6 +331,9 @@ test "a move that nobody answers is called off at its deadline, which a repeat d
 const unmoved = "BOOKED 2027-06-12"
 const holding = "BOOKED 2027-06-12 HOLDING 2027-06-19"
 const moved = "BOOKED 2027-06-19"
+const reserving = "HOLDING 2027-06-19"
+const cancelling = "BOOKED 2027-06-12 CANCELLING"
+const unknown = "ERR unknown_wedding"
 
 // Each vendor has a machine of its own.
 fn with_empty_calendars(band_port: Int = 9000, scene: fn()) {
@@ -407,36 +436,36 @@ test "a vendor that's cut off for up to 24 seconds doesn't stop the move" {
 
 test "a silent vendor aborts the move, and the others don't wait for it to release their holds" {
   with_everyone(() => {
+    kind = each_kind()
     partition([host("band")])
-    _ = ask_coordinator("MOVE m1 {lee_plan}")
+    _ = ask_coordinator(kind.request())
     wait(31s)
-    expect ask_coordinator("STATUS m1") == "ABORTING {lee_plan} cause=band:silent awaiting=band"
-    expect calendars("lee") == [unmoved, unmoved, unmoved]
+    expect ask_coordinator("STATUS m1") == "ABORTING {kind.plan} cause=band:silent awaiting=band"
+    expect calendars(kind.wedding()) == thrice(kind.before)
 
     heal_network()
-    expect ending("m1") == "ABORTED {lee_plan} cause=band:silent"
-    expect calendars("lee") == [unmoved, unmoved, unmoved]
+    expect ending("m1") == "ABORTED {kind.plan} cause=band:silent"
+    expect calendars(kind.wedding()) == thrice(kind.before)
   })
 }
 
 test "a lone vendor that agreed is released at the deadline, even across a restart" {
   with_everyone(() => {
+    kind = each_kind()
     lone = each(Vendor.all)
     partition(Vendor.all.filter(vendor => vendor != lone).map(vendor => host(vendor.name)))
-    _ = ask_coordinator("MOVE m1 {lee_plan}")
+    _ = ask_coordinator(kind.request())
     wait(10s)
     power_loss()
     start([])
-    expect ask(lone, "SHOW lee") == holding
+    expect ask(lone, kind.show()) == kind.agreed
 
     wait(21s)
-    expect ask(lone, "SHOW lee") == unmoved
+    expect ask(lone, kind.show()) == kind.before
   })
 }
 
 // ## Reserving and cancelling
-
-const unknown = "ERR unknown_wedding"
 
 fn thrice(shown: Text) -> List<Text> { [shown, shown, shown] }
 
@@ -601,10 +630,11 @@ test "a planner reserves, moves and cancels weddings" {
 
 test "a vendor that agreed and was cut off for a month still learns the outcome" {
   with_everyone(() => {
-    caterer_agrees = each(true, false)
-    if not caterer_agrees { _ = ask(:caterer, "BOOK kim 2027-06-19") }
+    will_commit = each(true, false)
+    kind = if will_commit { each_kind() } else { each_doomed_kind() }
+    if not will_commit { _ = ask(:caterer, "BOOK kim 2027-06-19") }
     host("caterer").kill()
-    _ = ask_coordinator("MOVE m1 {lee_plan}")
+    _ = ask_coordinator(kind.request())
     wait(1s)
     partition([host("band")])
     host("caterer").start()
@@ -614,59 +644,60 @@ test "a vendor that agreed and was cut off for a month still learns the outcome"
     start([])
     wait(day * 30, jumps: 20)
     expect ask_coordinator("STATUS m1").ends_with(" awaiting=band")
-    outcome = if caterer_agrees { moved } else { unmoved }
-    expect calendars("lee") == [outcome, outcome, holding]
+    outcome = if will_commit { kind.after } else { kind.before }
+    expect calendars(kind.wedding()) == [outcome, outcome, kind.agreed]
 
     heal_network()
-    expect ending("m1").starts_with(if caterer_agrees { "COMMITTED" } else { "ABORTED" })
-    expect calendars("lee") == [outcome, outcome, outcome]
+    expect ending("m1").starts_with(if will_commit { "COMMITTED" } else { "ABORTED" })
+    expect calendars(kind.wedding()) == [outcome, outcome, outcome]
   })
 }
 
 test "no vendor moves until the coordinator has saved its decision" {
   with_everyone(() => {
+    kind = each_kind()
     host("band").kill()
-    _ = ask_coordinator("MOVE m1 {lee_plan}")
+    _ = ask_coordinator(kind.request())
     wait(1s)
     set_disk_fault(:slow(10s))
     host("band").start()
     wait(5s)
-    expect ask_coordinator("STATUS m1") == "PREPARING {lee_plan} awaiting=band"
-    expect calendars("lee") == [holding, holding, holding]
+    expect ask_coordinator("STATUS m1") == "PREPARING {kind.plan} awaiting=band"
+    expect calendars(kind.wedding()) == thrice(kind.agreed)
 
     // The decision to commit is lost, and the restart comes too late to make it again.
     power_loss()
     set_disk_fault(:ok)
     wait(1m)
     start([])
-    expect ending("m1") == "ABORTED {lee_plan} cause=band:silent"
-    expect calendars("lee") == [unmoved, unmoved, unmoved]
+    expect ending("m1") == "ABORTED {kind.plan} cause=band:silent"
+    expect calendars(kind.wedding()) == thrice(kind.before)
   })
 }
 
 // Checks that a move ends, with every calendar showing what the planner is told.
-fn expect_all_or_none(told: [Text]) {
+fn expect_all_or_none(kind: Kind, told: [Text]) {
   status = ending("m1")
-  if status == "COMMITTED {lee_plan}" {
-    expect calendars("lee") == [moved, moved, moved]
+  if status == "COMMITTED {kind.plan}" {
+    expect calendars(kind.wedding()) == thrice(kind.after)
     expect not told.any(line => line.starts_with("ABORT"))
   } else {
     expect status.starts_with("ABORTED")
-    expect calendars("lee") == [unmoved, unmoved, unmoved]
+    expect calendars(kind.wedding()) == thrice(kind.before)
     expect not told.any(line => line.starts_with("COMMIT"))
   }
 }
 
 // Runs a move under faults, and returns what the planner was told meanwhile.
-fn move_and_watch() -> List<Text> {
-  first = ask_coordinator("MOVE m1 {lee_plan}")
+fn move_and_watch(kind: Kind) -> List<Text> {
+  first = ask_coordinator(kind.request())
   wait(1s)
   [first, ask_coordinator("STATUS m1")]
 }
 
 // The planner sends a request again if it wasn't confirmed. One that was must still be known.
-fn retry_if_unconfirmed(first_reply: Str) {
-  if not first_reply.contains(lee_plan) { _ = ask_coordinator("MOVE m1 {lee_plan}") }
+fn retry_if_unconfirmed(kind: Kind, first_reply: Str) {
+  if not first_reply.contains(kind.plan) { _ = ask_coordinator(kind.request()) }
 }
 
 // These run many times, each with a different fault on one of the four machines: a crash, a power
@@ -674,29 +705,32 @@ fn retry_if_unconfirmed(first_reply: Str) {
 test "whatever fails, all move or none does" {
   set_time_limit(120s)
   with_everyone(() => {
-    told = simulate(() => move_and_watch())
-    retry_if_unconfirmed(told[0])
-    expect_all_or_none(told)
+    kind = each_kind()
+    told = simulate(() => move_and_watch(kind))
+    retry_if_unconfirmed(kind, told[0])
+    expect_all_or_none(kind, told)
   })
 }
 
 test "whatever fails, none moves if one refuses" {
   set_time_limit(120s)
   with_everyone(() => {
+    kind = each_doomed_kind()
     _ = ask(:caterer, "BOOK kim 2027-06-19")
-    told = simulate(() => move_and_watch())
-    retry_if_unconfirmed(told[0])
-    expect_all_or_none(told)
-    expect calendars("lee") == [unmoved, unmoved, unmoved]
+    told = simulate(() => move_and_watch(kind))
+    retry_if_unconfirmed(kind, told[0])
+    expect_all_or_none(kind, told)
+    expect calendars(kind.wedding()) == thrice(kind.before)
   })
 }
 
 test "a move goes through if the coordinator loses power at any moment and is soon back" {
   set_time_limit(120s)
   with_everyone(() => {
+    kind = each_kind()
     delay = 1ms * each(0..40)
     (reply, _) = tasks.all(
-      () => ask_coordinator("MOVE m1 {lee_plan}"),
+      () => ask_coordinator(kind.request()),
       () => {
         wait(delay)
         power_loss()
@@ -704,32 +738,56 @@ test "a move goes through if the coordinator loses power at any moment and is so
     )
 
     start([])
-    retry_if_unconfirmed(reply)
-    expect ending("m1") == "COMMITTED {lee_plan}"
-    expect calendars("lee") == [moved, moved, moved]
+    retry_if_unconfirmed(kind, reply)
+    expect ending("m1") == "COMMITTED {kind.plan}"
+    expect calendars(kind.wedding()) == thrice(kind.after)
   })
 }
 
 test "of two weddings that want one date at once, at most one gets it, and no hold is left" {
   set_time_limit(120s)
   with_everyone(() => {
+    kind = each(Kind.move, :reservation)
     for vendor in Vendor.all { _ = ask(vendor, "BOOK kim 2027-06-05") }
     simulate(only: [:slow], () => {
       _ = tasks.all(
-        () => send("lee's planner", "MOVE m1 {lee_plan}"),
+        () => send("first planner", kind.request()),
         () => send("kim's planner", "MOVE m2 kim 2027-06-05 2027-06-19"),
       )
       wait(1s)
     })
 
-    expect_all_or_none([])
+    expect_all_or_none(kind, [])
     status = ending("m2")
     if status.starts_with("COMMITTED") {
       expect calendars("kim") == [moved, moved, moved]
-      expect calendars("lee") == [unmoved, unmoved, unmoved]
+      expect calendars(kind.wedding()) == thrice(kind.before)
     } else {
       expect status.starts_with("ABORTED")
       expect calendars("kim").all(shown => shown == "BOOKED 2027-06-05")
+    }
+  })
+}
+
+test "when a move and a cancellation of one wedding race, the calendars follow the one that wins" {
+  set_time_limit(120s)
+  with_everyone(() => {
+    simulate(only: [:slow], () => {
+      _ = tasks.all(
+        () => send("mover", "MOVE m1 {lee_plan}"),
+        () => send("canceller", "CANCEL c1 lee 2027-06-12"),
+      )
+      wait(1s)
+    })
+
+    (move, cancellation) = (ending("m1"), ending("c1"))
+    if move.starts_with("COMMITTED") {
+      expect cancellation.starts_with("ABORTED") and calendars("lee") == thrice(moved)
+    } else if cancellation.starts_with("COMMITTED") {
+      expect move.starts_with("ABORTED") and calendars("lee") == thrice("CANCELLED")
+    } else {
+      expect move.starts_with("ABORTED") and cancellation.starts_with("ABORTED")
+      expect calendars("lee") == thrice(unmoved)
     }
   })
 }
@@ -753,14 +811,15 @@ test "a reply that doesn't answer the message counts for nothing" {
 
 test "a vendor that wakes to find a PREPARE that's been called off is left with no hold" {
   with_everyone(() => {
+    kind = each(Kind.move, :reservation)
     _ = ask(:caterer, "BOOK kim 2027-06-19")
 
     // After the short pause its YES still reaches the coordinator, and after the long one it
     // doesn't.
     host("band").pause(each(2s, 40s))
-    _ = ask_coordinator("MOVE m1 {lee_plan}")
-    expect ending("m1") == "ABORTED {lee_plan} cause=caterer:date_booked"
-    expect calendars("lee") == [unmoved, unmoved, unmoved]
+    _ = ask_coordinator(kind.request())
+    expect ending("m1") == "ABORTED {kind.plan} cause=caterer:date_booked"
+    expect calendars(kind.wedding()) == thrice(kind.before)
   })
 }
 
@@ -828,7 +887,7 @@ test "a move ends if each of a vendor's replies takes anything under 30 seconds"
   with_everyone(band_port: relay_port, () => {
     status = status_over_slow_link(1s * each(1, 5, 10, 14, 15, 20, 25, 29))
     expect status == "COMMITTED {lee_plan}" or status == "ABORTED {lee_plan} cause=band:silent"
-    expect_all_or_none([status])
+    expect_all_or_none(:move, [status])
   })
 }
 
@@ -837,13 +896,16 @@ test "a move ends if each of a vendor's replies takes anything under 30 seconds"
 
 test "a full vendor takes nothing new, but answers repeats and ends its holds" {
   with_band(() => {
+    kind = each_kind()
     _ = send("client", "BOOK lee 2027-06-12")
-    _ = send("client", "PREPARE band t1 {lee_plan}")
+    _ = send("client", kind.prepare("t1"))
     runtime.simulate_memory_shortage(true)
 
     (request, percent) = each(
       ("BOOK kim 2027-06-05", 50),
       ("PREPARE band t2 kim 2027-06-05 2027-06-06", 50),
+      ("PREPARE_RESERVE band t2 kim 2027-06-05", 50),
+      ("PREPARE_CANCEL band t2 kim 2027-06-05", 50),
       ("ABORT band t2", 65),
     )
     since = checkpoint()
@@ -851,22 +913,24 @@ test "a full vendor takes nothing new, but answers repeats and ends its holds" {
     expect since.was_logged("over {percent}% full")
 
     expect send("client", "BOOK lee 2027-06-12") == unmoved
-    expect send("client", "PREPARE band t1 {lee_plan}") == "YES"
-    (order, reply, shown) = each(("COMMIT", "COMMITTED", moved), ("ABORT", "ABORTED", unmoved))
+    expect send("client", kind.prepare("t1")) == "YES"
+    (order, reply, shown) =
+      each(("COMMIT", "COMMITTED", kind.after), ("ABORT", "ABORTED", kind.before))
     expect send("client", "{order} band t1") == reply
-    expect send("client", "SHOW lee") == shown
+    expect send("client", kind.show()) == shown
   })
 }
 
 test "a full coordinator takes no new move, but answers a repeat" {
   with_coordinator(() => {
-    status = send("planner", "MOVE m1 {lee_plan}")
+    kind = each_kind()
+    status = send("planner", kind.request())
     runtime.simulate_memory_shortage(true)
 
     since = checkpoint()
-    expect send("planner", "MOVE m2 {lee_plan}") == "ERR try_again"
+    expect send("planner", kind.request().replace("m1", "m2")) == "ERR try_again"
     expect since.was_logged("over 50% full")
-    expect send("planner", "MOVE m1 {lee_plan}") == status
+    expect send("planner", kind.request()) == status
   })
 }
 
