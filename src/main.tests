@@ -941,6 +941,8 @@ type Day = Int where 11 <= it <= 14  // With so few days, moves often want the s
 
 type Event =
   | move(Couple, Day)
+  | reserve(Couple, Day)
+  | cancel(Couple)
   | vendor_loses_power(Vendor)
   | coordinator_loses_power
   | cut_off(Vendor)
@@ -951,19 +953,31 @@ type Events = List<Event> where it.size <= 12
 
 fn june(number: Int) -> Text { "2027-06-{number}" }
 
-fn booked_date(vendor: Vendor, couple: Couple) -> Text {
-  ask(vendor, "SHOW {couple.name}").words().get(1) else panic("a reply has two words")
+// Returns the date that the venue has the wedding on, or the word "none".
+fn booked_date(couple: Couple) -> Text {
+  shown = ask(:venue, "SHOW {couple.name}")
+  if shown.words().list() is ["BOOKED", date, ..] { date } else { "none" }
 }
 
-// Returns how many moves were begun. Each starts from the date that the venue shows.
+// Returns how many moves were begun. A MOVE or a CANCEL gives the date that the venue shows, or a
+// wrong one if it shows none.
 fn play(events: [Event]) -> Int {
   var move_count = 0
   for event in events {
     match event {
       :move(couple, wanted) => {
-        from = booked_date(:venue, couple)
+        from = booked_date(couple).replace("none", june(12))
         if from == june(wanted) { continue }
         _ = ask_coordinator("MOVE m{move_count} {couple.name} {from} {june(wanted)}")
+        move_count += 1
+      }
+      :reserve(couple, wanted) => {
+        _ = ask_coordinator("RESERVE m{move_count} {couple.name} {june(wanted)}")
+        move_count += 1
+      }
+      :cancel(couple) => {
+        from = booked_date(couple).replace("none", june(12))
+        _ = ask_coordinator("CANCEL m{move_count} {couple.name} {from}")
         move_count += 1
       }
       :vendor_loses_power(vendor) => {
@@ -983,6 +997,18 @@ fn play(events: [Event]) -> Int {
   move_count
 }
 
+// Whether these moves, each once and in some order, take a wedding from one date to the other. A
+// reservation may find it already on its date.
+fn lead_from(date: Str, last_date: Str, moves: [(Text, Text)]) -> Bool {
+  if moves.is_empty() { return date == last_date }
+  for i, (from, to) in moves {
+    can_be_next = from == date or (from == "none" and to == date)
+    if can_be_next and lead_from(to, last_date, moves[..i] + moves[i + 1..]) { return true }
+  }
+
+  false
+}
+
 test "after any run of moves and failures, the calendars show just the moves that committed" (
   events: Events,
 ) {
@@ -995,26 +1021,26 @@ test "after any run of moves and failures, the calendars show just the moves tha
     expect not statuses.any(status => status.starts_with("still"))
 
     for (couple, first_day) in [(Couple.lee, 12), (:kim, 11)] {
-      date = booked_date(:venue, couple)
-      expect calendars(couple.name).all(shown => shown == "BOOKED {date}")
+      date = booked_date(couple)
+      expect calendars(couple.name)
+        == thrice(if date == "none" { "CANCELLED" } else { "BOOKED {date}" })
 
-      // In whatever order its moves committed, it has left every date that it reached but the last.
-      var reached: List<Text> = [june(first_day)], left: List<Text> = [date]
+      var committed = List<(Text, Text)>()
       for status in statuses {
         if status.words().list() is ["COMMITTED", wedding, from, to] and wedding == couple.name {
-          left.push(from)
-          reached.push(to)
+          committed.push((from, to))
         }
       }
 
-      expect reached.sorted() == left.sorted()
+      expect lead_from(june(first_day), date, committed)
     }
 
-    expect booked_date(:venue, :lee) != booked_date(:venue, :kim)
+    lee_date = booked_date(:lee)
+    expect lee_date == "none" or lee_date != booked_date(:kim)
 
     // Nothing that's left over stops the next move.
-    _ = ask_coordinator("MOVE last lee {booked_date(:venue, :lee)} 2027-06-19")
-    expect ending("last").starts_with("COMMITTED")
+    last = if lee_date == "none" { "RESERVE last lee" } else { "MOVE last lee {lee_date}" }
+    expect outcome_of("{last} 2027-06-19").starts_with("COMMITTED")
     expect calendars("lee") == [moved, moved, moved]
   })
 }

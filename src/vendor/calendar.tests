@@ -284,3 +284,118 @@ test "a wedding can't be cancelled, or stop being so, except by a commit" {
   saved_state.run_rules(before, after, edit tx)
   expect tx.broken_rule is not none
 }
+
+// ## A plain model
+
+type Couple = lee | kim
+type Day = Int where 1 <= it <= 3
+
+// Each move has the next ticket. `finish` sends the outcome of the one that a wedding awaits, and
+// `repeat` sends every earlier message again.
+type Step =
+  | book(Couple, Day)
+  | move(Couple, Day, Day)
+  | reserve(Couple, Day)
+  | cancel(Couple, Day)
+  | finish(Couple, commits: Bool)
+  | repeat
+
+data Model {
+  booked: Map<Couple, Day> = Map(),
+  cancelled: Set<Couple> = Set(),
+  awaited: Map<Couple, (Ticket, Day?)> = Map(),
+}
+
+fn Model.clash(self, day: Day) -> Refusal? {
+  if @booked.any((_, booked) => booked == day) { return :date_booked }
+  if @awaited.any((_, awaited) => awaited.1 == day) { :date_held } else { none }
+}
+
+fn Model.book(edit self, couple: Couple, day: Day) -> Refusal? {
+  if @booked.get(couple) is some(booked) {
+    return if booked == day { none } else { :booked_on_other_date }
+  }
+
+  if @awaited.has(couple) { return :already_moving }
+  if @cancelled.has(couple) { return :cancelled }
+  if @clash(day) is some(refusal) { return refusal }
+  @booked[couple] = day
+  none
+}
+
+fn Model.prepare(edit self, ticket: Ticket, couple: Couple, from: Day?, to: Day?) -> Reply {
+  if @awaited.has(couple) { return :no(:already_moving) }
+  booked = @booked.get(couple)
+  refusal: Refusal? = match (from, to, booked) {
+    (_, none, _) => none
+    (none, some(day), none) => @clash(day)
+    (none, some(day), some(has)) => if has == day { none } else { :booked_on_other_date }
+    (some(_), some(_), none) => if @cancelled.has(couple) { :cancelled } else { :unknown_wedding }
+    (some(was), some(day), some(has)) => if has == was {
+      @clash(day)
+    } else {
+      :booked_on_other_date
+    }
+  }
+
+  if refusal is some(reason) { return :no(reason) }
+  @awaited[couple] = (ticket, to)
+  if to is none and booked != from { :yes_not_booked } else { :yes }
+}
+
+fn Model.commit(edit self, couple: Couple, to: Day?) {
+  if to is some(day) {
+    @booked[couple] = day
+    @cancelled.swap_remove(couple)
+  } else {
+    _ = @booked.swap_remove(couple)
+    _ = @cancelled.add(couple)
+  }
+}
+
+fn Model.booking(self, couple: Couple) -> Booking {
+  Booking {
+    date: @booked.get(couple).map(day => june(day)),
+    hold: @awaited.get(couple).map(((ticket, to)) => Hold { ticket, date: to.map(it => june(it)) }),
+    is_cancelled: @cancelled.has(couple),
+  }
+}
+
+fn Couple.wedding(self) -> WeddingName { WeddingName(@name) }
+
+test "a calendar agrees with a plain model" (steps: List<Step>) {
+  var calendar = Calendar {}, model = Model {}, sent = List<(Ticket, Order)>()
+  for i, step in steps {
+    var asked: (Couple, Day?, Day?)? = none
+    match step {
+      :book(couple, day) =>
+        expect calendar.book(couple.wedding(), june(day)) == model.book(couple, day)
+      :move(couple, from, to) => if from != to { asked = (couple, from, to) }
+      :reserve(couple, day) => asked = (couple, none, day)
+      :cancel(couple, day) => asked = (couple, day, none)
+      :finish(couple, commits) => if model.awaited.swap_remove(couple) is some((ticket, to)) {
+        (order, reply) = if commits { (Order.commit, Reply.committed) } else { (:abort, :aborted) }
+        expect calendar.receive(ticket, order) == reply
+        if commits { model.commit(couple, to) }
+        sent.push((ticket, order))
+      }
+      :repeat => for (ticket, order) in sent { _ = calendar.receive(ticket, order) }
+    }
+
+    if asked is some((couple, from, to)) {
+      ticket = Ticket("t{i}")
+      order: Order = :prepare(Plan {
+        wedding: couple.wedding(),
+        from: from.map(day => june(day)),
+        to: to.map(day => june(day)),
+      })
+
+      expect calendar.receive(ticket, order) == model.prepare(ticket, couple, from, to)
+      sent.push((ticket, order))
+    }
+
+    for couple in Couple.all {
+      expect calendar.booking(couple.wedding()) == model.booking(couple)
+    }
+  }
+}
