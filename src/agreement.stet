@@ -13,6 +13,10 @@ pub spec fn promise_for(move: Move, calendar: Calendar) -> Promise? {
   calendar.promises.row(move.ticket)
 }
 
+pub spec fn yes_for(move: Move, calendar: Calendar) -> Reply {
+  calendar.yes_to(move.ticket, move.plan)
+}
+
 pub spec fn agrees(move: Move, vendor: Vendor, promise: Promise?) -> Bool {
   is_aborted = move.decision is some(:abort(_))
   match promise {
@@ -43,6 +47,12 @@ pub spec fn may_have_replied(promise: Promise?, reply: Reply) -> Bool {
   }
 }
 
+// Whether the coordinator has counted the same kind of yes as this vendor gives, if it has counted
+// one. A cancellation's decision rests on that.
+pub spec fn counts_same_yes(move: Move, vendor: Vendor, yes: Reply) -> Bool {
+  move.not_booked.has(vendor) == (move.agreed.has(vendor) and yes is :yes_not_booked)
+}
+
 // ## Every step keeps the two sides in agreement
 
 // No vendor has heard of a new move, since its ticket is new.
@@ -65,6 +75,13 @@ pub fn vendor_receives(move: Move, vendor: Vendor, edit calendar: Calendar, orde
   claim every earlier: Reply {
     if may_have_replied(was, earlier) { may_have_replied(promise_for(move, calendar), earlier) }
   }
+
+  // Every yes that a vendor has ever given to this move is of the kind that it would give now.
+  claim if may_have_ordered(move, order) and result is :yes | :yes_not_booked {
+    result == yes_for(move, calendar)
+  }
+
+  claim if was is not none { yes_for(move, calendar) == yes_for(move, old calendar) }
 
   calendar.receive(move.ticket, order)
 }

@@ -5,19 +5,25 @@
 // coordinator's State, with any number of moves, beside the whole Calendar of any one vendor.
 // There's a function for each change that a server can make. Each keeps the two `in_step`, and
 // keeps every wedding on its Course. The one exception is a decision to commit, which gives its
-// wedding a new Course at all three vendors at once.
+// wedding a new Course at all three vendors at once. BOOK also gives one to a wedding that its
+// vendor doesn't know.
 import time { Date }
 import server/saved_state { Tx }
-import ./agreement { agrees, may_have_ordered, may_have_replied, promise_for }
+import ./agreement {
+  agrees, counts_same_yes, may_have_ordered, may_have_replied, promise_for, yes_for,
+}
 import ./coordinator/move { Move }
-import ./coordinator/state { Errand, State, may_become }
+import ./coordinator/state { Errand, State, may_become, newly_committed }
 import ./messages { Order, Reply }
 import ./terms { MoveName, Plan, Ticket, Vendor, WeddingName }
 import ./vendor/calendar { Calendar }
 
 spec fn in_step(state: State, vendor: Vendor, calendar: Calendar) -> Bool {
   calendar.is_valid() and has_unique_tickets(state) and every name: MoveName {
-    if state.moves.row(name) is some(move) { agrees(move, vendor, promise_for(move, calendar)) }
+    if state.moves.row(name) is some(move) {
+      agrees(move, vendor, promise_for(move, calendar))
+        and counts_same_yes(move, vendor, yes_for(move, calendar))
+    }
   }
 }
 
@@ -41,18 +47,40 @@ spec fn has_committed(state: State, ticket: Ticket) -> Bool {
   }
 }
 
-// The date that a wedding should have, and the move that gave it that date, if one did.
-pub data Course { wedding: WeddingName, date: Date?, moved_by: Ticket? = none }
+// The date that a wedding should have, or that it should be cancelled, and the move that decided
+// so, if one did. A wedding that a vendor doesn't know has neither.
+pub data Course {
+  wedding: WeddingName,
+  date: Date? = none,
+  is_cancelled: Bool = false,
+  moved_by: Ticket? = none,
+}
 
-// Whether the calendar has the wedding on that date, or will as soon as it hears of that move's
-// commit. No other decision is waiting to change the date.
-spec fn is_on(course: Course, state: State, calendar: Calendar) -> Bool {
-  booking = calendar.bookings.row(course.wedding) else return false
-  if booking.hold is some(hold) and has_committed(state, hold.ticket) {
-    hold.date == course.date and course.moved_by == hold.ticket
-  } else {
-    booking.date == course.date
+spec fn course_after(move: Move) -> Course {
+  Course {
+    wedding: move.plan.wedding,
+    date: move.plan.to,
+    is_cancelled: move.plan.to is none,
+    moved_by: move.ticket,
   }
+}
+
+// Whether the calendar has the wedding like that, or will as soon as it hears of that move's
+// commit. No other decision is waiting to change it.
+spec fn is_on(course: Course, state: State, calendar: Calendar) -> Bool {
+  booking = calendar.booking(course.wedding)
+  if booking.hold is some(hold) and has_committed(state, hold.ticket) {
+    hold.date == course.date
+      and course.is_cancelled == (hold.date is none)
+      and course.moved_by == hold.ticket
+  } else {
+    shows(course, calendar)
+  }
+}
+
+spec fn shows(course: Course, calendar: Calendar) -> Bool {
+  booking = calendar.booking(course.wedding)
+  booking.date == course.date and booking.is_cancelled == course.is_cancelled
 }
 
 // A new calendar is valid, and every change keeps it so (vendor/calendar.stet).
@@ -85,8 +113,16 @@ pub fn vendor_books(
   proved require in_step(state, vendor, calendar)
 
   claim in_step(state, vendor, calendar)
+
+  // Only a wedding that the vendor doesn't know can change, and never one that's cancelled.
   claim every course: Course {
-    if is_on(course, state, old calendar) { is_on(course, state, calendar) }
+    if is_on(course, state, old calendar) {
+      is_on(course, state, calendar)
+        or (result
+          and course.wedding == wedding
+          and course.date is none
+          and not course.is_cancelled)
+    }
   }
 
   claim if result and (old calendar).bookings.row(wedding) is none {
@@ -189,16 +225,8 @@ pub fn deadline_comes(
   state.expire(edit tx, name)
 }
 
-spec fn newly_committed(before: State, after: State, name: MoveName) -> Move? {
-  move = try after.moves.row(name)
-  if before.moves.row(name)?.decision is none and move.decision is some(:commit) {
-    move
-  } else {
-    none
-  }
-}
-
 // `vendor` is any of the three. If it's the one that replied, it did so at some time in the past.
+// A refusal needn't have been sent at all, so this is also the step that calls off a rival.
 pub fn reply_arrives(
   edit state: State,
   edit tx: Tx,
@@ -210,20 +238,35 @@ pub fn reply_arrives(
   proved require in_step(state, vendor, calendar)
   proved require if vendor == errand.vendor and state.moves.row(errand.move) is some(move) {
     may_have_replied(promise_for(move, calendar), reply)
+      and if reply is :yes | :yes_not_booked { reply == yes_for(move, calendar) }
   }
 
   spec before = old state
 
   claim in_step(state, vendor, calendar)
 
-  // The decision takes the wedding from its old date to its new one, whichever vendor this is.
+  // A decision to commit gives the wedding its new Course, whichever vendor this is.
   claim if newly_committed(before, state, errand.move) is some(move) {
-    is_on(Course { wedding: move.plan.wedding, date: move.plan.from }, before, calendar)
-      and is_on(
-        Course { wedding: move.plan.wedding, date: move.plan.to, moved_by: move.ticket },
-        state,
-        calendar,
-      )
+    is_on(course_after(move), state, calendar)
+  }
+
+  // It finds the wedding on a MOVE's old date, and on no other date than a reservation's.
+  claim if newly_committed(before, state, errand.move) is some(move) and move.plan.to is not none {
+    wedding = move.plan.wedding
+    is_on(Course { wedding, date: move.plan.from }, before, calendar)
+      or (move.plan.from is none
+        and (is_on(Course { wedding, date: move.plan.to }, before, calendar)
+          or is_on(Course { wedding, is_cancelled: true }, before, calendar)))
+  }
+
+  // When all three have agreed to a cancellation, `not_booked` lists just those who don't have the
+  // wedding on its date. A Move commits exactly when that leaves one out.
+  claim if before.moves.row(errand.move)?.decision is none
+      and state.moves.row(errand.move) is some(move)
+      and move.decision is some(:commit | :abort(:not_booked))
+      and move.plan.to is none {
+    move.not_booked.has(vendor)
+      != is_on(Course { wedding: move.plan.wedding, date: move.plan.from }, before, calendar)
   }
 
   claim every course: Course {
@@ -238,7 +281,7 @@ pub fn reply_arrives(
 
 // ## What a calendar shows
 
-// A wedding is on its Course's date, unless the move that gave it that date is still COMMITTING.
+// A calendar shows a wedding's Course, unless the move that decided it is still COMMITTING.
 pub proof fn calendar_shows_the_decided_date(
   state: State,
   vendor: Vendor,
@@ -247,7 +290,7 @@ pub proof fn calendar_shows_the_decided_date(
 ) {
   require in_step(state, vendor, calendar), is_on(course, state, calendar)
 
-  claim calendar.bookings.row(course.wedding)?.date == course.date or any name: MoveName {
+  claim shows(course, calendar) or any name: MoveName {
     state.moves.row(name) is some(move)
       and course.moved_by == move.ticket
       and move.stage() is :committing

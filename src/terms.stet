@@ -32,13 +32,6 @@ pub fn Plan.parse_cancellation(wedding: Str, date: Str) -> Plan? {
 pub fn Plan.is_reservation(self) -> Bool { @from is none }
 pub fn Plan.is_cancellation(self) -> Bool { @to is none }
 
-// Whether one of these reserves a wedding that the other cancels.
-pub fn Plan.opposes(self, other: Plan) -> Bool {
-  @wedding == other.wedding
-    and ((@is_reservation() and other.is_cancellation())
-      or (@is_cancellation() and other.is_reservation()))
-}
-
 pub fn Plan.words(self) -> Text { "{@wedding} {word_for(@from)} {word_for(@to)}" }
 
 fn word_for(date: Date?) -> Text {

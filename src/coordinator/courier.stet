@@ -9,8 +9,8 @@ import server/jobs { Queue }
 import server/saved_state { Tx }
 import ../lines
 import ../messages { Reply }
-import ../terms { Vendor }
-import ./state { database, Errand, Errands, State }
+import ../terms { MoveName, Vendor }
+import ./state { database, Errand, Errands, State, may_become, newly_committed }
 
 pub data Addresses {
   venue: settings.Peer,    // where the venue listens
@@ -79,13 +79,55 @@ fn carry(addresses: Addresses, errand: Errand, time_limit: Duration) -> Reply? {
 // vendor is holding the wedding at this moment, so each rival is given the answer that it would get
 // now.
 fn save_reply(edit state: State, edit tx: Tx, errand: Errand, reply: Reply?) {
+  spec before = old state
+
+  // It counts the errand's own reply, and makes up nothing but a refusal.
+  claim if succeeds { State.hear(_, _, errand, reply) returned _ }
+  claim before State.hear(_, _, asked, heard) {
+    (asked == errand and heard == reply) or heard == Reply.no(:already_moving)
+  }
+
+  // A new commit aborts all of its rivals, so whatever undoes it has yet to be asked for. No other
+  // move changes.
+  claim every name: MoveName {
+    if newly_committed(before, state, errand.move) is some(move)
+        and before.is_rival(name, move.plan) {
+      state.moves.row(name)?.decision is some(:abort(_))
+    } else {
+      name == errand.move or state.moves.row(name) == before.moves.row(name)
+    }
+  }
+
+  claim every name: MoveName { may_become(before.moves.row(name), state.moves.row(name)) }
+
   was_undecided = state.move(errand.move).decision is none
   state.hear(edit tx, errand, reply)
 
   move = state.move(errand.move)
   if was_undecided and move.decision is some(:commit) {
-    for rival in state.rivals_of(move.plan) {
-      state.hear(edit tx, Errand { move: rival, vendor: errand.vendor }, :no(:already_moving))
+    call_off(edit state, edit tx, state.rivals_of(move.plan), errand.vendor)
+  }
+}
+
+fn call_off(edit state: State, edit tx: Tx, rivals: [MoveName], vendor: Vendor) {
+  spec before = old state
+
+  claim has_called_off(rivals, before, state)
+
+  for done, rival in rivals {
+    invariant has_called_off(rivals[..done], before, state)
+
+    state.hear(edit tx, Errand { move: rival, vendor }, :no(:already_moving))
+  }
+}
+
+spec fn has_called_off(names: [MoveName], before: State, after: State) -> Bool {
+  every name: MoveName {
+    (was, now) = (before.moves.row(name), after.moves.row(name))
+    if names.has(name) {
+      may_become(was, now) and if was?.decision is none { now?.decision is some(:abort(_)) }
+    } else {
+      now == was
     }
   }
 }

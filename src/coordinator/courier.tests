@@ -1,6 +1,6 @@
 import time { Date }
 import server/saved_state
-import ../terms { MoveName, Plan }
+import ../terms { Plan }
 import ./state { new_state }
 
 fn june(day: Int) -> Date? { Date.of(2027, 6, day) }

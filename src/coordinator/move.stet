@@ -28,12 +28,15 @@ pub type Move {
       and @agreed.has(:band)
       and not (@not_booked.has(:venue) and @not_booked.has(:caterer) and @not_booked.has(:band)))
   claim @decision is not none or @finished.is_empty()
+  claim @decision is not none
+    or not (@agreed.has(:venue) and @agreed.has(:caterer) and @agreed.has(:band))
 
 pub Move is store.Row
 
 pub fn Move.new(ticket: Ticket, plan: Plan, now: Moment) -> Move {
   claim result.ticket == ticket and result.plan == plan and result.deadline == now + 30s
   claim every vendor: Vendor { result.order_for(vendor) == :prepare(plan) }
+  claim result.not_booked.is_empty()
 
   Move { ticket, plan, deadline: now + time_to_agree }
 }
@@ -88,6 +91,11 @@ pub fn Move.hear(edit self, vendor: Vendor, reply: Reply, now: Moment) {
       == (reply is :no(_)
         or (reply is :yes | :yes_not_booked
           and every each: Vendor { @agreed.has(each) and @not_booked.has(each) }))
+  }
+
+  // The cause is `not_booked` only if all three have said so.
+  claim if before.decision is none and @decision is some(:abort(:not_booked)) {
+    every each: Vendor { @not_booked.has(each) }
   }
 
   @expire(now)

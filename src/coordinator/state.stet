@@ -14,14 +14,16 @@ const max_moves_under_way = 1_000
 pub data MoveIndexes {
   deadline: store.Due,
   under_way: store.Index<Ticket>,
-  undecided: store.Index<WeddingName>,
+  reserving: store.Index<WeddingName>,   // the undecided reservations
+  cancelling: store.Index<WeddingName>,  // the undecided cancellations
 }
 
 MoveIndexes is store.Indexes<MoveName, Move> {
   fn add_keys(edit self, _name: MoveName, move: Move) {
     if move.decision is none {
       @deadline.add(move.deadline)
-      @undecided.add(move.plan.wedding)
+      if move.plan.is_reservation() { @reserving.add(move.plan.wedding) }
+      if move.plan.is_cancellation() { @cancelling.add(move.plan.wedding) }
     }
 
     if not move.is_over() { @under_way.add(move.ticket) }
@@ -89,10 +91,36 @@ pub fn State.move(self, name: MoveName) -> Move {
   @moves.get(name) else panic("a move is never removed")
 }
 
-// Returns the undecided moves that would undo this plan if they committed after it.
+pub spec fn newly_committed(before: State, after: State, name: MoveName) -> Move? {
+  move = try after.moves.row(name)
+  if before.moves.row(name)?.decision is none and move.decision is some(:commit) {
+    move
+  } else {
+    none
+  }
+}
+
+// Whether this move is undecided, and reserves a wedding that the plan cancels, or the reverse.
+pub spec fn State.is_rival(self, name: MoveName, plan: Plan) -> Bool {
+  @moves.row(name) is some(move)
+    and move.decision is none
+    and move.plan.wedding == plan.wedding
+    and ((move.plan.from is none and plan.to is none)
+      or (move.plan.to is none and plan.from is none))
+}
+
 pub fn State.rivals_of(self, plan: Plan) -> List<MoveName> {
-  undecided = @moves.all_with_key(it => it.undecided, plan.wedding).keys()
-  undecided.filter(name => @move(name).plan.opposes(plan))
+  claim every name: MoveName { result.has(name) == @is_rival(name, plan) }
+
+  if plan.is_reservation() {
+    return @moves.all_with_key(it => it.cancelling, plan.wedding).keys()
+  }
+
+  if plan.is_cancellation() {
+    return @moves.all_with_key(it => it.reserving, plan.wedding).keys()
+  }
+
+  []
 }
 
 // Whether an errand was added for each vendor who has a new order to answer.
@@ -153,6 +181,11 @@ pub fn State.hear(edit self, edit tx: Tx, errand: Errand, reply: Reply?) {
   claim if reply is none { identical(self, before) }
   claim if reply is some(heard) and before.moves.row(errand.move) is some(move) {
     @moves.row(errand.move) == after_hearing(move, errand.vendor, heard, (old tx).now)
+  }
+
+  claim may_become(before.moves.row(errand.move), @moves.row(errand.move))
+  claim if reply is some(:no(_)) and before.moves.row(errand.move)?.decision is none {
+    @moves.row(errand.move)?.decision is some(:abort(_))
   }
 
   claim has_errand_for_each_new_order(

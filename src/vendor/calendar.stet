@@ -59,6 +59,12 @@ pub Calendar is saved_state.Stored {
     kept = tx.keeps_rule("a hold ends only with an outcome, which is final", promises_are_kept)
     proved require kept
 
+    answers_are_kept = after.not_booked.all_changes(before.not_booked, (ticket, was, _) => {
+      was is none and not before.promises.has(ticket)
+    })
+
+    tx.guard_rule("an answer about a cancellation's date is final", answers_are_kept)
+
     dates_are_kept = after.bookings.all_changes(before.bookings, (_, was, now) => {
       keeps_date_unless_committed(was else Booking {}, now else Booking {}, after)
     })
@@ -74,6 +80,7 @@ pub Calendar is saved_state.Stored {
 
     if not tx.skips_proof {
       proved require commits_are_shown
+      proved require if before.is_valid() { answers_are_kept }
       proved require if before.is_valid() { dates_are_kept }
       proved require if before.is_valid() { after.is_valid() }
     }
@@ -104,7 +111,10 @@ fn keeps_date_unless_committed(earlier: Booking, later: Booking, after: Calendar
 }
 
 pub spec fn Calendar.is_valid(self) -> Bool {
-  @gives_each_date_once() and @keeps_each_promise() and @has_no_stray_hold()
+  @gives_each_date_once()
+    and @keeps_each_promise()
+    and @has_no_stray_hold()
+    and @knows_what_it_lacks()
 }
 
 // Whether this wedding has the date, either booked or held.
@@ -150,6 +160,18 @@ spec fn Calendar.has_no_stray_hold(self) -> Bool {
   every wedding: WeddingName {
     if @bookings.row(wedding) is some(booking) and booking.hold is some(hold) {
       @promises.row(hold.ticket) is some(:holding(plan)) and plan.wedding == wedding
+    }
+  }
+}
+
+// A vendor has said `yes_not_booked` to just those open cancellations whose date is wrong here.
+spec fn Calendar.knows_what_it_lacks(self) -> Bool {
+  every ticket: Ticket {
+    match @promises.row(ticket) {
+      none => @not_booked.row(ticket) is none
+      some(:holding(plan)) => (@not_booked.row(ticket) is not none)
+        == (plan.to is none and @bookings.row(plan.wedding)?.date != plan.from)
+      some(_) => true
     }
   }
 }
@@ -225,8 +247,8 @@ pub fn Calendar.receive(edit self, ticket: Ticket, order: Order) -> Reply {
   spec before = old self
   spec was = before.promises.row(ticket)
 
-  // A new move is agreed to exactly when the wedding is where the sender thinks, isn't already
-  // moving, and can have the new date.
+  // A new move is agreed to exactly when the wedding suits it, isn't already moving, and has the
+  // new date or can have it.
   claim if was is none and order is :prepare(plan) {
     (result is :yes | :yes_not_booked)
       == (before.booking(plan.wedding).hold is none
@@ -234,6 +256,11 @@ pub fn Calendar.receive(edit self, ticket: Ticket, order: Order) -> Reply {
         and if plan.to is some(date) {
           before.booking(plan.wedding).date == date or before.is_free(date)
         })
+  }
+
+  // A wedding that's already moving is refused as that, whatever else is wrong.
+  claim if was is none and order is :prepare(plan) {
+    (result == :no(:already_moving)) == (before.booking(plan.wedding).hold is not none)
   }
 
   // Agreeing adds a hold and nothing else, and refusing changes no wedding.
@@ -246,7 +273,7 @@ pub fn Calendar.receive(edit self, ticket: Ticket, order: Order) -> Reply {
     }
   }
 
-  // An outcome leaves the wedding on the right date, with no hold.
+  // A commit leaves the wedding on its new date or cancelled, and an abort as it was, with no hold.
   claim if was is some(:holding(plan)) {
     match order {
       :prepare(_) => identical(self, before)
@@ -262,7 +289,7 @@ pub fn Calendar.receive(edit self, ticket: Ticket, order: Order) -> Reply {
   claim if order is :prepare(plan) {
     match @promises.row(ticket) {
       some(:holding(agreed) | :committed(agreed)) => result
-        == if agreed == plan { @yes_to(ticket) } else { :conflict }
+        == if agreed == plan { @yes_to(ticket, plan) } else { :conflict }
       some(:refused(refusal)) => result == :no(refusal)
       some(:aborted) => result == :no(:aborted)
       none => false
@@ -271,6 +298,8 @@ pub fn Calendar.receive(edit self, ticket: Ticket, order: Order) -> Reply {
 
   // A message touches no other move, and no other wedding.
   claim @promises.differs_only_at(before.promises, ticket)
+  claim @not_booked.differs_only_at(before.not_booked, ticket)
+  claim if was is not none { identical(@not_booked, before.not_booked) }
   claim match (was, order) {
     (some(:holding(plan)), _) | (none, :prepare(plan)) =>
       @bookings.differs_only_at(before.bookings, plan.wedding)
@@ -298,15 +327,15 @@ fn Calendar.reason_to_refuse(self, plan: Plan) -> Refusal? {
 }
 
 // Returns the answer to a move that this vendor has agreed to.
-pub fn Calendar.yes_to(self, ticket: Ticket) -> Reply {
-  if @not_booked.has(ticket) { :yes_not_booked } else { :yes }
+pub fn Calendar.yes_to(self, ticket: Ticket, plan: Plan) -> Reply {
+  if plan.is_cancellation() and @not_booked.has(ticket) { :yes_not_booked } else { :yes }
 }
 
 fn Calendar.prepare(edit self, ticket: Ticket, plan: Plan) -> Reply {
   if @promises.get(ticket) is some(promise) {
     return match promise {
       :holding(agreed) | :committed(agreed) => if agreed == plan {
-        @yes_to(ticket)
+        @yes_to(ticket, plan)
       } else {
         :conflict
       }
@@ -324,7 +353,7 @@ fn Calendar.prepare(edit self, ticket: Ticket, plan: Plan) -> Reply {
   @set_booking(plan.wedding, Booking { ..booking, hold: Hold { ticket, date: plan.to } })
   @promises.insert(ticket, :holding(plan))
   if plan.is_cancellation() and booking.date != plan.from { @not_booked.put(ticket, plan.wedding) }
-  @yes_to(ticket)
+  @yes_to(ticket, plan)
 }
 
 fn Calendar.commit(edit self, ticket: Ticket) -> Reply {

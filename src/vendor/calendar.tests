@@ -285,6 +285,10 @@ test "a wedding can't be cancelled, or stop being so, except by a commit" {
   expect tx.broken_rule is not none
 }
 
+test "an answer about a cancellation's date can't be changed" {
+  expect not is_allowed_after(cancel("lee", 1), calendar => calendar.not_booked.put("a", "lee"))
+}
+
 // ## A plain model
 
 type Couple = lee | kim
