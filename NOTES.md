@@ -59,7 +59,8 @@ Here and below, a move is any of the planner's `MOVE`, `RESERVE` and `CANCEL`.
 - A server's folder is its own from its first start. One that's started on another's exits with
   code 2 before it listens, and changes no booking or move.
 - A folder from before calendars recorded their vendor becomes the first vendor's to start on it, so
-  check `--data` when you upgrade. An older build won't open a folder once this one has.
+  check `--data` when you upgrade.
+- A build from before `RESERVE` and `CANCEL` exits with code 4 on a folder that has saved either.
 - The coordinator doesn't notice that a vendor has a different calendar. A band that's started on an
   empty folder, or another band at `--band`, confirms any `ABORT`. The move is then `ABORTED` while
   the real calendar keeps its hold, until a person sends it that `ABORT`. Set `DATA_THERE=1`, and
