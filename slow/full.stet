@@ -5,7 +5,8 @@
 // It takes a few minutes. Run it in an empty folder, with PROGRAM and PORT set as for test/.
 import tasks
 import ../test/support/servers {
-  ask_all, outcomes, random_name, restart_with_less_memory, start, stop_all, vendors,
+  ask_all, doomed_request, fill_band_date, outcomes, random_name, restart_with_less_memory, start,
+  stop_all, vendors,
 }
 
 fn let_deadline_pass(moves: [Text]) {
@@ -16,10 +17,11 @@ fn let_deadline_pass(moves: [Text]) {
 }
 
 fn main() {
+  fill_band_date()
   var coordinator = start("coordinator", memory: "40M"), has_been_full = false
   for batch in 0..1_000 {
     names = List.filled_by(1_000, _ => random_name())
-    replies = ask_all("coordinator", names.map(name => "MOVE {name} {name} 2027-06-12 2027-06-19"))
+    replies = ask_all("coordinator", List.filled_by(1_000, i => doomed_request(i, names[i])))
     var accepted = List<Text>()
     for i, reply in replies {
       if reply != "ERR try_again" { accepted.push(names[i]) }
@@ -32,7 +34,7 @@ fn main() {
     }
 
     running = vendors.map(vendor => start(vendor))
-    if outcomes(accepted).has(true) { panic("a wedding that isn't booked was moved") }
+    if outcomes(accepted).has(true) { panic("a move that had to abort was committed") }
     stop_all(running)
 
     if accepted.size < 10 {

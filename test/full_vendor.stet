@@ -8,15 +8,38 @@ import ./support/servers {
 
 const batch_size = 1_000
 
-// Each of the three rounds ends this many holds.
-const holds_per_round = 200
+// Each of the three rounds ends this many holds, which are for each kind of request in turn.
+const holds_per_round = 600
+
+type Kind = move | reservation | cancellation
+
+fn kind_of(wedding: Int) -> Kind { Kind.all[wedding % 3] }
 
 fn old_date(wedding: Int) -> Date { Date { year: 2030 + wedding, month: 6, day: 12 } }
 fn new_date(wedding: Int) -> Date { Date { year: 2030 + wedding, month: 6, day: 19 } }
 
 // The names are short, so that ending a hold frees as little memory as it can.
 fn prepare(wedding: Int) -> Text {
-  "PREPARE band t{wedding} w{wedding} {old_date(wedding)} {new_date(wedding)}"
+  match kind_of(wedding) {
+    :move => "PREPARE band t{wedding} w{wedding} {old_date(wedding)} {new_date(wedding)}"
+    :reservation => "PREPARE_RESERVE band t{wedding} w{wedding} {new_date(wedding)}"
+    :cancellation => "PREPARE_CANCEL band t{wedding} w{wedding} {old_date(wedding)}"
+  }
+}
+
+// A reservation's old date goes to another wedding, so that its own is unknown.
+fn book(wedding: Int) -> Text {
+  name = if kind_of(wedding) is :reservation { "x{wedding}" } else { "w{wedding}" }
+  "BOOK {name} {old_date(wedding)}"
+}
+
+fn shown_after(wedding: Int, has_committed: Bool) -> Text {
+  match (kind_of(wedding), has_committed) {
+    (:cancellation, true) => "CANCELLED"
+    (:reservation, false) => "ERR unknown_wedding"
+    (_, true) => "BOOKED {new_date(wedding)}"
+    (_, false) => "BOOKED {old_date(wedding)}"
+  }
 }
 
 // Sends the band a request about each wedding in the round, and checks each reply.
@@ -57,11 +80,7 @@ fn end_holds(round: Int) {
     )
   }
 
-  check_round(
-    round,
-    it => "SHOW w{it}",
-    it => "BOOKED {if it % 2 == 0 { new_date(it) } else { old_date(it) }}",
-  )
+  check_round(round, it => "SHOW w{it}", it => shown_after(it, it % 2 == 0))
 }
 
 // The other vendors refuse these moves, and the band has no room to record an answer to them.
@@ -76,7 +95,7 @@ fn end_moves_that_band_never_heard_of() {
 fn main() {
   band = start("band", memory: "40M")
   for round in 0..3 {
-    check_round(round, it => "BOOK w{it} {old_date(it)}", it => "BOOKED {old_date(it)}")
+    check_round(round, it => book(it), it => "BOOKED {old_date(it)}")
     check_round(round, it => prepare(it), _ => "YES")
   }
 

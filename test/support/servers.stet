@@ -47,6 +47,22 @@ pub fn restart_with_less_memory(take running: exec.Child, server: Str) -> exec.C
 // The store would pack similar names into little room.
 pub fn random_name() -> Text { codec.hex(Random.bytes(32)) }
 
+// Gives away the date that `doomed_request` asks for.
+pub fn fill_band_date() {
+  band = start("band")
+  _ = ask_all("band", ["BOOK gig 2027-06-19"])
+  stop_all([band])
+}
+
+// Returns a request of each kind in turn, which has to abort. The wedding has the same name.
+pub fn doomed_request(number: Int, name: Str) -> Text {
+  match number % 3 {
+    0 => "MOVE {name} {name} 2027-06-12 2027-06-19"
+    1 => "RESERVE {name} {name} 2027-06-19"
+    else => "CANCEL {name} {name} 2027-06-12"
+  }
+}
+
 // Sends the requests over up to 20 connections at once, and returns their replies in order.
 pub fn ask_all(server: Str, requests: [Text]) -> List<Text> {
   shares = requests.chunks(requests.size / 20 + 1).map(share => copy share)
