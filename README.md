@@ -1,8 +1,8 @@
 # Vendor date change coordinator
 
-A TCP server that moves a wedding's date with its venue, caterer and band together, by two-phase
-commit. All three move or none does, even if a server is killed at any step. One program runs as
-either the planner's coordinator or one vendor's calendar.
+A TCP server that books, moves or cancels a wedding with its venue, caterer and band together, by
+two-phase commit. All three do it or none does, even if a server is killed at any step. One program
+runs as either the planner's coordinator or one vendor's calendar.
 
 There's no sign-in, so listen only on loopback or on a network that you trust.
 
@@ -17,7 +17,8 @@ Build it with `stet build`. Then, in bash:
     sleep 1
 
     ask() { (exec 3<> "/dev/tcp/127.0.0.1/$1"; echo "$2" >&3; head -n 1 <&3); }
-    for port in 7001 7002 7003; do ask $port 'BOOK lee 2027-06-12'; done
+    ask 7000 'RESERVE lee-0 lee 2027-06-12'
+    sleep 1
     ask 7000 'MOVE lee-1 lee 2027-06-12 2027-06-19'
     sleep 1
     ask 7000 'STATUS lee-1'  # COMMITTED lee 2027-06-12 2027-06-19
@@ -38,12 +39,18 @@ a date is `yyyy-mm-dd`. **Any request is safe to send again,** so do that if you
 | Request | Reply |
 |-|-|
 | `MOVE name wedding from to` | The move's status, once it's saved. `ERR name_in_use` if the name has a different plan, or `ERR busy` if 1,000 moves are under way |
+| `RESERVE name wedding date` | The same. It books the wedding with all three, or completes a half booking on that date |
+| `CANCEL name wedding date` | The same. It takes the wedding off all three calendars, whatever date each has it on. If none has it on this date, it aborts with `cause=not_booked` |
 | `STATUS name` | The move's status, or `ERR unknown_move` |
 
-The planner picks each move's name. To try an aborted move again, pick a new one. A status is a
-stage and the plan, then why the move was called off and who has yet to answer, if either applies:
+A reservation is a move from no date, and a cancellation is a move to none, so what this page says
+of moves goes for them too. The planner picks each move's name. To try an aborted move again, pick a
+new one. A status is a stage and the plan, then why the move was called off and who has yet to
+answer, if either applies:
 
     ABORTING lee 2027-06-12 2027-06-19 cause=band:date_booked awaiting=venue,caterer
+    COMMITTED lee none 2027-06-12
+    ABORTED lee 2027-06-19 none cause=not_booked
 
 | Stage | Meaning |
 |-|-|
@@ -51,23 +58,32 @@ stage and the plan, then why the move was called off and who has yet to answer, 
 | `COMMITTING`, `ABORTING` | The decision is saved and final, but some vendors haven't confirmed it |
 | `COMMITTED`, `ABORTED` | All three have moved, or none has and no date is held |
 
+When a reservation is decided to commit, any undecided cancellation of that wedding aborts with the
+cause `VENDOR:already_moving`, and the other way round.
+
 ### Anyone to a vendor
 | Request | Reply |
 |-|-|
 | `BOOK wedding date` | `BOOKED date`, or `NO reason` |
-| `SHOW wedding` | `BOOKED date`, `BOOKED date HOLDING date`, or `ERR unknown_wedding` |
+| `SHOW wedding` | `BOOKED date`, `CANCELLED`, or `ERR unknown_wedding` |
+
+While the vendor awaits an outcome, `SHOW` adds `HOLDING date` or `CANCELLING` to `BOOKED date`. If
+the wedding isn't booked there, it gives only those words, and `BOOK` gets `NO already_moving`. A
+cancelled wedding can't be booked or moved, and only a new `RESERVE` brings it back.
 
 ### The coordinator to a vendor
 | Request | Reply |
 |-|-|
 | `PREPARE vendor ticket wedding from to` | `YES` once the new date is held, or `NO reason` |
+| `PREPARE_RESERVE vendor ticket wedding date` | `YES` once the date is held, or if the wedding already has it, or `NO reason` |
+| `PREPARE_CANCEL vendor ticket wedding date` | `YES` if the wedding is booked on that date, `YES not_booked` if it isn't, or `NO reason`. After either yes, the wedding stays as it is until the outcome |
 | `COMMIT vendor ticket` | `COMMITTED` |
 | `ABORT vendor ticket` | `ABORTED` |
 
 The ticket is the coordinator's unguessable id for the move. The reasons are `date_booked`,
-`date_held`, `unknown_wedding`, `booked_on_other_date`, `already_moving` and `aborted`. A message
-that's meant for another vendor gets `ERR wrong_vendor`, and one that contradicts an earlier message
-gets `ERR conflict`.
+`date_held`, `unknown_wedding`, `booked_on_other_date`, `already_moving`, `cancelled` and `aborted`.
+A message that's meant for another vendor gets `ERR wrong_vendor`, and one that contradicts an
+earlier message gets `ERR conflict`.
 
 Each side saves before it speaks. The coordinator gives a message's first try 5 seconds, and each
 later one 5 more, up to 30. It repeats a decision until every vendor has confirmed it, through any
@@ -78,23 +94,31 @@ These assume that the store keeps what it's given.
 
 **At a vendor** (src/vendor/). The first three hold for every request, including any added later.
 - No date goes to two weddings, whether it's booked or held.
-- A booked wedding stays booked. Its date changes only when a move commits, and then to the date
-  that was held for that move.
+- A booked wedding stays on its date, and a cancelled one stays cancelled, until a move of it commits.
+  It then has the date that was held for that move, or is cancelled if that was a cancellation.
 - A hold ends only with an outcome, which is final, and a calendar never passes to another vendor.
-- `BOOK` gives a new wedding its date exactly when that's free, and changes nothing else.
-- A vendor agrees to a new move exactly when the wedding is on the old date, isn't already moving,
-  and the new date is free. It then keeps both dates until the move is committed or aborted, which
-  leaves the wedding on the right one. After that, or after a refusal, no message about the move
-  changes the calendar. Nor does a repeated PREPARE, which gets the same answer unless the move has
-  been aborted.
+- `BOOK` gives a wedding that the vendor doesn't know its date exactly when that's free. It changes
+  nothing else, so it never brings back a cancelled one.
+- A vendor refuses a new move with `already_moving` exactly when the wedding awaits another's outcome.
+  Otherwise it agrees to any cancellation, to a `MOVE` exactly when the wedding is on the old date
+  and the new one is free, and to a reservation exactly when the wedding is on that date, or is on
+  none and the date is free. Which other reason it gives is only tested.
+- It then keeps the wedding's date and any new one until the outcome. A commit leaves the wedding on
+  the new date or cancelled, and an abort leaves it as it was. After that, or after a refusal, no
+  message about the move changes the calendar. Nor does a repeated PREPARE of any kind, which gets
+  the same answer unless the move has been aborted.
 - A message for another vendor never reaches the calendar. A server listens only once it has checked
   that the calendar's owner is its own vendor. Reading and saving that owner are only tested.
 
 **At the coordinator** (src/coordinator/).
 - No change can remove a move, or alter its plan, its deadline, its decision or an answer that it
   has counted.
-- It decides to commit exactly when it has counted a yes from all three. A yes counts exactly when
-  the move is undecided and its 30 seconds aren't up. Until then, only a refusal aborts it.
+- It decides to commit exactly when it has counted a yes from all three, unless all three were
+  `YES not_booked`. A yes counts exactly when the move is undecided and its 30 seconds aren't up.
+  Until then, only a refusal or those three answers abort it.
+- The change that decides to commit a cancellation aborts every undecided reservation of that wedding,
+  and the other way round, by counting a refusal for each. It touches no other move. So whatever
+  books the wedding again, or cancels it again, was asked for after that decision.
 - A message goes out with its own move's ticket and its own vendor's name. A reply is accepted only if
   it answers that message, and it's counted for just one move and one vendor. Passing it from
   the one step to the other, through the job queue, is only tested.
@@ -105,13 +129,16 @@ These assume that the store keeps what it's given.
 
 **Between them** (src/agreement.stet for one move, and src/dates.stet for any number). These hold
 however messages are lost, repeated, delayed or reordered.
-- A decision to commit finds the wedding on the old date at all three vendors. From then on, each
-  has it on the new date or is holding that date, until a later move of it commits. Nothing else
-  changes a wedding's date, so a move that aborts changes none.
-- When a move is `COMMITTING`, each vendor has moved or is holding the date. While it's `PREPARING` or
-  `ABORTING`, none has moved.
-- When a move is `COMMITTED`, all three calendars have the wedding on its new date, unless a later
-  move of it has been decided to commit. When it's `COMMITTED` or `ABORTED`, no date is held for it.
+- A decision to commit a `MOVE` finds the wedding on the old date at all three vendors, and one to
+  commit a reservation finds it on that date or on none. A cancellation that all three have agreed to
+  in time commits exactly when one of them has the wedding on its date.
+- From then on, each vendor has the wedding on its new date or cancelled, or will as soon as it hears
+  of that decision, until a later move of it commits. Nothing else changes a booked or cancelled
+  wedding, so a move that aborts changes none.
+- When a move is `COMMITTING`, each vendor has carried it out or is awaiting its outcome. While it's
+  `PREPARING` or `ABORTING`, none has carried it out.
+- When a move is `COMMITTED`, all three calendars show it, unless a later move of that wedding has
+  been decided to commit. When it's `COMMITTED` or `ABORTED`, nothing is held for it.
 
 Those two are proved one step at a time, of both sides' own functions. That every run is made of
 those steps is argued in the files' comments, though the compiler does check that only a few named
@@ -128,10 +155,11 @@ every save, and so is that no date has two weddings. A change that broke one wou
   moves.
 - Reading and writing the lines, including what `SHOW` and `STATUS` say, and each vendor's address.
 - That nothing is sent or shown before it's on disk, and that a restart finds it there.
-- That a server refuses another's folder.
+- That a server refuses another's folder, and opens one from before `RESERVE` and `CANCEL`.
 - That a server whose memory is full still ends its moves, within the limits in NOTES.md. The proofs
   say what a change does, and not that there's room to save it.
 
 The tests run all four servers on simulated machines, with a crash, a power loss, a bad disk or a
-lost message at each step, and through generated runs of overlapping moves. The scripts in test/ and
-slow/ run real ones, under kills and floods and with memory full.
+lost message at each step, and through generated runs of overlapping moves, of all three kinds. A
+calendar is also compared with a plain model. The scripts in test/ and slow/ run real servers, under
+kills and floods and with memory full.
