@@ -1,11 +1,13 @@
 # Notes
 
 ## Open questions
-- **What if a reservation and a cancellation of one wedding are both under way?** Usually a vendor
-  agrees to one and refuses the other. But one's messages can be held up until the other is over, and
-  would then bring back a cancelled wedding, or cancel one that has been booked again. The ticket
-  forbids that, and names no cause for it. So the decision to commit either one aborts the other,
-  with the cause `VENDOR:already_moving`, which is what every vendor would say at that moment.
+- **What should a `CLOSE` do when its closure has been reopened?** The ticket only covers a name that
+  comes with other days. With the same days, it can't be told from a late copy of the first request,
+  which must change nothing (rule 5). So it closes nothing, and gets `NO reopened`, since `CLOSED`
+  would be untrue. To close those days again, pick a new name.
+- **May a vendor close a day that it's holding for a move?** The ticket only names booked days. But
+  the move may still commit (rule 3), and would then put a wedding on a closed day (rule 12). So the
+  `CLOSE` gets `NO date_held`, and can be sent again once the move is over.
 
 ## Rules that must always hold
 Here and below, a move is any of the planner's `MOVE`, `RESERVE` and `CANCEL`.
@@ -17,7 +19,7 @@ Here and below, a move is any of the planner's `MOVE`, `RESERVE` and `CANCEL`.
    learns the outcome, however long that takes.
 4. A decision is on disk before anyone hears of it, and never changes.
 5. A message that comes twice, or late, changes nothing. So none brings back a cancelled wedding, or
-   cancels one that has been booked again.
+   cancels one that has been booked again, or closes days that have been reopened.
 6. Every move ends. Once the servers are up and can reach each other, no hold is left behind.
 7. When the planner is told that a move is over, every vendor's calendar shows it.
 8. A booked wedding stays booked until a cancellation commits. It loses its date only when a `MOVE`
@@ -25,13 +27,24 @@ Here and below, a move is any of the planner's `MOVE`, `RESERVE` and `CANCEL`.
 9. A vendor answers only from its own calendar.
 10. A cancellation commits only if some vendor has the wedding booked on the date that I gave.
 11. A cancelled wedding stays cancelled until a new reservation commits.
+12. Once a vendor has closed a day, no wedding gets that day there until it's reopened, whatever
+    crashes.
+13. Reopening one closure never opens a day that another still covers.
 
 ## Other rules
-- There's no sign-in. Anyone who can reach a server can book, hold, move or cancel dates there.
+- There's no sign-in. Anyone who can reach a server can book, hold, move, cancel, close or reopen
+  dates there.
 - A date may be in the past. The servers don't compare a date with today.
 - While a vendor awaits the outcome for a cancelled wedding, `BOOK` gets `NO already_moving` and not
   `NO cancelled`, and `SHOW` leaves out `CANCELLED`. After an abort it's `CANCELLED` again.
+- The decision to commit a reservation or a cancellation aborts that wedding's undecided opposites,
+  with the cause `VENDOR:already_moving`.
 - Cancelling a wedding that's already cancelled, under a new name, aborts with `not_booked`.
+- A `CLOSE` whose days include both a booked one and a held one gets `NO date_booked`. A wedding
+  that's being moved or cancelled is booked on its old day until that commits.
+- A refused `CLOSE` isn't remembered, and nor is a `REOPEN` of an unknown name. Like a refused `BOOK`,
+  either may succeed if it's sent again.
+- A move that was refused with `date_closed` stays refused after the day is reopened.
 - The 30 seconds run from when the move is saved, by the coordinator's clock, and go on while the
   coordinator is down. A yes that it reads later than that doesn't count, and setting that clock back
   puts the deadline off. A vendor that comes back late in that time may miss its last try.
@@ -43,13 +56,14 @@ Here and below, a move is any of the planner's `MOVE`, `RESERVE` and `CANCEL`.
   then both abort. Two weddings can't swap dates without going through a third.
 - A move stays `ABORTING` until all three vendors have confirmed, even one that never heard of it.
   The others release their holds without waiting for that one.
-- Moves, a vendor's answers and cancelled weddings are kept for good, so memory fills in the end.
-  40 MB holds about 85,000 moves.
+- Moves, a vendor's answers, cancelled weddings and reopened closures are kept for good, so memory
+  fills in the end. 40 MB holds about 85,000 moves.
 - A server is full at half of its memory limit (`STET_MEMORY`). It then replies `ERR try_again` to
   anything new, and uses the rest to finish the moves that it has accepted or agreed to. Give each at
   least 40 MB.
 - Don't start a server with a limit that its data fills two thirds of. It may then drop connections,
   and a coordinator may leave moves undecided, with their dates held, until it's given more.
+- A full vendor takes no new closure, but still reopens one.
 - A full vendor also confirms the `ABORT` of a move that it never heard of, until 65% of its memory
   is used. Past that, such moves stay `ABORTING` until it's given more, though they hold no date and
   its own holds still end.
