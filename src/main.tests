@@ -200,6 +200,22 @@ test "whatever fails, a vendor that said yes has the hold" {
   })
 }
 
+const close_tour = "CLOSE tour 2027-06-19 2027-06-26"
+const tour_closed = "CLOSED 2027-06-19 2027-06-26"
+
+test "a closure outlasts a power failure" {
+  with_band(() => {
+    expect send("before", close_tour) == tour_closed
+
+    power_loss()
+    start([])
+    expect send("after", "BOOK kim 2027-06-26") == "NO date_closed"
+    expect send("after", "PREPARE_RESERVE band t1 kim 2027-06-19") == "NO date_closed"
+    expect send("after", "CLOSE tour 2027-06-19 2027-06-27") == "ERR name_in_use"
+    expect send("after", close_tour) == tour_closed
+  })
+}
+
 // ## Data folders
 
 const coordinator_role = "coordinator --venue venue:9000 --caterer caterer:9000 --band band:9000"
@@ -903,6 +919,7 @@ test "a full vendor takes nothing new, but answers repeats and ends its holds" {
 
     (request, percent) = each(
       ("BOOK kim 2027-06-05", 50),
+      ("CLOSE tour 2027-06-05 2027-06-06", 50),
       ("PREPARE band t2 kim 2027-06-05 2027-06-06", 50),
       ("PREPARE_RESERVE band t2 kim 2027-06-05", 50),
       ("PREPARE_CANCEL band t2 kim 2027-06-05", 50),

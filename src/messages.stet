@@ -14,6 +14,7 @@ pub type Refusal =
   | already_moving        // Another move of this wedding is under way.
   | aborted               // This move has already been called off.
   | cancelled             // The wedding has been cancelled, and only a reservation books it again.
+  | date_closed           // The vendor has closed the date.
 
 pub type Reply =
   | yes

@@ -6,7 +6,7 @@ import serving
 
 // What a request adds, and how full memory may be for it.
 pub table Growth | max_percent: Int {
-  new_work       | 50  // a booking, a move, or the answer to a PREPARE
+  new_work       | 50  // a booking, a closure, a move, or the answer to a PREPARE
   unknown_abort  | 65  // This ends a move, so it goes on after new work has stopped.
 }
 

@@ -8,6 +8,9 @@ pub type WeddingName = Text where is_name(it)
 // What the planner calls a move. Sending a name again doesn't start a second move.
 pub type MoveName = Text where is_name(it)
 
+// What a vendor calls some days that it has closed. Each vendor has its own.
+pub type ClosureName = Text where is_name(it)
+
 // What vendors know a move by. The coordinator makes it up, so two planners who share a vendor
 // can't clash, and a stranger can't guess it.
 pub type Ticket = Text where is_name(it)

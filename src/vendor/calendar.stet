@@ -4,7 +4,8 @@ import time { Date }
 import server/saved_state
 import server/store
 import ../messages { Order, Refusal, Reply }
-import ../terms { Plan, Ticket, Vendor, WeddingName }
+import ../terms { ClosureName, Plan, Ticket, Vendor, WeddingName }
+import ./closure { Closure, ClosureIndexes, Span }
 
 // An undecided move that the vendor has agreed to, and the new date that's kept for the wedding
 // meanwhile. A cancellation has none.
@@ -43,6 +44,9 @@ pub type Calendar {
 
   // The cancellations that it answered `yes_not_booked`, so that a repeat gets the same answer.
   pub readonly not_booked: store.Table<Ticket, WeddingName> = store.Table(),
+
+  pub readonly closures: store.Table<ClosureName, Closure, store.InMemory, ClosureIndexes> =
+    store.Table(),
 }
 
 pub Calendar is store.Tables
@@ -206,6 +210,12 @@ fn Calendar.set_booking(edit self, wedding: WeddingName, booking: Booking) {
 fn Calendar.clash_on(self, date: Date) -> Refusal? {
   claim (result is none) == @is_free(date)
 
+  if @wedding_on(date) is some(refusal) { return refusal }
+  if @closures.count_by(it => it.day, date) > 0 { :date_closed } else { none }
+}
+
+// Returns how a wedding has this date, or none if none has.
+fn Calendar.wedding_on(self, date: Date) -> Refusal? {
   (_, booking) = try @bookings.find(it => it.date, date)
   if booking.date == date { :date_booked } else { :date_held }
 }
@@ -239,6 +249,23 @@ pub fn Calendar.book(edit self, wedding: WeddingName, date: Date) -> Refusal? {
   if @clash_on(date) is some(refusal) { return refusal }
   @set_booking(wedding, Booking { date })
   none
+}
+
+// ## Closures
+
+pub type CloseReply = closed | no(Refusal) | name_in_use
+
+// A repeat changes nothing. A held day can't be closed, since its move may yet commit.
+pub fn Calendar.close(edit self, name: ClosureName, span: Span) -> CloseReply {
+  if @closures.get(name) is some(closure) {
+    return if closure.span == span { :closed } else { :name_in_use }
+  }
+
+  days = span.days()
+  if days.any(day => @wedding_on(day) == :date_booked) { return :no(:date_booked) }
+  if days.any(day => @wedding_on(day) == :date_held) { return :no(:date_held) }
+  @closures.insert(name, Closure { span })
+  :closed
 }
 
 // ## Moves

@@ -7,8 +7,9 @@ import server/saved_state
 import ../lines
 import ../messages { Message, Reply }
 import ../room
-import ../terms { Vendor, WeddingName }
+import ../terms { ClosureName, Vendor, WeddingName }
 import ./calendar { database, Calendar }
+import ./closure { Span }
 
 pub fn run(vendor: Vendor, address: net.Address, folder: Path) {
   // A server doesn't listen until it knows that the calendar is its own vendor's.
@@ -16,7 +17,7 @@ pub fn run(vendor: Vendor, address: net.Address, folder: Path) {
 
   // dates.stet has a step for each of these changes. A new one, such as a timer that ends a hold,
   // needs a step there too.
-  claim never uses saved_state.Database.change except [owner_of_calendar, book, receive]
+  claim never uses saved_state.Database.change except [owner_of_calendar, book, close, receive]
   claim never uses Calendar.receive except [receive]
 
   with saved_state.Store = database.open_in(folder) {
@@ -42,6 +43,7 @@ fn respond(vendor: Vendor, words: [Str]) -> Text? {
   match words {
     ["BOOK", wedding, date] => book(try WeddingName.of(wedding), try Date.parse(date))
     ["SHOW", wedding] => show(try WeddingName.of(wedding))
+    ["CLOSE", name, first, last] => close(try ClosureName.of(name), try Span.parse(first, last))
     else => receive(vendor, try Message.parse(words))
   }
 }
@@ -64,6 +66,15 @@ fn show(wedding: WeddingName) -> Text {
   }
 
   if parts.is_empty() { "ERR unknown_wedding" } else { parts.join(" ") }
+}
+
+fn close(name: ClosureName, span: Span) -> Text {
+  if not database.state().closures.has(name) { room.check(:new_work) }
+  match database.change(rules.no_caller(), (state, _) => state.close(name, span)) {
+    :closed => "CLOSED {span.first} {span.last}"
+    :no(reason) => "NO {reason.name}"
+    :name_in_use => "ERR name_in_use"
+  }
 }
 
 fn receive(vendor: Vendor, message: Message) -> Text {
