@@ -203,16 +203,24 @@ test "whatever fails, a vendor that said yes has the hold" {
 const close_tour = "CLOSE tour 2027-06-19 2027-06-26"
 const tour_closed = "CLOSED 2027-06-19 2027-06-26"
 
-test "a closure outlasts a power failure" {
+test "a closure outlasts a power failure, and so does its reopening" {
   with_band(() => {
     expect send("before", close_tour) == tour_closed
 
     power_loss()
     start([])
-    expect send("after", "BOOK kim 2027-06-26") == "NO date_closed"
-    expect send("after", "PREPARE_RESERVE band t1 kim 2027-06-19") == "NO date_closed"
-    expect send("after", "CLOSE tour 2027-06-19 2027-06-27") == "ERR name_in_use"
-    expect send("after", close_tour) == tour_closed
+    expect send("during", "BOOK kim 2027-06-26") == "NO date_closed"
+    expect send("during", "PREPARE_RESERVE band t1 kim 2027-06-19") == "NO date_closed"
+    expect send("during", "CLOSE tour 2027-06-19 2027-06-27") == "ERR name_in_use"
+    expect send("during", close_tour) == tour_closed
+    expect send("during", "REOPEN tour") == "REOPENED"
+
+    power_loss()
+    start([])
+    expect send("after", close_tour) == "NO reopened"
+    expect send("after", "BOOK kim 2027-06-26") == "BOOKED 2027-06-26"
+    expect send("after", "REOPEN tour") == "REOPENED"
+    expect send("after", "REOPEN kim") == "ERR unknown_closure"
   })
 }
 
@@ -935,6 +943,16 @@ test "a full vendor takes nothing new, but answers repeats and ends its holds" {
       each(("COMMIT", "COMMITTED", kind.after), ("ABORT", "ABORTED", kind.before))
     expect send("client", "{order} band t1") == reply
     expect send("client", kind.show()) == shown
+  })
+}
+
+test "a full vendor answers a repeated CLOSE, and still reopens" {
+  with_band(() => {
+    _ = send("client", close_tour)
+    runtime.simulate_memory_shortage(true)
+    expect send("client", close_tour) == tour_closed
+    expect send("client", "REOPEN tour") == "REOPENED"
+    expect send("client", close_tour) == "NO reopened"
   })
 }
 

@@ -82,6 +82,11 @@ pub Calendar is saved_state.Stored {
 
     tx.guard_rule("a commit puts the wedding on its new date, or cancels it", commits_are_shown)
 
+    closures_are_kept =
+      after.closures.all_changes(before.closures, (_, was, now) => keeps_days(was, now))
+    kept_closures = tx.keeps_rule("a closure keeps its days, and ends only once", closures_are_kept)
+    proved require kept_closures
+
     if not tx.skips_proof {
       proved require commits_are_shown
       proved require if before.is_valid() { answers_are_kept }
@@ -112,6 +117,11 @@ fn keeps_date_unless_committed(earlier: Booking, later: Booking, after: Calendar
   hold = earlier.hold else return false
   later == Booking.committed_to(hold.date)
     and after.promises.get(hold.ticket) is some(:committed(_))
+}
+
+fn keeps_days(was: Closure?, now: Closure?) -> Bool {
+  earlier = was else return true
+  now == earlier or now == Closure { ..earlier, is_reopened: true }
 }
 
 pub spec fn Calendar.is_valid(self) -> Bool {
@@ -253,12 +263,13 @@ pub fn Calendar.book(edit self, wedding: WeddingName, date: Date) -> Refusal? {
 
 // ## Closures
 
-pub type CloseReply = closed | no(Refusal) | name_in_use
+pub type CloseReply = closed | no(Refusal) | reopened | name_in_use
 
 // A repeat changes nothing. A held day can't be closed, since its move may yet commit.
 pub fn Calendar.close(edit self, name: ClosureName, span: Span) -> CloseReply {
   if @closures.get(name) is some(closure) {
-    return if closure.span == span { :closed } else { :name_in_use }
+    if closure.span != span { return :name_in_use }
+    return if closure.is_reopened { :reopened } else { :closed }
   }
 
   days = span.days()
@@ -266,6 +277,16 @@ pub fn Calendar.close(edit self, name: ClosureName, span: Span) -> CloseReply {
   if days.any(day => @wedding_on(day) == :date_held) { return :no(:date_held) }
   @closures.insert(name, Closure { span })
   :closed
+}
+
+// Ends a closure for good. Returns false if the name has never closed anything.
+pub fn Calendar.reopen(edit self, name: ClosureName) -> Bool {
+  closure = @closures.get(name) else return false
+  if not closure.is_reopened {
+    @closures.put(name, Closure { ..closure, is_reopened: true })
+  }
+
+  true
 }
 
 // ## Moves

@@ -363,6 +363,56 @@ test "a name closes one span of days, which others may overlap" {
   expect calendar.close("lee", each(span(10, 12), span(8, 10))) == :closed
 }
 
+test "a day stays closed until every closure that covers it is reopened" {
+  var calendar = two_weddings()
+  expect calendar.close("tour", span(10, 12)) == :closed
+  expect calendar.close("studio", span(12, 14)) == :closed
+  (first, second, opened) = each(("tour", "studio", 11), ("studio", "tour", 13))
+
+  for _ in 0..2 { expect calendar.reopen(ClosureName(first)) }
+  expect calendar.book("roy", june(opened)) is none
+  expect calendar.book("ana", june(12)) == :date_closed
+  expect calendar.reopen(ClosureName(second))
+  expect calendar.book("ana", june(12)) is none
+}
+
+test "a CLOSE that comes again after its REOPEN closes nothing" {
+  var calendar = two_weddings()
+  expect not calendar.reopen("tour")
+  expect calendar.close("tour", span(10, 12)) == :closed
+  expect calendar.reopen("tour")
+  expect calendar.close("tour", span(10, 12)) == :reopened
+  expect calendar.close("tour", span(10, 13)) == :name_in_use
+  expect calendar.book("roy", june(10)) is none
+  expect calendar.close("tour", span(10, 12)) == :reopened
+}
+
+test "a move that was refused for a closed day stays refused once that's reopened" {
+  var calendar = two_weddings()
+  expect calendar.close("tour", span(10, 12)) == :closed
+  expect calendar.receive("a", prepare("lee", 1, 10)) == :no(:date_closed)
+  expect calendar.reopen("tour")
+  expect calendar.receive("a", prepare("lee", 1, 10)) == :no(:date_closed)
+  expect calendar.receive("b", prepare("lee", 1, 10)) == :yes
+}
+
+test "a closure can't be forgotten, given other days, or brought back" {
+  var before = Calendar {}
+  for name in ["tour", "over"] { _ = before.close(ClosureName(name), span(10, 12)) }
+  expect before.reopen("over")
+
+  var after = copy before, tx = saved_state.fake_tx("", Moment.epoch())
+  match each(0..4) {
+    0 => after.closures.remove("tour")
+    1 => after.closures.remove("over")
+    2 => after.closures.put("tour", Closure { span: span(10, 11) })
+    else => after.closures.put("over", Closure { span: span(10, 12) })
+  }
+
+  saved_state.run_rules(before, after, edit tx)
+  expect tx.broken_rule is not none
+}
+
 // ## A plain model
 
 type Couple = lee | kim

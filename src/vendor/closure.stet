@@ -19,13 +19,15 @@ pub fn Span.parse(first: Str, last: Str) -> Span? {
 
 pub fn Span.days(self) -> List<Date> { @first.through(@last) }
 
-pub data Closure { span: Span }
+// One that has been reopened is kept, so that a late CLOSE can't close its days again.
+pub data Closure { span: Span, is_reopened: Bool = false }
 
 // A closure is found by each of its days, so a booking never has to look through the others.
 pub data ClosureIndexes { day: store.Index<Date> }
 
 pub ClosureIndexes is store.Indexes<ClosureName, Closure> {
   fn add_keys(edit self, _name: ClosureName, closure: Closure) {
+    if closure.is_reopened { return }
     for day in closure.span.days() { @day.add(day) }
   }
 }

@@ -17,7 +17,13 @@ pub fn run(vendor: Vendor, address: net.Address, folder: Path) {
 
   // dates.stet has a step for each of these changes. A new one, such as a timer that ends a hold,
   // needs a step there too.
-  claim never uses saved_state.Database.change except [owner_of_calendar, book, close, receive]
+  claim never uses saved_state.Database.change except [
+    owner_of_calendar,
+    book,
+    close,
+    reopen,
+    receive,
+  ]
   claim never uses Calendar.receive except [receive]
 
   with saved_state.Store = database.open_in(folder) {
@@ -44,6 +50,7 @@ fn respond(vendor: Vendor, words: [Str]) -> Text? {
     ["BOOK", wedding, date] => book(try WeddingName.of(wedding), try Date.parse(date))
     ["SHOW", wedding] => show(try WeddingName.of(wedding))
     ["CLOSE", name, first, last] => close(try ClosureName.of(name), try Span.parse(first, last))
+    ["REOPEN", name] => reopen(try ClosureName.of(name))
     else => receive(vendor, try Message.parse(words))
   }
 }
@@ -73,8 +80,18 @@ fn close(name: ClosureName, span: Span) -> Text {
   match database.change(rules.no_caller(), (state, _) => state.close(name, span)) {
     :closed => "CLOSED {span.first} {span.last}"
     :no(reason) => "NO {reason.name}"
+    :reopened => "NO reopened"
     :name_in_use => "ERR name_in_use"
   }
+}
+
+fn reopen(name: ClosureName) -> Text {
+  is_known = database.change(rules.no_caller(), (state, tx) => {
+    tx.allow_when_full()  // It adds nothing to the calendar.
+    state.reopen(name)
+  })
+
+  if is_known { "REOPENED" } else { "ERR unknown_closure" }
 }
 
 fn receive(vendor: Vendor, message: Message) -> Text {
