@@ -553,7 +553,7 @@ test "a cancelled wedding shows only what's awaited, and is cancelled again if t
 }
 
 // ## A planner's season
-// These are the ticket's cases, which run in order on one set of servers.
+// These are two tickets' cases, which run in order on one set of servers.
 
 fn reserve_and_move() {
   expect outcome_of("RESERVE r1 lee 2027-06-12") == "COMMITTED lee none 2027-06-12"
@@ -637,16 +637,85 @@ fn send_bad_requests() {
   }
 }
 
+fn play_season() {
+  reserve_and_move()
+  reserve_a_taken_date()
+  clear_up_a_half_booking()
+  book_a_cancelled_wedding_again()
+  cancel_by_mistake()
+  cancel_through_a_crash()
+  complete_a_half_booking()
+  send_bad_requests()
+}
+
 test "a planner reserves, moves and cancels weddings" {
+  with_empty_calendars(scene: () => play_season())
+}
+
+fn close_for_a_tour() {
+  expect ask(:band, "CLOSE tour 2027-09-04 2027-09-18") == "CLOSED 2027-09-04 2027-09-18"
+  expect ask(:band, "BOOK fay 2027-09-04") == "NO date_closed"
+  expect ask(:band, "BOOK fay 2027-09-18") == "NO date_closed"
+  expect ask(:band, "BOOK fay 2027-09-19") == "BOOKED 2027-09-19"
+  expect ask(:band, "BOOK gus 2027-09-03") == "BOOKED 2027-09-03"
+  expect ask(:venue, "BOOK hal 2027-09-04") == "BOOKED 2027-09-04"
+}
+
+fn ask_for_a_closed_day() {
+  expect outcome_of("MOVE m4 roy 2027-06-19 2027-09-11")
+    == "ABORTED roy 2027-06-19 2027-09-11 cause=band:date_closed"
+  expect calendars("roy") == thrice("BOOKED 2027-06-19")
+  expect outcome_of("RESERVE r8 zoe 2027-09-11")
+    == "ABORTED zoe none 2027-09-11 cause=band:date_closed"
+  expect ask(:band, "BOOK lee 2027-09-11") == "NO cancelled"
+  expect ask(:band, "BOOK roy 2027-09-11") == "NO booked_on_other_date"
+}
+
+fn close_around_a_wedding() {
+  expect ask(:caterer, "CLOSE rest 2027-08-01 2027-08-14") == "NO date_booked"
+  expect ask(:caterer, "BOOK ivy 2027-08-14") == "BOOKED 2027-08-14"
+  expect ask(:caterer, "CLOSE ana 2027-08-08 2027-08-13") == "CLOSED 2027-08-08 2027-08-13"
+  expect ask(:caterer, "SHOW ana") == "BOOKED 2027-08-07"
+}
+
+fn reopen_one_of_two_closures() {
+  expect ask(:band, "CLOSE tour 2027-09-04 2027-09-12") == "ERR name_in_use"
+  expect ask(:band, "CLOSE studio 2027-09-11 2027-09-11") == "CLOSED 2027-09-11 2027-09-11"
+
+  host("band").kill()
+  host("band").start()
+  expect ask(:band, "BOOK jo 2027-09-18") == "NO date_closed"
+  expect ask(:band, "REOPEN tour") == "REOPENED"
+  expect ask(:band, "BOOK jo 2027-09-18") == "BOOKED 2027-09-18"
+  expect ask(:band, "BOOK kay 2027-09-11") == "NO date_closed"
+}
+
+fn move_to_a_reopened_day() {
+  expect ask(:venue, "REOPEN studio") == "ERR unknown_closure"
+  expect ask(:band, "REOPEN studio") == "REOPENED"
+  expect outcome_of("MOVE m5 roy 2027-06-19 2027-09-11") == "COMMITTED roy 2027-06-19 2027-09-11"
+  expect ask(:venue, "CLOSE tour 2027-06-19 2027-06-20") == "CLOSED 2027-06-19 2027-06-20"
+}
+
+fn close_a_leap_year_and_no_more() {
+  expect ask(:venue, "CLOSE works 2028-01-01 2028-12-31") == "CLOSED 2028-01-01 2028-12-31"
+  expect ask(:venue, "BOOK max 2028-02-29") == "NO date_closed"
+  for days in ["2028-01-01 2029-01-01", "2027-10-02 2027-10-01", "2027-10-02"] {
+    expect ask(:venue, "CLOSE x {days}") == "ERR bad_request"
+  }
+
+  expect ask_coordinator("CLOSE x 2027-10-01 2027-10-02") == "ERR bad_request"
+}
+
+test "after that season, the vendors close and reopen days" {
   with_empty_calendars(scene: () => {
-    reserve_and_move()
-    reserve_a_taken_date()
-    clear_up_a_half_booking()
-    book_a_cancelled_wedding_again()
-    cancel_by_mistake()
-    cancel_through_a_crash()
-    complete_a_half_booking()
-    send_bad_requests()
+    play_season()
+    close_for_a_tour()
+    ask_for_a_closed_day()
+    close_around_a_wedding()
+    reopen_one_of_two_closures()
+    move_to_a_reopened_day()
+    close_a_leap_year_and_no_more()
   })
 }
 
