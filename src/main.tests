@@ -224,6 +224,57 @@ test "a closure outlasts a power failure, and so does its reopening" {
   })
 }
 
+test "a closure or a reopening that can't be saved isn't confirmed" {
+  with_band(() => {
+    set_disk_fault(:full)
+    expect send("client", close_tour) == "ERR try_again"
+    set_disk_fault(:ok)
+    expect send("client", "REOPEN tour") == "ERR unknown_closure"
+    expect send("client", close_tour) == tour_closed
+
+    set_disk_fault(:full)
+    expect send("client", "REOPEN tour") == "ERR try_again"
+    set_disk_fault(:ok)
+    expect send("client", "BOOK kim 2027-06-19") == "NO date_closed"
+  })
+}
+
+test "whatever fails, a closure that was confirmed is there, and none is there in part" {
+  with_band(() => {
+    replies = simulate(() => tasks.map_index(2, i => send("client {i}", close_tour)))
+
+    power_loss()
+    start([])
+    bookings = [send("reader", "BOOK kim 2027-06-19"), send("reader", "BOOK roy 2027-06-26")]
+    expect bookings == ["NO date_closed", "NO date_closed"]
+      or (bookings == ["BOOKED 2027-06-19", "BOOKED 2027-06-26"] and not replies.has(tour_closed))
+  })
+}
+
+test "whatever fails, a reopening that was confirmed stands, and leaves another closure alone" {
+  with_band(() => {
+    _ = send("setup", close_tour)
+    _ = send("setup", "CLOSE studio 2027-06-26 2027-06-30")
+    replies = simulate(() => tasks.map_index(2, i => send("client {i}", "REOPEN tour")))
+
+    power_loss()
+    start([])
+    expect send("reader", "BOOK roy 2027-06-26") == "NO date_closed"
+    booking = send("reader", "BOOK kim 2027-06-19")
+    expect booking == "BOOKED 2027-06-19"
+      or (booking == "NO date_closed" and not replies.has("REOPENED"))
+  })
+}
+
+test "when a day is closed and booked at once, just one of them succeeds" {
+  with_band(() => {
+    requests = [close_tour, "BOOK kim 2027-06-26"]
+    replies = simulate(only: [], () => tasks.map(requests, request => send(request, request)))
+    expect replies == [tour_closed, "NO date_closed"]
+      or replies == ["NO date_booked", "BOOKED 2027-06-26"]
+  })
+}
+
 // ## Data folders
 
 const coordinator_role = "coordinator --venue venue:9000 --caterer caterer:9000 --band band:9000"
@@ -881,6 +932,46 @@ test "when a move and a cancellation of one wedding race, the calendars follow t
     } else {
       expect move.starts_with("ABORTED") and cancellation.starts_with("ABORTED")
       expect calendars("lee") == thrice(unmoved)
+    }
+  })
+}
+
+test "a day that's held can't be closed, so its move still commits" {
+  with_everyone(() => {
+    kind = each(Kind.move, :reservation)
+    host("venue").kill()
+    _ = ask_coordinator(kind.request())
+    wait(1s)
+    expect ask(:band, close_tour) == "NO date_held"
+
+    host("venue").start()
+    expect ending("m1") == "COMMITTED {kind.plan}"
+    expect ask(:band, close_tour) == "NO date_booked"
+  })
+}
+
+test "when a closure and a move race for a day, just one of them gets it" {
+  set_time_limit(120s)
+  with_everyone(() => {
+    kind = each(Kind.move, :reservation)
+    delay = 1ms * each(0, 5, 20)
+    (_, reply) = simulate(
+      only: [:slow],
+      () => tasks.all(
+        () => send("planner", kind.request()),
+        () => {
+          wait(delay)
+          ask(:band, close_tour)
+        },
+      ),
+    )
+
+    expect_all_or_none(kind, [])
+    if reply == tour_closed {
+      expect ending("m1") == "ABORTED {kind.plan} cause=band:date_closed"
+    } else {
+      expect reply == "NO date_held" or reply == "NO date_booked"
+      expect ending("m1") == "COMMITTED {kind.plan}"
     }
   })
 }

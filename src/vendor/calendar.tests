@@ -417,6 +417,7 @@ test "a closure can't be forgotten, given other days, or brought back" {
 
 type Couple = lee | kim
 type Day = Int where 1 <= it <= 3
+type Absence = tour | studio
 
 // Each move has the next ticket. `finish` sends the outcome of the one that a wedding awaits, and
 // `repeat` sends every earlier message again.
@@ -427,16 +428,44 @@ type Step =
   | cancel(Couple, Day)
   | finish(Couple, commits: Bool)
   | repeat
+  | close(Absence, Day, Day)
+  | reopen(Absence)
 
 data Model {
   booked: Map<Couple, Day> = Map(),
   cancelled: Set<Couple> = Set(),
   awaited: Map<Couple, (Ticket, Day?)> = Map(),
+  closed: Map<Absence, (Day, Day)> = Map(),
+  reopened: Map<Absence, (Day, Day)> = Map(),
 }
 
 fn Model.clash(self, day: Day) -> Refusal? {
   if @booked.any((_, booked) => booked == day) { return :date_booked }
-  if @awaited.any((_, awaited) => awaited.1 == day) { :date_held } else { none }
+  if @awaited.any((_, awaited) => awaited.1 == day) { return :date_held }
+  if @closed.any((_, days) => days.0 <= day <= days.1) { :date_closed } else { none }
+}
+
+fn Model.close(edit self, absence: Absence, first: Day, last: Day) -> CloseReply {
+  if @closed.get(absence) is some(days) {
+    return if days == (first, last) { :closed } else { :name_in_use }
+  }
+
+  if @reopened.get(absence) is some(days) {
+    return if days == (first, last) { :reopened } else { :name_in_use }
+  }
+
+  if @booked.any((_, day) => first <= day <= last) { return :no(:date_booked) }
+  if @awaited.any((_, awaited) => awaited.1 is some(day) and first <= day <= last) {
+    return :no(:date_held)
+  }
+
+  @closed[absence] = (first, last)
+  :closed
+}
+
+fn Model.reopen(edit self, absence: Absence) -> Bool {
+  if @closed.swap_remove(absence) is some(days) { @reopened[absence] = days }
+  @reopened.has(absence)
 }
 
 fn Model.book(edit self, couple: Couple, day: Day) -> Refusal? {
@@ -508,6 +537,12 @@ test "a calendar agrees with a plain model" (steps: List<Step>) {
         sent.push((ticket, order))
       }
       :repeat => for (ticket, order) in sent { _ = calendar.receive(ticket, order) }
+      :close(absence, a, b) => {
+        (first, last) = (min(a, b), max(a, b))
+        expect calendar.close(ClosureName(absence.name), span(first, last))
+          == model.close(absence, first, last)
+      }
+      :reopen(absence) => expect calendar.reopen(ClosureName(absence.name)) == model.reopen(absence)
     }
 
     if asked is some((couple, from, to)) {
@@ -525,5 +560,7 @@ test "a calendar agrees with a plain model" (steps: List<Step>) {
     for couple in Couple.all {
       expect calendar.booking(couple.wedding()) == model.booking(couple)
     }
+
+    for day in 1..=3 { expect calendar.clash_on(june(day)) == model.clash(day) }
   }
 }
