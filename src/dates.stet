@@ -15,8 +15,9 @@ import ./agreement {
 import ./coordinator/move { Move }
 import ./coordinator/state { Errand, State, may_become, newly_committed }
 import ./messages { Order, Reply }
-import ./terms { MoveName, Plan, Ticket, Vendor, WeddingName }
+import ./terms { ClosureName, MoveName, Plan, Ticket, Vendor, WeddingName }
 import ./vendor/calendar { Calendar }
+import ./vendor/closure { Span }
 
 spec fn in_step(state: State, vendor: Vendor, calendar: Calendar) -> Bool {
   calendar.is_valid() and has_unique_tickets(state) and every name: MoveName {
@@ -130,6 +131,34 @@ pub fn vendor_books(
   }
 
   calendar.book(wedding, date) is none
+}
+
+pub fn vendor_closes(
+  state: State,
+  vendor: Vendor,
+  edit calendar: Calendar,
+  name: ClosureName,
+  span: Span,
+) {
+  proved require in_step(state, vendor, calendar)
+
+  claim in_step(state, vendor, calendar)
+  claim every course: Course {
+    if is_on(course, state, old calendar) { is_on(course, state, calendar) }
+  }
+
+  _ = calendar.close(name, span)
+}
+
+pub fn vendor_reopens(state: State, vendor: Vendor, edit calendar: Calendar, name: ClosureName) {
+  proved require in_step(state, vendor, calendar)
+
+  claim in_step(state, vendor, calendar)
+  claim every course: Course {
+    if is_on(course, state, old calendar) { is_on(course, state, calendar) }
+  }
+
+  _ = calendar.reopen(name)
 }
 
 // The courier chose this message from the state `seen`, however long ago.

@@ -129,6 +129,7 @@ pub spec fn Calendar.is_valid(self) -> Bool {
     and @keeps_each_promise()
     and @has_no_stray_hold()
     and @knows_what_it_lacks()
+    and @keeps_closed_days_clear()
 }
 
 // Whether this wedding has the date, either booked or held.
@@ -137,8 +138,25 @@ spec fn Calendar.has_date(self, wedding: WeddingName, date: Date) -> Bool {
     and (booking.date == date or (booking.hold is some(hold) and hold.date == date))
 }
 
-spec fn Calendar.is_free(self, date: Date) -> Bool {
-  every wedding: WeddingName { not @has_date(wedding, date) }
+spec fn Calendar.is_taken(self, date: Date) -> Bool {
+  any wedding: WeddingName { @has_date(wedding, date) }
+}
+
+spec fn Calendar.is_booked(self, date: Date) -> Bool {
+  any wedding: WeddingName { @bookings.row(wedding)?.date == date }
+}
+
+spec fn Calendar.is_closed(self, date: Date) -> Bool {
+  any name: ClosureName {
+    @closures.row(name) is some(closure) and closure.closes(date)
+  }
+}
+
+spec fn Calendar.is_free(self, date: Date) -> Bool { not @is_taken(date) and not @is_closed(date) }
+
+// No wedding is booked on a closed day, and none has it held.
+spec fn Calendar.keeps_closed_days_clear(self) -> Bool {
+  every date: Date { not (@is_closed(date) and @is_taken(date)) }
 }
 
 spec fn Calendar.gives_each_date_once(self) -> Bool {
@@ -226,6 +244,10 @@ fn Calendar.clash_on(self, date: Date) -> Refusal? {
 
 // Returns how a wedding has this date, or none if none has.
 fn Calendar.wedding_on(self, date: Date) -> Refusal? {
+  claim (result is none) == not @is_taken(date)
+  claim (result == :date_booked) == @is_booked(date)
+  claim result is none | some(:date_booked | :date_held)
+
   (_, booking) = try @bookings.find(it => it.date, date)
   if booking.date == date { :date_booked } else { :date_held }
 }
@@ -267,6 +289,30 @@ pub type CloseReply = closed | no(Refusal) | reopened | name_in_use
 
 // A repeat changes nothing. A held day can't be closed, since its move may yet commit.
 pub fn Calendar.close(edit self, name: ClosureName, span: Span) -> CloseReply {
+  spec before = old self
+  spec was = before.closures.row(name)
+
+  // A new name closes its days exactly when no wedding has any of them.
+  claim if was is none {
+    (result is :closed) == every day: Date { not (span.covers(day) and before.is_taken(day)) }
+  }
+
+  claim if was is none {
+    (result == :no(:date_booked)) == any day: Date { span.covers(day) and before.is_booked(day) }
+  }
+
+  // Whoever is told that the days are closed can rely on it, and no other day is affected.
+  claim every day: Date {
+    @is_closed(day) == (before.is_closed(day) or (result is :closed and span.covers(day)))
+  }
+
+  claim if result is :closed { @closures.row(name) == Closure { span } }
+
+  // A refusal changes nothing, and nor does a name that has been used, even if it's reopened.
+  claim if result is not :closed or was is not none { identical(self, before) }
+  claim @closures.differs_only_at(before.closures, name)
+  claim identical(self, Calendar { ..before, closures: @closures })
+
   if @closures.get(name) is some(closure) {
     if closure.span != span { return :name_in_use }
     return if closure.is_reopened { :reopened } else { :closed }
@@ -281,6 +327,20 @@ pub fn Calendar.close(edit self, name: ClosureName, span: Span) -> CloseReply {
 
 // Ends a closure for good. Returns false if the name has never closed anything.
 pub fn Calendar.reopen(edit self, name: ClosureName) -> Bool {
+  spec before = old self
+
+  claim result == (before.closures.row(name) is not none)
+
+  // A day is left closed exactly when another closure covers it.
+  claim every day: Date {
+    @is_closed(day) == any other: ClosureName {
+      other != name and before.closures.row(other) is some(closure) and closure.closes(day)
+    }
+  }
+
+  claim @closures.differs_only_at(before.closures, name)
+  claim identical(self, Calendar { ..before, closures: @closures })
+
   closure = @closures.get(name) else return false
   if not closure.is_reopened {
     @closures.put(name, Closure { ..closure, is_reopened: true })
@@ -344,7 +404,8 @@ pub fn Calendar.receive(edit self, ticket: Ticket, order: Order) -> Reply {
     }
   }
 
-  // A message touches no other move, and no other wedding.
+  // A message touches no closure, no other move, and no other wedding.
+  claim identical(@closures, before.closures)
   claim @promises.differs_only_at(before.promises, ticket)
   claim @not_booked.differs_only_at(before.not_booked, ticket)
   claim if was is not none { identical(@not_booked, before.not_booked) }

@@ -17,18 +17,37 @@ pub fn Span.parse(first: Str, last: Str) -> Span? {
   if is_span(start, end) { Span { first: start, last: end } } else { none }
 }
 
-pub fn Span.days(self) -> List<Date> { @first.through(@last) }
+pub spec fn Span.covers(self, day: Date) -> Bool { @first <= day <= @last }
+
+pub fn Span.days(self) -> List<Date> {
+  claim every day: Date { result.has(day) == @covers(day) }
+
+  @first.through(@last)
+}
 
 // One that has been reopened is kept, so that a late CLOSE can't close its days again.
 pub data Closure { span: Span, is_reopened: Bool = false }
+
+pub spec fn Closure.closes(self, day: Date) -> Bool { not @is_reopened and @span.covers(day) }
 
 // A closure is found by each of its days, so a booking never has to look through the others.
 pub data ClosureIndexes { day: store.Index<Date> }
 
 pub ClosureIndexes is store.Indexes<ClosureName, Closure> {
   fn add_keys(edit self, _name: ClosureName, closure: Closure) {
+    claim every day: Date {
+      @day.has(day) == ((old @day).has(day) or closure.closes(day))
+    }
+
     if closure.is_reopened { return }
-    for day in closure.span.days() { @day.add(day) }
+    days = closure.span.days()
+    for done, day in days {
+      invariant every each: Date {
+        @day.has(each) == ((old @day).has(each) or days[..done].has(each))
+      }
+
+      @day.add(day)
+    }
   }
 }
 

@@ -26,6 +26,9 @@ pub fn run(vendor: Vendor, address: net.Address, folder: Path) {
   ]
   claim never uses Calendar.receive except [receive]
 
+  // Nothing but a REOPEN ends a closure.
+  claim never uses Calendar.reopen except [reopen]
+
   with saved_state.Store = database.open_in(folder) {
     owner = owner_of_calendar(vendor)
     if owner != vendor {
