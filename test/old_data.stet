@@ -1,30 +1,13 @@
 // Starts four servers on journals that were written by the last build without RESERVE and CANCEL.
 // It was killed with two moves over, one COMMITTING and one PREPARING, both awaiting the venue.
-import io
-import ./support/servers { ask_all, outcomes, start, stop_all, vendors }
+import ./support/servers {
+  ask_all, check, check_calendars, outcomes, restore_journals, start, stop_all, vendors,
+}
 
-// Each is named for its server, and has had the unused space at its end cut off.
 const journals = embed "support/old_data/"
 
-fn restore_journals() {
-  for (name, contents) in journals {
-    (server, file) = name.cut('-')
-    io.make_folders("./{server}")
-    io.save("./{server}/{file else panic("a journal's name has a hyphen")}", contents)
-  }
-}
-
-fn check(server: Str, request: Text, expected: Str) {
-  reply = ask_all(server, [request])[0]
-  if reply != expected { panic("at the {server}, {request} got {reply}") }
-}
-
-fn check_calendars(wedding: Str, expected: Str) {
-  for vendor in vendors { check(vendor, "SHOW {wedding}", expected) }
-}
-
 fn main() {
-  restore_journals()
+  restore_journals(journals)
   var running = vendors.map(vendor => start(vendor))
   check("venue", "SHOW kim", "BOOKED 2027-07-03 HOLDING 2027-07-10")
   check("band", "SHOW roy", "BOOKED 2027-08-07 HOLDING 2027-08-14")

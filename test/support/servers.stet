@@ -2,6 +2,7 @@
 // PORT for the coordinator. The vendors use the next three.
 import codec
 import exec
+import io
 import net
 import settings
 import system
@@ -78,6 +79,24 @@ fn ask_in_turn(server: Str, requests: [Text]) -> List<Text> {
   }
 
   replies
+}
+
+// Each is named for its server, and has had the unused space at its end cut off.
+pub fn restore_journals(journals: [(Str, [u8])]) {
+  for (name, contents) in journals {
+    (server, file) = name.cut('-')
+    io.make_folders("./{server}")
+    io.save("./{server}/{file else panic("a journal's name has a hyphen")}", contents)
+  }
+}
+
+pub fn check(server: Str, request: Text, expected: Str) {
+  reply = ask_all(server, [request])[0]
+  if reply != expected { panic("at the {server}, {request} got {reply}") }
+}
+
+pub fn check_calendars(wedding: Str, expected: Str) {
+  for vendor in vendors { check(vendor, "SHOW {wedding}", expected) }
 }
 
 // Waits for these moves to be over, and returns whether each one committed.
