@@ -110,8 +110,10 @@ fn main() {
   fill(_ => "ABORT band {random_name()}")
   end_holds(1)
 
-  // Nor must a restart.
-  restarted = restart_with_less_memory(band, "band")
+  // Nor must a restart. The build that scripts get has about 4 MB more code than `stet build`
+  // makes, and that counts against the limit. So 38 MB leaves it less room than 36 MB leaves the
+  // other.
+  restarted = restart_with_less_memory(band, "band", memory: "38M")
   end_holds(2)
   stop_all([restarted])
 }

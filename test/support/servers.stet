@@ -40,9 +40,13 @@ pub fn start(server: Str, memory: system.Setting = "1G") -> exec.Child {
 
 // A server that calls itself full in 40 MB must have room to spare, since the same data takes more
 // memory at some times than at others. If it has, it can still finish its moves in a tenth less.
-pub fn restart_with_less_memory(take running: exec.Child, server: Str) -> exec.Child {
+pub fn restart_with_less_memory(
+  take running: exec.Child,
+  server: Str,
+  memory: system.Setting = "36M",
+) -> exec.Child {
   _ = exec.stop(running, :kill, 10s)
-  start(server, memory: "36M")
+  start(server, memory)
 }
 
 // The store would pack similar names into little room.
