@@ -57,7 +57,8 @@ Here and below, a move is any of the planner's `MOVE`, `RESERVE` and `CANCEL`.
 - A move stays `ABORTING` until all three vendors have confirmed, even one that never heard of it.
   The others release their holds without waiting for that one.
 - Moves, a vendor's answers, cancelled weddings and reopened closures are kept for good, so memory
-  fills in the end. 40 MB holds about 85,000 moves.
+  fills in the end. 40 MB holds about 85,000 moves, or 500 closures of 366 days. Reopening one frees
+  nearly all of its room.
 - A server is full at half of its memory limit (`STET_MEMORY`). It then replies `ERR try_again` to
   anything new, and uses the rest to finish the moves that it has accepted or agreed to. Give each at
   least 40 MB.
@@ -75,6 +76,9 @@ Here and below, a move is any of the planner's `MOVE`, `RESERVE` and `CANCEL`.
 - A folder from before calendars recorded their vendor becomes the first vendor's to start on it, so
   check `--data` when you upgrade.
 - A build from before `RESERVE` and `CANCEL` exits with code 4 on a folder that has saved either.
+- A build from before `CLOSE` won't start on a folder that has saved a closure or a `date_closed`.
+- Upgrade the coordinator before a vendor closes any days. An older one doesn't understand
+  `date_closed`, so the move waits out its 30 seconds and aborts with the cause `silent`.
 - The coordinator doesn't notice that a vendor has a different calendar. A band that's started on an
   empty folder, or another band at `--band`, confirms any `ABORT`. The move is then `ABORTED` while
   the real calendar keeps its hold, until a person sends it that `ABORT`. Set `DATA_THERE=1`, and

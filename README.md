@@ -66,10 +66,22 @@ cause `VENDOR:already_moving`, and the other way round.
 |-|-|
 | `BOOK wedding date` | `BOOKED date`, or `NO reason` |
 | `SHOW wedding` | `BOOKED date`, `CANCELLED`, or `ERR unknown_wedding` |
+| `CLOSE name first last` | `CLOSED first last`, or `NO reason` and nothing is closed. `ERR name_in_use` if the name has closed other days |
+| `REOPEN name` | `REOPENED`, or `ERR unknown_closure` if the name has never closed anything there |
 
 While the vendor awaits an outcome, `SHOW` adds `HOLDING date` or `CANCELLING` to `BOOKED date`. If
 the wedding isn't booked there, it gives only those words, and `BOOK` gets `NO already_moving`. A
 cancelled wedding can't be booked or moved, and only a new `RESERVE` brings it back.
+
+`CLOSE` closes 1 to 366 days at that vendor alone, from `first` to `last`, both included. Any other
+span is a bad request. The reason is `date_booked` if a wedding is booked on one of the days, or else
+`date_held` if one is held for a move. Where the vendor would have given out a closed day, it refuses
+with `date_closed`. So `BOOK` gets `NO date_closed`, and a move aborts with a cause such as
+`band:date_closed`. Any other reason comes first.
+
+Closures may overlap, and a day is closed as long as any of them covers it. Each vendor has its own
+names for them, apart from those of weddings and moves. `REOPEN` ends a closure for good: the same
+`CLOSE` then gets `NO reopened`, so pick a new name to close those days again.
 
 ### The coordinator to a vendor
 | Request | Reply |
@@ -81,9 +93,9 @@ cancelled wedding can't be booked or moved, and only a new `RESERVE` brings it b
 | `ABORT vendor ticket` | `ABORTED` |
 
 The ticket is the coordinator's unguessable id for the move. The reasons are `date_booked`,
-`date_held`, `unknown_wedding`, `booked_on_other_date`, `already_moving`, `cancelled` and `aborted`.
-A message that's meant for another vendor gets `ERR wrong_vendor`, and one that contradicts an
-earlier message gets `ERR conflict`.
+`date_held`, `date_closed`, `unknown_wedding`, `booked_on_other_date`, `already_moving`, `cancelled`
+and `aborted`. A message that's meant for another vendor gets `ERR wrong_vendor`, and one that
+contradicts an earlier message gets `ERR conflict`.
 
 Each side saves before it speaks. The coordinator gives a message's first try 5 seconds, and each
 later one 5 more, up to 30. It repeats a decision until every vendor has confirmed it, through any
@@ -92,13 +104,19 @@ number of restarts. A vendor never times out.
 ## What's proved
 These assume that the store keeps what it's given.
 
-**At a vendor** (src/vendor/). The first three hold for every request, including any added later.
+**At a vendor** (src/vendor/). The first four hold for every request, including any added later.
 - No date goes to two weddings, whether it's booked or held.
 - A booked wedding stays on its date, and a cancelled one stays cancelled, until a move of it commits.
   It then has the date that was held for that move, or is cancelled if that was a cancellation.
 - A hold ends only with an outcome, which is final, and a calendar never passes to another vendor.
-- `BOOK` gives a wedding that the vendor doesn't know its date exactly when that's free. It changes
-  nothing else, so it never brings back a cancelled one.
+- No wedding has a closed day, whether booked or held. A closure is never forgotten and keeps its
+  days, and one that has been reopened stays so.
+- A `CLOSE` with a new name succeeds exactly when no wedding has any of its days, and is refused with
+  `date_booked` exactly when one is booked. It closes those days and no others. A refusal changes
+  nothing, and nor does a name that has been used. Which other reply it gets is only tested.
+- Only `REOPEN` ends a closure, and then a day stays closed exactly when another closure covers it.
+- `BOOK` gives a wedding that the vendor doesn't know its date exactly when that's free, which means
+  not booked, held or closed. It changes nothing else, so it never brings back a cancelled one.
 - A vendor refuses a new move with `already_moving` exactly when the wedding awaits another's outcome.
   Otherwise it agrees to any cancellation, to a `MOVE` exactly when the wedding is on the old date
   and the new one is free, and to a reservation exactly when the wedding is on that date, or is on
@@ -147,15 +165,18 @@ used, that only the coordinator sends its tickets, and that no server loses its 
 planner may share a vendor, as long as they move other weddings.
 
 ## What's checked at run time
-The rules about what a change may do to a booking, a promise, an owner or a move are also checked at
-every save, and so is that no date has two weddings. A change that broke one would be refused.
+The rules about what a change may do to a booking, a promise, a closure, an owner or a move are also
+checked at every save, and so is that no date has two weddings. A change that broke one would be
+refused.
 
 ## What's only tested
 - That moves do end, that a deadline is acted on, and the other timeouts and the limit of 1,000
   moves.
-- Reading and writing the lines, including what `SHOW` and `STATUS` say, and each vendor's address.
+- Reading and writing the lines, including what `SHOW` and `STATUS` say, a closure's limit of 366
+  days, and each vendor's address.
 - That nothing is sent or shown before it's on disk, and that a restart finds it there.
-- That a server refuses another's folder, and opens one from before `RESERVE` and `CANCEL`.
+- That a server refuses another's folder, and opens one from before `RESERVE` and `CANCEL`, or from
+  before `CLOSE`.
 - That a server whose memory is full still ends its moves, within the limits in NOTES.md. The proofs
   say what a change does, and not that there's room to save it.
 
