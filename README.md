@@ -102,7 +102,9 @@ later one 5 more, up to 30. It repeats a decision until every vendor has confirm
 number of restarts. A vendor never times out.
 
 ## What's proved
-These assume that the store keeps what it's given.
+These are rules about what a request does to a calendar or a move. They assume that the store keeps
+what it's given and has room for it, since a full server replies `ERR try_again` instead. That a line
+is taken for the right request, and that its reply says what happened, is only tested.
 
 **At a vendor** (src/vendor/). The first four hold for every request, including any added later.
 - No date goes to two weddings, whether it's booked or held.
@@ -113,56 +115,66 @@ These assume that the store keeps what it's given.
   days, and one that has been reopened stays so.
 - A `CLOSE` with a new name succeeds exactly when no wedding has any of its days, and is refused with
   `date_booked` exactly when one is booked. It closes those days and no others. A refusal changes
-  nothing, and nor does a name that has been used. Which other reply it gets is only tested.
+  nothing, and nor does a name that has been used.
 - Only `REOPEN` ends a closure, and then a day stays closed exactly when another closure covers it.
 - `BOOK` gives a wedding that the vendor doesn't know its date exactly when that's free, which means
   not booked, held or closed. It changes nothing else, so it never brings back a cancelled one.
-- A vendor refuses a new move with `already_moving` exactly when the wedding awaits another's outcome.
-  Otherwise it agrees to any cancellation, to a `MOVE` exactly when the wedding is on the old date
-  and the new one is free, and to a reservation exactly when the wedding is on that date, or is on
-  none and the date is free. Which other reason it gives is only tested.
-- It then keeps the wedding's date and any new one until the outcome. A commit leaves the wedding on
-  the new date or cancelled, and an abort leaves it as it was. After that, or after a refusal, no
-  message about the move changes the calendar. Nor does a repeated PREPARE of any kind, which gets
-  the same answer unless the move has been aborted.
+- A vendor refuses a new move with `already_moving` exactly when it's awaiting the outcome of another
+  move of that wedding. Otherwise it agrees to just these:
+  - any cancellation;
+  - a `MOVE`, if the wedding is on the old date and the new one is free;
+  - a reservation, if the wedding is already on that date, or is on none and the date is free.
+- Once it has agreed, it keeps the wedding's date and any new one until the outcome. A commit leaves
+  the wedding on the new date or cancelled, and an abort leaves it as it was.
+- After a move's outcome or refusal, no message about it changes the calendar. Nor does a repeated
+  PREPARE of any kind, which gets the same answer unless the move has been aborted. A refused `BOOK`,
+  `CLOSE` or `REOPEN` is different: it isn't remembered, so a late copy may succeed.
 - A message for another vendor never reaches the calendar. A server listens only once it has checked
   that the calendar's owner is its own vendor. Reading and saving that owner are only tested.
+
+Where a rule names no reason for a refusal, the reason that's given is only tested.
 
 **At the coordinator** (src/coordinator/).
 - No change can remove a move, or alter its plan, its deadline, its decision or an answer that it
   has counted.
 - It decides to commit exactly when it has counted a yes from all three, unless all three were
-  `YES not_booked`. A yes counts exactly when the move is undecided and its 30 seconds aren't up.
-  Until then, only a refusal or those three answers abort it.
-- The change that decides to commit a cancellation aborts every undecided reservation of that wedding,
-  and the other way round, by counting a refusal for each. It touches no other move. So whatever
-  books the wedding again, or cancels it again, was asked for after that decision.
+  `YES not_booked`.
+- A yes that it hears counts exactly when the move is undecided and its 30 seconds aren't up. It isn't
+  proved to hear every yes that's sent in that time, and it doesn't: a vendor that takes 15 seconds
+  over each reply is called `silent`.
+- Within the 30 seconds, only a refusal or three of `YES not_booked` abort a move. That a refusal of
+  `already_moving` came from the vendor, or from the next rule, is only tested.
+- A decision to commit a cancellation aborts every undecided reservation of that wedding, and the
+  other way round. It touches no other move. So a request that books the wedding again, or cancels it
+  again, was accepted by the coordinator after that decision, though it may have been sent before.
 - A message goes out with its own move's ticket and its own vendor's name. A reply is accepted only if
-  it answers that message, and it's counted for just one move and one vendor. Passing it from
-  the one step to the other, through the job queue, is only tested.
+  it answers that message, and it's counted for just one move and one vendor. That the job queue
+  hands it back for the same move and vendor is only tested.
 - Each vendor that a move is waiting for has an errand, which is a saved job that carries its
-  message (src/progress.stet). One is added with each new order, and it ends only when that order is
-  no longer awaited. The proof stops at the job queue: that a job is really put there, kept and
-  tried again is only tested.
+  message (src/progress.stet). An errand ends only when its answer is no longer awaited. The proof
+  stops at the job queue: that a job is really put there, kept and tried again is only tested.
 
 **Between them** (src/agreement.stet for one move, and src/dates.stet for any number). These hold
 however messages are lost, repeated, delayed or reordered.
+- If one vendor has carried out a move, each of the others has too, or has agreed to it and is
+  awaiting the outcome.
 - A decision to commit a `MOVE` finds the wedding on the old date at all three vendors, and one to
   commit a reservation finds it on that date or on none. A cancellation that all three have agreed to
-  in time commits exactly when one of them has the wedding on its date.
-- From then on, each vendor has the wedding on its new date or cancelled, or will as soon as it hears
-  of that decision, until a later move of it commits. Nothing else changes a booked or cancelled
-  wedding, so a move that aborts changes none.
+  in time commits exactly when at least one of them has the wedding on the date that it gave.
+- After a decision to commit, each vendor has the wedding on its new date or cancelled, or will as
+  soon as it hears. That lasts until a later move of it commits. Nothing else changes a booked or
+  cancelled wedding, so a move that aborts changes none.
 - When a move is `COMMITTING`, each vendor has carried it out or is awaiting its outcome. While it's
   `PREPARING` or `ABORTING`, none has carried it out.
 - When a move is `COMMITTED`, all three calendars show it, unless a later move of that wedding has
   been decided to commit. When it's `COMMITTED` or `ABORTED`, nothing is held for it.
 
-Those two are proved one step at a time, of both sides' own functions. That every run is made of
-those steps is argued in the files' comments, though the compiler does check that only a few named
-functions save a change or send a vendor a message. They assume that a new ticket has never been
-used, that only the coordinator sends its tickets, and that no server loses its data. Another
-planner may share a vendor, as long as they move other weddings.
+For these last rules, what's proved is that each step keeps them, such as a message arriving or a
+deadline passing. That a real run has no other steps is argued in the two files' comments, though the
+compiler does check that only a few named functions save a change or send a vendor a message. The
+proofs assume that a new ticket has never been used, that only the coordinator sends its tickets, and
+that no server loses its data. Another planner may share a vendor, as long as they move other
+weddings.
 
 ## What's checked at run time
 The rules about what a change may do to a booking, a promise, a closure, an owner or a move are also
@@ -177,8 +189,7 @@ refused.
 - That nothing is sent or shown before it's on disk, and that a restart finds it there.
 - That a server refuses another's folder, and opens one from before `RESERVE` and `CANCEL`, or from
   before `CLOSE`.
-- That a server whose memory is full still ends its moves, within the limits in NOTES.md. The proofs
-  say what a change does, and not that there's room to save it.
+- That a server whose memory is full still ends its moves, within the limits in NOTES.md.
 
 The tests run all four servers on simulated machines, with a crash, a power loss, a bad disk or a
 lost message at each step, and through generated runs of overlapping moves, of all three kinds. A
