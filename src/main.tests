@@ -429,9 +429,11 @@ fn with_everyone(band_port: Int = 9000, scene: fn()) {
   })
 }
 
-// Sends a request from the vendor's own machine, so that a partition doesn't stop it.
-fn ask(vendor: Vendor, request: Str) -> Text {
-  host(vendor.name).run_function(() => {
+fn ask(vendor: Vendor, request: Str) -> Text { ask_at(vendor.name, request) }
+
+// Sends a request from the server's own machine, so that a partition doesn't stop it.
+fn ask_at(machine: Str, request: Str) -> Text {
+  host(machine).run_function(() => {
     socket = net.connect("127.0.0.1", 9000) catch _ { return "no connection" }
     var connection = listener.wrap_outgoing(socket.id(), 5s)
     {
@@ -449,14 +451,16 @@ fn ask_coordinator(request: Str) -> Text { send("at {checkpoint().at}", request)
 fn calendars(wedding: Str) -> List<Text> { Vendor.all.map(vendor => ask(vendor, "SHOW {wedding}")) }
 
 // Waits for a move to be over, and returns its status.
-fn ending(name: Str) -> Text {
+fn ending(name: Str) -> Text { last_status(() => ask_coordinator("STATUS {name}")) }
+
+fn last_status(get_status: fn() -> Text) -> Text {
   for _ in 0..60 {
-    status = ask_coordinator("STATUS {name}")
+    status = get_status()
     if status.starts_with("COMMITTED") or status.starts_with("ABORTED") { return status }
     wait(1s)
   }
 
-  "still {ask_coordinator("STATUS {name}")}"
+  "still {get_status()}"
 }
 
 test "all three vendors move, and can move back" {
@@ -1022,6 +1026,38 @@ test "a reservation or cancellation whose messages were held up doesn't undo a l
     status = ending("first")
     expect status.starts_with("ABORTED") and status.ends_with(":already_moving")
     expect calendars("lee") == thrice(shown)
+  })
+}
+
+// ## Two planners who share the band
+
+// The second planner's coordinator is on the machine `second`, and has its own venue and caterer.
+const second_coordinator = "coordinator --listen 0.0.0.0:9000 --data data"
+  + " --venue second-venue:9000 --caterer second-caterer:9000 --band band:9000"
+
+fn start_second_planner() {
+  for vendor in ["venue", "caterer"] {
+    host("second-{vendor}").start_service("vendor {vendor} --listen 0.0.0.0:9000 --data data")
+  }
+
+  host("second").start_service(second_coordinator)
+}
+
+// Like `outcome_of`, for the coordinator on another machine.
+fn outcome_at(machine: Str, request: Str) -> Text {
+  _ = ask_at(machine, request)
+  name = request.words().get(1) else panic("a request has a name")
+  last_status(() => ask_at(machine, "STATUS {name}"))
+}
+
+test "two planners' weddings of one name don't share the band" {
+  with_empty_calendars(scene: () => {
+    start_second_planner()
+    expect outcome_of("RESERVE r lee 2027-06-12") == "COMMITTED lee none 2027-06-12"
+    expect outcome_at("second", "RESERVE r lee 2027-06-12")
+      == "ABORTED lee none 2027-06-12 cause=band:other_planner"
+    expect outcome_at("second", "MOVE m {lee_plan}").starts_with("ABORTED")
+    expect calendars("lee") == thrice(unmoved)
   })
 }
 
