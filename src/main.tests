@@ -1061,6 +1061,59 @@ test "two planners' weddings of one name don't share the band" {
   })
 }
 
+type Planner = first | second
+
+// A MOVE or a CANCEL gives the date that the band shows, so that only ownership can stop it there.
+type Turn =
+  | reserve(Planner, Day)
+  | move(Planner, Day)
+  | cancel(Planner)
+  | book_everywhere(Day)
+  | restart_everything
+
+type Turns = List<Turn> where it.size <= 10
+
+const machines: List<Text> = ["venue", "caterer", "band", "second-venue", "second-caterer"]
+
+test "a wedding belongs to the planner who committed it, until it's cancelled" (turns: Turns) {
+  set_time_limit(120s)
+  with_empty_calendars(scene: () => {
+    start_second_planner()
+    var owner: Planner? = none
+    for i, turn in turns {
+      shown = ask(:band, "SHOW lee")
+      date = shown.strip_prefix("BOOKED ") else june(15)[..]
+      (planner, request) = match turn {
+        :reserve(by, wanted) => (by, "RESERVE m{i} lee {june(wanted)}")
+        :move(by, wanted) if june(wanted) != date => (by, "MOVE m{i} lee {date} {june(wanted)}")
+        :move(_, _) => continue
+        :cancel(by) => (by, "CANCEL m{i} lee {date}")
+        :book_everywhere(wanted) => {
+          for machine in machines { _ = ask_at(machine, "BOOK lee {june(wanted)}") }
+          continue
+        }
+        :restart_everything => {
+          for machine in [main_host(), host("second"), host("band")] { machine.power_loss() }
+          start([])
+          for machine in ["second", "band"] { host(machine).start() }
+          continue
+        }
+      }
+
+      status = if planner is :first { outcome_of(request) } else { outcome_at("second", request) }
+      if owner is some(someone) and someone != planner {
+        expect status.starts_with("ABORTED") and ask(:band, "SHOW lee") == shown
+        expect status.ends_with("cause=band:other_planner") or not status.contains("band:")
+      } else {
+        expect not status.contains("other_planner")
+        if status.starts_with("COMMITTED") {
+          owner = if turn is :cancel(_) { none } else { planner }
+        }
+      }
+    }
+  })
+}
+
 // ## A slow link
 
 const relay_port = 9001
