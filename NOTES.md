@@ -30,6 +30,7 @@ Here and below, a move is any of the planner's `MOVE`, `RESERVE` and `CANCEL`.
 12. Once a vendor has closed a day, no wedding gets that day there until it's reopened, whatever
     crashes.
 13. Reopening one closure never opens a day that another still covers.
+14. No planner books, moves or cancels a wedding that belongs to another.
 
 ## Other rules
 - There's no sign-in. Anyone who can reach a server can book, hold, move, cancel, close or reopen

@@ -6,7 +6,7 @@
 // reordered. A crash is no step at all, since each side only sends what it has already saved.
 import ./coordinator/move { Move }
 import ./messages { Order, Reply }
-import ./terms { Plan, Ticket, Vendor }
+import ./terms { Plan, PlannerId, Ticket, Vendor }
 import ./vendor/calendar { Calendar, Promise }
 
 pub spec fn promise_for(move: Move, calendar: Calendar) -> Promise? {
@@ -64,7 +64,13 @@ pub proof fn coordinator_sends(move: Move, vendor: Vendor) {
   claim if move.order_for(vendor) is some(order) { may_have_ordered(move, order) }
 }
 
-pub fn vendor_receives(move: Move, vendor: Vendor, edit calendar: Calendar, order: Order) -> Reply {
+pub fn vendor_receives(
+  move: Move,
+  vendor: Vendor,
+  edit calendar: Calendar,
+  order: Order,
+  planner: PlannerId?,
+) -> Reply {
   spec was = promise_for(move, old calendar)
 
   claim if agrees(move, vendor, was) and may_have_ordered(move, order) {
@@ -83,7 +89,7 @@ pub fn vendor_receives(move: Move, vendor: Vendor, edit calendar: Calendar, orde
 
   claim if was is not none { yes_for(move, calendar) == yes_for(move, old calendar) }
 
-  calendar.receive(move.ticket, order)
+  calendar.receive(move.ticket, order, planner)
 }
 
 pub fn coordinator_hears(edit move: Move, sender: Vendor, reply: Reply, now: Moment) {

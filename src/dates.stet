@@ -15,7 +15,7 @@ import ./agreement {
 import ./coordinator/move { Move }
 import ./coordinator/state { Errand, State, may_become, newly_committed }
 import ./messages { Order, Reply }
-import ./terms { ClosureName, MoveName, Plan, Ticket, Vendor, WeddingName }
+import ./terms { ClosureName, MoveName, Plan, PlannerId, Ticket, Vendor, WeddingName }
 import ./vendor/calendar { Calendar }
 import ./vendor/closure { Span }
 
@@ -172,16 +172,18 @@ pub fn message_arrives(seen: State, errand: Errand, state: State, edit calendar:
   }
 
   message = seen.message_for(errand) else return
-  _ = calendar.receive(message.ticket, message.order)
+  _ = calendar.receive(message.ticket, message.order, message.planner)
 }
 
-// Another planner who shares this vendor can only affect the wedding that their own move is about.
+// Another planner who shares this vendor can only affect the wedding that their own move is about,
+// and not even that if it belongs to someone else.
 pub fn other_planner_sends(
   state: State,
   vendor: Vendor,
   edit calendar: Calendar,
   ticket: Ticket,
   order: Order,
+  planner: PlannerId?,
 ) {
   proved require in_step(state, vendor, calendar), not has_issued(state, ticket)
 
@@ -194,12 +196,25 @@ pub fn other_planner_sends(
     }
   }
 
-  _ = calendar.receive(ticket, order)
+  // Any hold that's already there is for one of the owner's moves, whose ticket only the owner has.
+  claim every wedding: WeddingName {
+    was = (old calendar).booking(wedding)
+    if was.planner is not none and was.planner != planner and was.hold?.ticket != ticket {
+      calendar.booking(wedding) == was
+    }
+  }
+
+  _ = calendar.receive(ticket, order, planner)
 }
 
 // ## The coordinator's changes
 
-pub fn coordinator_starts(edit state: State, vendor: Vendor, calendar: Calendar) {
+pub fn coordinator_starts(
+  edit state: State,
+  planner: PlannerId,
+  vendor: Vendor,
+  calendar: Calendar,
+) {
   proved require in_step(state, vendor, calendar)
 
   claim in_step(state, vendor, calendar)
@@ -207,7 +222,7 @@ pub fn coordinator_starts(edit state: State, vendor: Vendor, calendar: Calendar)
     if is_on(course, old state, calendar) { is_on(course, state, calendar) }
   }
 
-  state.adopt()
+  _ = state.adopt(planner)
 }
 
 // This takes the new move's ticket to be one that nobody has used.

@@ -4,7 +4,7 @@ import net
 import system
 import ./coordinator/coordinator
 import ./coordinator/courier
-import ./terms { Vendor }
+import ./terms { PlannerId, Vendor }
 import ./vendor/vendor
 
 // Moves a wedding's date with its venue, caterer and band together.
@@ -15,8 +15,13 @@ data Options {
 }
 
 type Role =
-  | coordinator(courier.Addresses)  // take the planner's moves, and see each one through
-  | vendor(name: Vendor)            // keep the calendar of the venue, caterer or band
+  | coordinator(CoordinatorOptions)  // take the planner's moves, and see each one through
+  | vendor(name: Vendor)             // keep the calendar of the venue, caterer or band
+
+data CoordinatorOptions {
+  vendors: courier.Addresses,
+  take_over: PlannerId?,  // the id of a lost coordinator, whose weddings a new folder is to have
+}
 
 Options is cli.Cli { role as "COMMAND" }
 
@@ -26,7 +31,8 @@ fn main() {
   system.private_file_modes()  // so that this machine's other users can't read what it saves
   options = cli.read<Options>("wedding")
   match options.role {
-    :coordinator(vendors) => coordinator.run(options.listen, options.data.path(), vendors)
+    :coordinator(own) =>
+      coordinator.run(options.listen, options.data.path(), own.vendors, own.take_over)
     :vendor(name) => vendor.run(name, options.listen, options.data.path())
   }
 }

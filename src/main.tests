@@ -3,8 +3,8 @@ import runtime
 import tasks
 import server/listener
 import server/scenarios {
-  HostProcess, checkpoint, close, day, heal_network, host, main_host, partition, power_loss,
-  set_disk_fault, start, start_command, wait, write_bytes,
+  Checkpoint, HostProcess, checkpoint, close, day, heal_network, host, main_host, partition,
+  power_loss, set_disk_fault, start, start_command, wait, write_bytes,
 }
 
 with scenarios
@@ -1058,6 +1058,61 @@ test "two planners' weddings of one name don't share the band" {
       == "ABORTED lee none 2027-06-12 cause=band:other_planner"
     expect outcome_at("second", "MOVE m {lee_plan}").starts_with("ABORTED")
     expect calendars("lee") == thrice(unmoved)
+  })
+}
+
+test "a coordinator on a new folder takes over a lost one's weddings, by the id in a vendor's log" {
+  with_empty_calendars(scene: () => {
+    start_second_planner()
+    expect outcome_at("second", "RESERVE r lee 2027-06-12").starts_with("COMMITTED")
+    host("second").kill()
+
+    since = checkpoint()
+    host("stranger").start_service(second_coordinator)
+    expect outcome_at("stranger", "MOVE m {lee_plan}").ends_with(":other_planner")
+    id = logged_word(since, "band", "belongs to planner ")
+
+    // A folder that has been started is its own planner's for good.
+    host("stranger").kill()
+    expect host("stranger").run_command("{second_coordinator} --take-over {id}").exit_code == 2
+
+    host("heir").start_service("{second_coordinator} --take-over {id}")
+    expect logged_word(since, "heir", "this coordinator is planner ") == id
+    host("heir").power_loss()
+    if each(true, false) {
+      host("heir").start()
+    } else {
+      _ = host("heir").start_command(second_coordinator)
+      wait(1s)
+    }
+
+    expect outcome_at("heir", "MOVE m {lee_plan}") == "COMMITTED {lee_plan}"
+    expect outcome_of("CANCEL c lee 2027-06-19").ends_with(" cause=band:other_planner")
+  })
+}
+
+// Returns the word that follows `label` in the first line of a machine's log that has it.
+fn logged_word(since: Checkpoint, machine: Str, label: Str) -> Text {
+  for line in since.log_lines(on: host(machine)) {
+    if line.cut_text(label).1?.words().first() is some(word) { return word.trim_chars("\"") }
+  }
+
+  panic("{machine} didn't log {label}")
+}
+
+test "when two planners reserve one name at once, just one of them gets the band" {
+  set_time_limit(120s)
+  with_empty_calendars(scene: () => {
+    start_second_planner()
+    request = "RESERVE r lee 2027-06-12"
+    simulate(only: [:slow], () => {
+      _ = tasks.all(() => ask_coordinator(request), () => ask_at("second", request))
+      wait(1s)
+    })
+
+    statuses = [outcome_of(request), outcome_at("second", request)]
+    expect statuses.count(status => status.starts_with("COMMITTED")) == 1
+    expect statuses.all(status => not status.starts_with("still"))
   })
 }
 

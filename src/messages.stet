@@ -1,10 +1,11 @@
 // The two-phase commit messages that the coordinator sends a vendor, and the vendor's replies.
-import ./terms { Plan, Ticket, Vendor }
+import ./terms { Plan, PlannerId, Ticket, Vendor }
 
 pub type Order = prepare(Plan) | commit | abort
 
 // A message names its vendor, so that with mixed-up addresses one vendor can't answer for another.
-pub data Message { vendor: Vendor, ticket: Ticket, order: Order }
+// One that's sent by hand, or by an older coordinator, may name no planner.
+pub data Message { vendor: Vendor, ticket: Ticket, order: Order, planner: PlannerId? = none }
 
 pub type Refusal =
   | date_booked  // Another wedding has the date.
@@ -15,6 +16,7 @@ pub type Refusal =
   | aborted               // This move has already been called off.
   | cancelled             // The wedding has been cancelled, and only a reservation books it again.
   | date_closed           // The vendor has closed the date.
+  | other_planner         // The wedding belongs to another planner.
 
 pub type Reply =
   | yes
@@ -34,7 +36,7 @@ pub fn is_answer(order: Order, reply: Reply) -> Bool {
 
 pub fn Message.line(self) -> Text {
   address = "{@vendor.name} {@ticket}"
-  match @order {
+  var line = match @order {
     :prepare(plan) => match (plan.from, plan.to) {
       (none, some(date)) => "PREPARE_RESERVE {address} {plan.wedding} {date}"
       (some(date), none) => "PREPARE_CANCEL {address} {plan.wedding} {date}"
@@ -43,9 +45,19 @@ pub fn Message.line(self) -> Text {
     :commit => "COMMIT {address}"
     :abort => "ABORT {address}"
   }
+
+  if @planner is some(planner) { line.add(" planner={planner}") }
+  line
 }
 
-pub fn Message.parse(words: [Str]) -> Message? {
+// Takes a last word of `tag` and a name off the words, if they end with one.
+fn cut_tag(words: [Str], tag: Str) -> ([Str], Str?) {
+  value = words.last()?.strip_prefix(tag) else return (words, none)
+  (words[..words.size - 1], value)
+}
+
+pub fn Message.parse(all_words: [Str]) -> Message? {
+  (words, planner) = cut_tag(all_words, "planner=")
   order: Order = match words {
     ["PREPARE", _, _, wedding, from, to] => :prepare(try Plan.parse(wedding, from, to))
     ["PREPARE_RESERVE", _, _, wedding, date] => :prepare(try Plan.parse_reservation(wedding, date))
@@ -55,7 +67,12 @@ pub fn Message.parse(words: [Str]) -> Message? {
     else => return none
   }
 
-  Message { vendor: try Vendor.from_name(words[1]), ticket: try Ticket.of(words[2]), order }
+  Message {
+    vendor: try Vendor.from_name(words[1]),
+    ticket: try Ticket.of(words[2]),
+    order,
+    planner: if planner is some(id) { try PlannerId.of(id) } else { none },
+  }
 }
 
 pub fn Reply.line(self) -> Text {

@@ -15,6 +15,9 @@ pub type ClosureName = Text where is_name(it)
 // can't clash, and a stranger can't guess it.
 pub type Ticket = Text where is_name(it)
 
+// What vendors know a coordinator by, and so whose a wedding is. It's made up for each new folder.
+pub type PlannerId = Text where is_name(it)
+
 // What a move is to do. A reservation is a move from no date, and a cancellation is one to no date.
 pub data Plan { wedding: WeddingName, from: Date?, to: Date? } where from != to
 

@@ -1,16 +1,17 @@
 // The coordinator's server, which takes the planner's requests. It only reports what's on disk.
 import net
+import settings
 import tasks
 import server/jobs
 import server/rules
 import server/saved_state
 import ../lines
 import ../room
-import ../terms { MoveName, Plan }
+import ../terms { MoveName, Plan, PlannerId }
 import ./courier
 import ./state { database, State }
 
-pub fn run(address: net.Address, folder: Path, vendors: courier.Addresses) {
+pub fn run(address: net.Address, folder: Path, vendors: courier.Addresses, take_over: PlannerId?) {
   // dates.stet has a step for each of these changes, and a new one needs a step there too.
   claim never uses saved_state.Database.change except [
     adopt_folder,
@@ -25,7 +26,12 @@ pub fn run(address: net.Address, folder: Path, vendors: courier.Addresses) {
   claim never uses State.hear except [courier.run]
 
   with saved_state.Store = database.open_in(folder) {
-    adopt_folder()
+    planner = adopt_folder(take_over)
+    if take_over is some(wanted) and wanted != planner {
+      fail settings.invalid("--take-over", "the folder is already planner {planner}'s")
+    }
+
+    Log.line("this coordinator is planner {planner}")
     database.upkeep().run(() => {
       lines.serve(address, words => respond(words), background: () => {
         _ = tasks.all(() => courier.run(vendors), () => expire_moves())
@@ -34,11 +40,12 @@ pub fn run(address: net.Address, folder: Path, vendors: courier.Addresses) {
   }
 }
 
-fn adopt_folder() {
-  if database.state().is_adopted { return }
+// Returns the folder's planner, which is settled at the first start.
+fn adopt_folder(take_over: PlannerId?) -> PlannerId {
+  if database.state().planner is some(planner) { return planner }
   database.change(rules.no_caller(), (state, tx) => {
     tx.allow_when_full()
-    state.adopt()
+    state.adopt(take_over else tx.new_id())
   })
 }
 

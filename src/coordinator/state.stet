@@ -4,7 +4,7 @@ import server/jobs
 import server/saved_state { Tx }
 import server/store
 import ../messages { Message, Reply }
-import ../terms { MoveName, Plan, Ticket, Vendor, WeddingName }
+import ../terms { MoveName, Plan, PlannerId, Ticket, Vendor, WeddingName }
 import ./move { Move }
 
 // A decision adds errands. With this limit, those of every move under way fit in the memory that
@@ -34,6 +34,7 @@ MoveIndexes is store.Indexes<MoveName, Move> {
 pub type State {
   // Set at the first start. A vendor would have to drop this to open the folder, so it refuses to.
   pub readonly is_adopted: Bool = false,
+  pub readonly planner: PlannerId? = none,  // set before the first message is sent
   pub readonly moves: store.Table<MoveName, Move, store.InMemory, MoveIndexes> = store.Table(),
 }
 
@@ -43,6 +44,10 @@ pub State is saved_state.Stored {
   keeps_jobs = true
 
   fn rules(before: State, after: State, edit tx: Tx) {
+    planner_is_kept = before.planner is none or after.planner == before.planner
+    kept_planner = tx.keeps_rule("a folder never passes to another planner", planner_is_kept)
+    proved require kept_planner
+
     moves_are_kept = after.moves.all_changes(before.moves, (_, was, now) => may_become(was, now))
     kept = tx.keeps_rule("a move keeps its plan, its decision and its answers", moves_are_kept)
     proved require kept
@@ -80,11 +85,16 @@ pub Errands is jobs.Queue {
   Value = Errand
 }
 
-// Marks the folder as a coordinator's.
-pub fn State.adopt(edit self) {
+// Marks the folder as a coordinator's, and as this planner's if it's nobody's yet. Returns whose it
+// is.
+pub fn State.adopt(edit self, newcomer: PlannerId) -> PlannerId {
   claim @is_adopted and identical(@moves, old @moves)
+  claim @planner == result and result == ((old @planner) else newcomer)
 
+  planner: PlannerId = copy (@planner else newcomer)
   @is_adopted = true
+  @planner = planner
+  planner
 }
 
 pub fn State.move(self, name: MoveName) -> Move {
@@ -137,11 +147,14 @@ pub fn State.message_for(self, errand: Errand) -> Message? {
   claim @moves.row(errand.move) is some(move)
     and result?.order == move.order_for(errand.vendor)
     and if result is some(message) {
-      message.vendor == errand.vendor and message.ticket == move.ticket
+      message.vendor == errand.vendor
+        and message.ticket == move.ticket
+        and message.planner == @planner
     }
 
   move = @move(errand.move)
-  Message { vendor: errand.vendor, ticket: move.ticket, order: try move.order_for(errand.vendor) }
+  order = try move.order_for(errand.vendor)
+  Message { vendor: errand.vendor, ticket: move.ticket, order, planner: @planner }
 }
 
 // Returns the move with this name, which is begun with this plan if there isn't one yet. Returns

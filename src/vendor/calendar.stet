@@ -4,23 +4,35 @@ import time { Date }
 import server/saved_state
 import server/store
 import ../messages { Order, Refusal, Reply }
-import ../terms { ClosureName, Plan, Ticket, Vendor, WeddingName }
+import ../terms { ClosureName, Plan, PlannerId, Ticket, Vendor, WeddingName }
 import ./closure { Closure, ClosureIndexes, Span }
 
 // An undecided move that the vendor has agreed to, and the new date that's kept for the wedding
 // meanwhile. A cancellation has none.
-pub data Hold { ticket: Ticket, date: Date? }
+pub data Hold { ticket: Ticket, date: Date?, planner: PlannerId? = none }
 
 // What a calendar has of one wedding. One that it doesn't know is `Booking {}`, and has no row. One
 // that's cancelled keeps its row, so that a late BOOK can't bring it back.
-pub data Booking { date: Date? = none, hold: Hold? = none, is_cancelled: Bool = false }
-  where date is none or not is_cancelled
+pub data Booking {
+  date: Date? = none,
+  hold: Hold? = none,
+  is_cancelled: Bool = false,
+  planner: PlannerId? = none,  // whose it is. One that came from a BOOK is nobody's.
+} where (date is none or not is_cancelled) and (date is not none or planner is none)
 
-// What a commit leaves, given the date that was held for it.
-fn Booking.committed_to(date: Date?) -> Booking {
+// What a commit leaves, given the date that was held for it and whose move it was.
+fn Booking.committed_to(date: Date?, planner: PlannerId?) -> Booking {
   claim result.date == date and result.hold is none and result.is_cancelled == (date is none)
+  claim result.planner == if date is none { none } else { planner }
 
-  Booking { date, is_cancelled: date is none }
+  if date is none { Booking { is_cancelled: true } } else { Booking { date, planner } }
+}
+
+// Whether this planner, or a message that names none, may change the wedding.
+fn Booking.is_open_to(self, planner: PlannerId?) -> Bool { @planner is none or @planner == planner }
+
+spec fn Booking.belongs_to_other_than(self, planner: PlannerId?) -> Bool {
+  @planner is some(owner) and planner != owner
 }
 
 // What this vendor has done about one move. It's kept for good, so that a message that comes late
@@ -75,9 +87,14 @@ pub Calendar is saved_state.Stored {
 
     tx.guard_rule("only a commit moves, cancels or brings back a wedding", dates_are_kept)
 
+    planners_are_kept = after.bookings.all_changes(before.bookings, (_, was, now) => {
+      keeps_planner(was else Booking {}, now else Booking {}, after)
+    })
+
+    tx.guard_rule("only its own planner holds a wedding, until it's cancelled", planners_are_kept)
+
     commits_are_shown = after.promises.all_changes(before.promises, (_, _, now) => {
-      now is not some(:committed(plan))
-        or after.booking(plan.wedding) == Booking.committed_to(plan.to)
+      now is not some(:committed(plan)) or after.booking(plan.wedding).is_settled_on(plan.to)
     })
 
     tx.guard_rule("a commit puts the wedding on its new date, or cancels it", commits_are_shown)
@@ -91,6 +108,7 @@ pub Calendar is saved_state.Stored {
       proved require commits_are_shown
       proved require if before.is_valid() { answers_are_kept }
       proved require if before.is_valid() { dates_are_kept }
+      proved require if before.is_valid() { planners_are_kept }
       proved require if before.is_valid() { after.is_valid() }
     }
   }
@@ -115,8 +133,18 @@ fn keeps_date_unless_committed(earlier: Booking, later: Booking, after: Calendar
   }
 
   hold = earlier.hold else return false
-  later == Booking.committed_to(hold.date)
-    and after.promises.get(hold.ticket) is some(:committed(_))
+  later.is_settled_on(hold.date) and after.promises.get(hold.ticket) is some(:committed(_))
+}
+
+fn Booking.is_settled_on(self, date: Date?) -> Bool { self == Booking.committed_to(date, @planner) }
+
+// A wedding that has a planner keeps that one until it's cancelled, and is held for no other. One
+// that has none gets one only by a commit.
+fn keeps_planner(earlier: Booking, later: Booking, after: Calendar) -> Bool {
+  if later.hold is some(hold) and not later.is_open_to(hold.planner) { return false }
+  if later.planner == earlier.planner { return true }
+  if earlier.planner is not none { return later.is_cancelled }
+  earlier.hold is some(hold) and after.promises.get(hold.ticket) is some(:committed(_))
 }
 
 fn keeps_days(was: Closure?, now: Closure?) -> Bool {
@@ -128,6 +156,7 @@ pub spec fn Calendar.is_valid(self) -> Bool {
   @gives_each_date_once()
     and @keeps_each_promise()
     and @has_no_stray_hold()
+    and @holds_only_for_own_planner()
     and @knows_what_it_lacks()
     and @keeps_closed_days_clear()
 }
@@ -192,6 +221,14 @@ spec fn Calendar.has_no_stray_hold(self) -> Bool {
   every wedding: WeddingName {
     if @bookings.row(wedding) is some(booking) and booking.hold is some(hold) {
       @promises.row(hold.ticket) is some(:holding(plan)) and plan.wedding == wedding
+    }
+  }
+}
+
+spec fn Calendar.holds_only_for_own_planner(self) -> Bool {
+  every wedding: WeddingName {
+    if @bookings.row(wedding) is some(booking) and booking.hold is some(hold) {
+      not booking.belongs_to_other_than(hold.planner)
     }
   }
 }
@@ -351,15 +388,21 @@ pub fn Calendar.reopen(edit self, name: ClosureName) -> Bool {
 
 // ## Moves
 
-pub fn Calendar.receive(edit self, ticket: Ticket, order: Order) -> Reply {
+pub fn Calendar.receive(
+  edit self,
+  ticket: Ticket,
+  order: Order,
+  planner: PlannerId? = none,
+) -> Reply {
   spec before = old self
   spec was = before.promises.row(ticket)
 
-  // A new move is agreed to exactly when the wedding suits it, isn't already moving, and has the
-  // new date or can have it.
+  // A new move is agreed to exactly when the wedding suits it, isn't already moving, isn't another
+  // planner's, and has the new date or can have it.
   claim if was is none and order is :prepare(plan) {
     (result is :yes | :yes_not_booked)
       == (before.booking(plan.wedding).hold is none
+        and not before.booking(plan.wedding).belongs_to_other_than(planner)
         and before.booking(plan.wedding).suits(plan)
         and if plan.to is some(date) {
           before.booking(plan.wedding).date == date or before.is_free(date)
@@ -371,21 +414,28 @@ pub fn Calendar.receive(edit self, ticket: Ticket, order: Order) -> Reply {
     (result == :no(:already_moving)) == (before.booking(plan.wedding).hold is not none)
   }
 
+  // Any other that belongs to another planner is refused as that.
+  claim if was is none and order is :prepare(plan) and before.booking(plan.wedding).hold is none {
+    (result == :no(:other_planner)) == before.booking(plan.wedding).belongs_to_other_than(planner)
+  }
+
   // Agreeing adds a hold and nothing else, and refusing changes no wedding.
   claim if was is none and order is :prepare(plan) {
     if result is :no(_) {
       identical(@bookings, before.bookings)
     } else {
       @booking(plan.wedding)
-        == Booking { ..before.booking(plan.wedding), hold: Hold { ticket, date: plan.to } }
+        == Booking { ..before.booking(plan.wedding), hold: Hold { ticket, date: plan.to, planner } }
     }
   }
 
-  // A commit leaves the wedding on its new date or cancelled, and an abort as it was, with no hold.
+  // A commit leaves the wedding on its new date and its planner's, or cancelled and nobody's. An
+  // abort leaves it as it was, with no hold.
   claim if was is some(:holding(plan)) {
     match order {
       :prepare(_) => identical(self, before)
-      :commit => @booking(plan.wedding) == Booking { date: plan.to, is_cancelled: plan.to is none }
+      :commit => @booking(plan.wedding)
+        == Booking.committed_to(plan.to, before.booking(plan.wedding).hold?.planner else planner)
       :abort => @booking(plan.wedding) == Booking { ..before.booking(plan.wedding), hold: none }
     }
   }
@@ -416,15 +466,16 @@ pub fn Calendar.receive(edit self, ticket: Ticket, order: Order) -> Reply {
   }
 
   match order {
-    :prepare(plan) => @prepare(ticket, plan)
-    :commit => @commit(ticket)
+    :prepare(plan) => @prepare(ticket, plan, planner)
+    :commit => @commit(ticket, planner)
     :abort => @abort(ticket)
   }
 }
 
-fn Calendar.reason_to_refuse(self, plan: Plan) -> Refusal? {
+fn Calendar.reason_to_refuse(self, plan: Plan, planner: PlannerId?) -> Refusal? {
   booking = @booking(plan.wedding)
   if booking.hold is not none { return :already_moving }
+  if not booking.is_open_to(planner) { return :other_planner }
   wanted = plan.to else return none  // A cancellation suits any calendar.
   if booking.date == plan.from { return @clash_on(wanted) }
   if booking.date is none {
@@ -440,7 +491,7 @@ pub fn Calendar.yes_to(self, ticket: Ticket, plan: Plan) -> Reply {
   if plan.is_cancellation() and @not_booked.has(ticket) { :yes_not_booked } else { :yes }
 }
 
-fn Calendar.prepare(edit self, ticket: Ticket, plan: Plan) -> Reply {
+fn Calendar.prepare(edit self, ticket: Ticket, plan: Plan, planner: PlannerId?) -> Reply {
   if @promises.get(ticket) is some(promise) {
     return match promise {
       :holding(agreed) | :committed(agreed) => if agreed == plan {
@@ -453,22 +504,24 @@ fn Calendar.prepare(edit self, ticket: Ticket, plan: Plan) -> Reply {
     }
   }
 
-  if @reason_to_refuse(plan) is some(refusal) {
+  if @reason_to_refuse(plan, planner) is some(refusal) {
     @promises.insert(ticket, :refused(refusal))
     return :no(refusal)
   }
 
   booking = @booking(plan.wedding)
-  @set_booking(plan.wedding, Booking { ..booking, hold: Hold { ticket, date: plan.to } })
+  @set_booking(plan.wedding, Booking { ..booking, hold: Hold { ticket, date: plan.to, planner } })
   @promises.insert(ticket, :holding(plan))
   if plan.is_cancellation() and booking.date != plan.from { @not_booked.put(ticket, plan.wedding) }
   @yes_to(ticket, plan)
 }
 
-fn Calendar.commit(edit self, ticket: Ticket) -> Reply {
+fn Calendar.commit(edit self, ticket: Ticket, sender: PlannerId?) -> Reply {
   match @promises.get(ticket) {
     some(:holding(plan)) => {
-      @set_booking(plan.wedding, Booking.committed_to(plan.to))
+      // A hold from before an upgrade names no planner, and a COMMIT by hand needn't.
+      planner = @booking(plan.wedding).hold?.planner else sender
+      @set_booking(plan.wedding, Booking.committed_to(plan.to, planner))
       @promises.put(ticket, :committed(plan))
       :committed
     }

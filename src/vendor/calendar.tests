@@ -289,6 +289,55 @@ test "an answer about a cancellation's date can't be changed" {
   expect not is_allowed_after(cancel("lee", 1), calendar => calendar.not_booked.put("a", "lee"))
 }
 
+// ## Planners
+
+// Lee is Ann's, on the 1st.
+fn with_lee_owned() -> Calendar {
+  var calendar = two_weddings()
+  for order in [reserve("lee", 1), :commit] { _ = calendar.receive("r", order, "ann") }
+  calendar
+}
+
+test "another planner is refused as that, whatever else is wrong, unless the wedding is moving" {
+  var calendar = with_lee_owned()
+  is_moving = each(true, false)
+  if is_moving {
+    expect calendar.receive("a", cancel("lee", 1), "ann") == :yes
+  }
+
+  order = each(reserve("lee", 1), reserve("lee", 2), prepare("lee", 3, 9), cancel("lee", 9))
+  expect calendar.receive("b", order, each(some(PlannerId("bob")), none))
+    == :no(if is_moving { :already_moving } else { :other_planner })
+}
+
+test "a commit gives a wedding to its planner, if either of its messages names one" {
+  ann = some(PlannerId("ann"))
+  (preparer, committer) = (each(ann, none), each(ann, none))
+  var calendar = two_weddings()
+  expect calendar.receive("a", prepare("lee", 1, 9), preparer) == :yes
+  expect calendar.booking("lee").planner is none
+  expect calendar.receive("a", :commit, committer) == :committed
+  expect calendar.booking("lee") == Booking { date: june(9), planner: preparer else committer }
+}
+
+test "a wedding can't be taken from its planner, held for another, or given one without a commit" {
+  before = with_lee_owned()
+  (wedding, booking) = each(
+    ("lee", Booking { date: june(1) }),
+    ("lee", Booking { date: june(1), planner: "bob" }),
+    (
+      "lee",
+      Booking { ..before.booking("lee"), hold: Hold { ticket: "b", date: none, planner: "bob" } },
+    ),
+    ("kim", Booking { date: june(2), planner: "bob" }),
+  )
+
+  var after = copy before, tx = saved_state.fake_tx("", Moment.epoch())
+  after.set_booking(WeddingName(wedding), booking)
+  saved_state.run_rules(before, after, edit tx)
+  expect tx.broken_rule is not none
+}
+
 // ## Closures
 
 fn span(first: Int, last: Int) -> Span { Span { first: june(first), last: june(last) } }
@@ -418,14 +467,15 @@ test "a closure can't be forgotten, given other days, or brought back" {
 type Couple = lee | kim
 type Day = Int where 1 <= it <= 3
 type Absence = tour | studio
+type Planner = ann | bob
 
 // Each move has the next ticket. `finish` sends the outcome of the one that a wedding awaits, and
 // `repeat` sends every earlier message again.
 type Step =
   | book(Couple, Day)
-  | move(Couple, Day, Day)
-  | reserve(Couple, Day)
-  | cancel(Couple, Day)
+  | move(Planner?, Couple, Day, Day)
+  | reserve(Planner?, Couple, Day)
+  | cancel(Planner?, Couple, Day)
   | finish(Couple, commits: Bool)
   | repeat
   | close(Absence, Day, Day)
@@ -434,7 +484,8 @@ type Step =
 data Model {
   booked: Map<Couple, Day> = Map(),
   cancelled: Set<Couple> = Set(),
-  awaited: Map<Couple, (Ticket, Day?)> = Map(),
+  awaited: Map<Couple, (Ticket, Day?, Planner?)> = Map(),
+  owners: Map<Couple, Planner> = Map(),
   closed: Map<Absence, (Day, Day)> = Map(),
   reopened: Map<Absence, (Day, Day)> = Map(),
 }
@@ -480,8 +531,16 @@ fn Model.book(edit self, couple: Couple, day: Day) -> Refusal? {
   none
 }
 
-fn Model.prepare(edit self, ticket: Ticket, couple: Couple, from: Day?, to: Day?) -> Reply {
+fn Model.prepare(
+  edit self,
+  ticket: Ticket,
+  by: Planner?,
+  couple: Couple,
+  from: Day?,
+  to: Day?,
+) -> Reply {
   if @awaited.has(couple) { return :no(:already_moving) }
+  if @owners.get(couple) is some(owner) and by != owner { return :no(:other_planner) }
   booked = @booked.get(couple)
   refusal: Refusal? = match (from, to, booked) {
     (_, none, _) => none
@@ -496,15 +555,17 @@ fn Model.prepare(edit self, ticket: Ticket, couple: Couple, from: Day?, to: Day?
   }
 
   if refusal is some(reason) { return :no(reason) }
-  @awaited[couple] = (ticket, to)
+  @awaited[couple] = (ticket, to, by)
   if to is none and booked != from { :yes_not_booked } else { :yes }
 }
 
-fn Model.commit(edit self, couple: Couple, to: Day?) {
+fn Model.commit(edit self, by: Planner?, couple: Couple, to: Day?) {
   if to is some(day) {
     @booked[couple] = day
     @cancelled.swap_remove(couple)
+    if by is some(planner) { @owners[couple] = planner }
   } else {
+    _ = @owners.swap_remove(couple)
     _ = @booked.swap_remove(couple)
     _ = @cancelled.add(couple)
   }
@@ -513,30 +574,33 @@ fn Model.commit(edit self, couple: Couple, to: Day?) {
 fn Model.booking(self, couple: Couple) -> Booking {
   Booking {
     date: @booked.get(couple).map(day => june(day)),
-    hold: @awaited.get(couple).map(((ticket, to)) => Hold { ticket, date: to.map(it => june(it)) }),
+    hold: @awaited.get(couple)
+      .map(((ticket, to, by)) => Hold { ticket, date: to.map(it => june(it)), planner: by?.id() }),
     is_cancelled: @cancelled.has(couple),
+    planner: @owners.get(couple)?.id(),
   }
 }
 
 fn Couple.wedding(self) -> WeddingName { WeddingName(@name) }
+fn Planner.id(self) -> PlannerId { PlannerId(@name) }
 
 test "a calendar agrees with a plain model" (steps: List<Step>) {
-  var calendar = Calendar {}, model = Model {}, sent = List<(Ticket, Order)>()
+  var calendar = Calendar {}, model = Model {}, sent = List<(Ticket, Order, Planner?)>()
   for i, step in steps {
-    var asked: (Couple, Day?, Day?)? = none
+    var asked: (Planner?, Couple, Day?, Day?)? = none
     match step {
       :book(couple, day) =>
         expect calendar.book(couple.wedding(), june(day)) == model.book(couple, day)
-      :move(couple, from, to) => if from != to { asked = (couple, from, to) }
-      :reserve(couple, day) => asked = (couple, none, day)
-      :cancel(couple, day) => asked = (couple, day, none)
-      :finish(couple, commits) => if model.awaited.swap_remove(couple) is some((ticket, to)) {
+      :move(by, couple, from, to) => if from != to { asked = (by, couple, from, to) }
+      :reserve(by, couple, day) => asked = (by, couple, none, day)
+      :cancel(by, couple, day) => asked = (by, couple, day, none)
+      :finish(couple, commits) => if model.awaited.swap_remove(couple) is some((ticket, to, by)) {
         (order, reply) = if commits { (Order.commit, Reply.committed) } else { (:abort, :aborted) }
-        expect calendar.receive(ticket, order) == reply
-        if commits { model.commit(couple, to) }
-        sent.push((ticket, order))
+        expect calendar.receive(ticket, order, by?.id()) == reply
+        if commits { model.commit(by, couple, to) }
+        sent.push((ticket, order, by))
       }
-      :repeat => for (ticket, order) in sent { _ = calendar.receive(ticket, order) }
+      :repeat => for (ticket, order, by) in sent { _ = calendar.receive(ticket, order, by?.id()) }
       :close(absence, a, b) => {
         (first, last) = (min(a, b), max(a, b))
         expect calendar.close(ClosureName(absence.name), span(first, last))
@@ -545,7 +609,7 @@ test "a calendar agrees with a plain model" (steps: List<Step>) {
       :reopen(absence) => expect calendar.reopen(ClosureName(absence.name)) == model.reopen(absence)
     }
 
-    if asked is some((couple, from, to)) {
+    if asked is some((by, couple, from, to)) {
       ticket = Ticket("t{i}")
       order: Order = :prepare(Plan {
         wedding: couple.wedding(),
@@ -553,8 +617,9 @@ test "a calendar agrees with a plain model" (steps: List<Step>) {
         to: to.map(day => june(day)),
       })
 
-      expect calendar.receive(ticket, order) == model.prepare(ticket, couple, from, to)
-      sent.push((ticket, order))
+      expect calendar.receive(ticket, order, by?.id())
+        == model.prepare(ticket, by, couple, from, to)
+      sent.push((ticket, order, by))
     }
 
     for couple in Couple.all {

@@ -98,9 +98,12 @@ fn reopen(name: ClosureName) -> Text {
 }
 
 fn receive(vendor: Vendor, message: Message) -> Text {
-  // Only a message for this vendor reaches its calendar, and under its own ticket.
-  claim before Calendar.receive(_, ticket, order) {
-    message.vendor == vendor and ticket == message.ticket and order == message.order
+  // Only a message for this vendor reaches its calendar, and under its own ticket and planner.
+  claim before Calendar.receive(_, ticket, order, planner) {
+    message.vendor == vendor
+      and ticket == message.ticket
+      and order == message.order
+      and planner == message.planner
   }
 
   // The reply is that of a change that has been saved.
@@ -113,11 +116,18 @@ fn receive(vendor: Vendor, message: Message) -> Text {
   reply = database.change(rules.no_caller(), (state, tx) => {
     // A move can't end until every vendor has confirmed its outcome.
     if message.order is :commit | :abort { tx.allow_when_full() }
-    state.receive(message.ticket, message.order)
+    state.receive(message.ticket, message.order, message.planner)
   })
 
   Log.line("answered {message.line()} with {reply.line()}")
+  if reply is :no(:other_planner) and message.order is :prepare(plan) { log_planner(plan.wedding) }
   reply.line()
+}
+
+// This is how to learn a lost coordinator's id, which no reply gives away.
+fn log_planner(wedding: WeddingName) {
+  planner = database.state().booking(wedding).planner else return
+  Log.line("{wedding} belongs to planner {planner}")
 }
 
 // Only the first message about a move adds to the calendar.
