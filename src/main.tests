@@ -6,8 +6,10 @@ import server/scenarios {
   Checkpoint, HostProcess, checkpoint, close, day, heal_network, host, main_host, partition,
   power_loss, set_disk_fault, start, start_command, wait, write_bytes,
 }
+import ./links { Fate, Links }
 
 with scenarios
+with Links = links.no_faults()
 
 // Sends a request on the named connection, which stays open. Returns the reply, which is empty if
 // there wasn't one.
@@ -277,7 +279,8 @@ test "when a day is closed and booked at once, just one of them succeeds" {
 
 // ## Data folders
 
-const coordinator_role = "coordinator --venue venue:9000 --caterer caterer:9000 --band band:9000"
+const vendor_addresses = "--venue venue:9000 --caterer caterer:9000 --band band:9000"
+const coordinator_role = "coordinator {vendor_addresses}"
 
 // Every role is started on the same folder.
 fn start_as(role: Str) -> HostProcess {
@@ -364,9 +367,8 @@ test "a server takes its folder even when memory is short" {
 const lee_plan = "lee 2027-06-12 2027-06-19"
 
 // The coordinator is on the scene's main machine. No vendor is running.
-fn with_coordinator(band_port: Int = 9000, scene: fn()) {
-  command = "coordinator --listen 0.0.0.0:8090 --data data"
-    + " --venue venue:9000 --caterer caterer:9000 --band band:{band_port}"
+fn with_coordinator(addresses: Str = vendor_addresses, scene: fn()) {
+  command = "coordinator --listen 0.0.0.0:8090 --data data {addresses}"
   scenarios.run(main, settings: command.words().list(), () => {
     for vendor in Vendor.all { _ = host(vendor.name) }
     scene()
@@ -411,8 +413,8 @@ const cancelling = "BOOKED 2027-06-12 CANCELLING"
 const unknown = "ERR unknown_wedding"
 
 // Each vendor has a machine of its own.
-fn with_empty_calendars(band_port: Int = 9000, scene: fn()) {
-  with_coordinator(band_port, () => {
+fn with_empty_calendars(addresses: Str = vendor_addresses, scene: fn()) {
+  with_coordinator(addresses, () => {
     for vendor in Vendor.all {
       host(vendor.name).start_service("vendor {vendor.name} --listen 0.0.0.0:9000 --data data")
     }
@@ -422,10 +424,22 @@ fn with_empty_calendars(band_port: Int = 9000, scene: fn()) {
 }
 
 // The same, with Lee booked on 12 June.
-fn with_everyone(band_port: Int = 9000, scene: fn()) {
-  with_empty_calendars(band_port, () => {
-    for vendor in Vendor.all { expect ask(vendor, "BOOK lee 2027-06-12") == unmoved }
+fn with_everyone(scene: fn()) {
+  with_empty_calendars(() => {
+    book_lee()
     scene()
+  })
+}
+
+fn book_lee() {
+  for vendor in Vendor.all { expect ask(vendor, "BOOK lee 2027-06-12") == unmoved }
+}
+
+// The calendars are empty, and `Links` decides what becomes of the coordinator's messages.
+fn with_links(scene: fn()) {
+  with_empty_calendars(links.addresses, () => {
+    _ = host("relay")
+    links.relay_during(scene)
   })
 }
 
@@ -703,9 +717,7 @@ fn play_season() {
   send_bad_requests()
 }
 
-test "a planner reserves, moves and cancels weddings" {
-  with_empty_calendars(scene: () => play_season())
-}
+test "a planner reserves, moves and cancels weddings" { with_empty_calendars(() => play_season()) }
 
 fn close_for_a_tour() {
   expect ask(:band, "CLOSE tour 2027-09-04 2027-09-18") == "CLOSED 2027-09-04 2027-09-18"
@@ -763,7 +775,7 @@ fn close_a_leap_year_and_no_more() {
 }
 
 test "after that season, the vendors close and reopen days" {
-  with_empty_calendars(scene: () => {
+  with_empty_calendars(() => {
     play_season()
     close_for_a_tour()
     ask_for_a_closed_day()
@@ -1051,7 +1063,7 @@ fn outcome_at(machine: Str, request: Str) -> Text {
 }
 
 test "two planners' weddings of one name don't share the band" {
-  with_empty_calendars(scene: () => {
+  with_empty_calendars(() => {
     start_second_planner()
     expect outcome_of("RESERVE r lee 2027-06-12") == "COMMITTED lee none 2027-06-12"
     expect outcome_at("second", "RESERVE r lee 2027-06-12")
@@ -1062,7 +1074,7 @@ test "two planners' weddings of one name don't share the band" {
 }
 
 test "a coordinator on a new folder takes over a lost one's weddings, by the id in a vendor's log" {
-  with_empty_calendars(scene: () => {
+  with_empty_calendars(() => {
     start_second_planner()
     expect outcome_at("second", "RESERVE r lee 2027-06-12").starts_with("COMMITTED")
     host("second").kill()
@@ -1102,7 +1114,7 @@ fn logged_word(since: Checkpoint, machine: Str, label: Str) -> Text {
 
 test "when two planners reserve one name at once, just one of them gets the band" {
   set_time_limit(120s)
-  with_empty_calendars(scene: () => {
+  with_empty_calendars(() => {
     start_second_planner()
     request = "RESERVE r lee 2027-06-12"
     simulate(only: [:slow], () => {
@@ -1132,7 +1144,7 @@ const machines: List<Text> = ["venue", "caterer", "band", "second-venue", "secon
 
 test "a wedding belongs to the planner who committed it, until it's cancelled" (turns: Turns) {
   set_time_limit(120s)
-  with_empty_calendars(scene: () => {
+  with_empty_calendars(() => {
     start_second_planner()
     var owner: Planner? = none
     for i, turn in turns {
@@ -1171,48 +1183,25 @@ test "a wedding belongs to the planner who committed it, until it's cancelled" (
 
 // ## A slow link
 
-const relay_port = 9001
-
-// Passes one request on to the band, and its reply back, taking `delay` in all.
-fn relay_slowly(socket: net.Conn, delay: Duration) {
-  band_socket = net.connect("127.0.0.1", 9000)
-  var caller = listener.wrap_outgoing(socket.id(), forever)
-  var band = listener.wrap_outgoing(band_socket.id(), forever)
-  request = caller.read_line(1_024)
-  _ = tasks.sleep(delay)
-  band.send(concat([request, "\n"]))
-  caller.send(concat([band.read_line(1_024), "\n"]))
-  caller.flush()
-}
-
 // Returns a move's status after some minutes, if each of the band's replies takes this long.
 fn status_over_slow_link(delay: Duration) -> Text {
-  tasks.cancel_when(
-    () => {
-      _ = ask_coordinator("MOVE m1 {lee_plan}")
-      wait(3m)
-      ask_coordinator("STATUS m1")
-    },
-    () => host("band").run_function(() => {
-      door = net.listen("0.0.0.0", relay_port) catch e { panic("{e}") }
-      _ = tasks.map_index(10, _ => {
-        while Net.accept(door) is :ok(socket) {
-          relay_slowly(socket, delay) catch _ {}
-        }
-      })
-    }),
-  )
+  Links.treat(:band, "", :late(delay))
+  _ = ask_coordinator("MOVE m1 {lee_plan}")
+  wait(3m)
+  ask_coordinator("STATUS m1")
 }
 
 test "a vendor whose replies take six seconds still moves" {
-  with_everyone(band_port: relay_port, () => {
+  with_links(() => {
+    book_lee()
     expect status_over_slow_link(6s) == "COMMITTED {lee_plan}"
   })
 }
 
 test "a move ends if each of a vendor's replies takes anything under 30 seconds" {
   set_time_limit(120s)
-  with_everyone(band_port: relay_port, () => {
+  with_links(() => {
+    book_lee()
     status = status_over_slow_link(1s * each(1, 5, 10, 14, 15, 20, 25, 29))
     expect status == "COMMITTED {lee_plan}" or status == "ABORTED {lee_plan} cause=band:silent"
     expect_all_or_none(:move, [status])
