@@ -3,8 +3,8 @@ import runtime
 import tasks
 import server/listener
 import server/scenarios {
-  Checkpoint, HostProcess, checkpoint, close, day, heal_network, host, main_host, partition,
-  power_loss, set_disk_fault, start, start_command, wait, write_bytes,
+  Checkpoint, HostProcess, becomes_true, checkpoint, close, day, heal_network, host, main_host,
+  partition, power_loss, set_disk_fault, start, start_command, wait, write_bytes,
 }
 import ./links { Fate, Links }
 
@@ -1178,6 +1178,43 @@ test "a wedding belongs to the planner who committed it, until it's cancelled" (
         }
       }
     }
+  })
+}
+
+// ## Restored and lost folders
+
+fn status_becomes(name: Str, expected: Str) -> Bool {
+  becomes_true(10s, () => ask_coordinator("STATUS {name}") == expected)
+}
+
+// Restores a copy of the coordinator's folder from before this move's commit, which only the venue
+// and the caterer have carried out.
+fn split_by_a_restore(name: Str, plan: Str) {
+  Links.treat(:band, "", :hold_back)
+  _ = ask_coordinator("MOVE {name} {plan}")
+  expect status_becomes(name, "PREPARING {plan} awaiting=band")
+  backup = main_host().edit_disk(disk => copy disk.files)
+
+  Links.treat(:band, "PREPARE", :pass)
+  expect status_becomes(name, "COMMITTING {plan} awaiting=band")
+  main_host().kill()
+  Links.treat(:band, "", :hang_up)
+  wait(30s)
+
+  Links.treat(:band, "", :pass)
+  main_host().edit_disk(disk => { disk.files = backup })
+  start([])
+}
+
+test "when a restore has split a wedding, the status says who contradicts it" {
+  with_links(() => {
+    book_lee()
+    split_by_a_restore("m1", lee_plan)
+    expect status_becomes(
+      "m1",
+      "ABORTING {lee_plan} cause=band:silent awaiting=venue,caterer conflict=venue,caterer",
+    )
+    expect calendars("lee") == [moved, moved, unmoved]
   })
 }
 
