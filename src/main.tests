@@ -1218,6 +1218,64 @@ test "when a restore has split a wedding, the status says who contradicts it" {
   })
 }
 
+type Behavior = conflict | try_again | answer_something_else | hang_up | confirm
+type Spell = behave(Vendor, Behavior) | coordinator_loses_power
+type Spells = List<Spell> where it.size <= 6
+
+fn tagged(tag: Str, vendors: Set<Vendor>) -> Text {
+  names = Vendor.all.filter(vendor => vendors.has(vendor)).map(vendor => vendor.name)
+  if names.is_empty() { "" } else { " {tag}={names.join(",")}" }
+}
+
+test "a status names just the awaited vendors whose latest reply was a conflict" (
+  will_commit: Bool,
+  spells: Spells,
+) {
+  set_time_limit(120s)
+  with_links(() => {
+    (verb, stage, end, plan) = if will_commit {
+      ("RESERVE", "COMMITTING", "COMMITTED", "lee none 2027-06-12")
+    } else {
+      ("CANCEL", "ABORTING", "ABORTED", "lee 2027-06-12 none cause=not_booked")
+    }
+
+    for vendor in Vendor.all {
+      Links.treat(vendor, "", :hang_up)
+      Links.treat(vendor, "PREPARE", :pass)
+    }
+
+    _ = ask_coordinator("{verb} m1 lee 2027-06-12")
+    var awaited = Set.of(Vendor.all), in_conflict = Set<Vendor>()
+    for spell in spells {
+      match spell {
+        :behave(vendor, behavior) => {
+          Links.treat(vendor, if will_commit { "COMMIT" } else { "ABORT" }, match behavior {
+            :conflict => :answer("ERR conflict")
+            :try_again => :answer("ERR try_again")
+            :answer_something_else => :answer(if will_commit { "ABORTED" } else { "COMMITTED" })
+            :hang_up => :hang_up
+            :confirm => :pass
+          })
+
+          if behavior is :confirm { awaited.swap_remove(vendor) }
+          if behavior is not :hang_up { in_conflict.swap_remove(vendor) }
+          if behavior is :conflict and awaited.has(vendor) { in_conflict.add(vendor) }
+          wait(7s)
+        }
+        :coordinator_loses_power => {
+          wait(1s)
+          power_loss()
+          start([])
+        }
+      }
+
+      expect ask_coordinator("STATUS m1")
+        == "{if awaited.is_empty() { end } else { stage }} {plan}"
+          + "{tagged("awaiting", awaited)}{tagged("conflict", in_conflict)}"
+    }
+  })
+}
+
 // ## A slow link
 
 // Returns a move's status after some minutes, if each of the band's replies takes this long.
