@@ -269,6 +269,24 @@ pub fn deadline_comes(
   state.expire(edit tx, name)
 }
 
+pub fn rejection_arrives(
+  edit state: State,
+  edit tx: Tx,
+  errand: Errand,
+  is_conflict: Bool,
+  vendor: Vendor,
+  calendar: Calendar,
+) {
+  proved require in_step(state, vendor, calendar)
+
+  claim in_step(state, vendor, calendar)
+  claim every course: Course {
+    if is_on(course, old state, calendar) { is_on(course, state, calendar) }
+  }
+
+  state.note_rejection(edit tx, errand, is_conflict)
+}
+
 // `vendor` is any of the three. If it's the one that replied, it did so at some time in the past.
 // A refusal needn't have been sent at all, so this is also the step that calls off a rival.
 pub fn reply_arrives(

@@ -1215,6 +1215,11 @@ test "when a restore has split a wedding, the status says who contradicts it" {
       "ABORTING {lee_plan} cause=band:silent awaiting=venue,caterer conflict=venue,caterer",
     )
     expect calendars("lee") == [moved, moved, unmoved]
+
+    // README.md gives these steps for a split wedding.
+    expect outcome_of("CANCEL mend-1 lee 2027-06-19") == "COMMITTED lee 2027-06-19 none"
+    expect outcome_of("RESERVE mend-2 lee 2027-06-19") == "COMMITTED lee none 2027-06-19"
+    expect calendars("lee") == thrice(moved)
   })
 }
 

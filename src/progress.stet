@@ -3,13 +3,14 @@
 //
 // Each of State's changes claims that it adds an errand for every new order. The queue is trusted
 // to keep that errand until the change that saves its result, and `errand_ends` shows that by then
-// the order is no longer awaited. So an order that's still awaited still has its errand.
+// the order is no longer awaited. The exception is a rejection, where `State.note_rejection` claims
+// to add another errand. So an order that's still awaited still has its errand.
 import server/saved_state { Tx }
 import ./coordinator/move { Move }
 import ./coordinator/state { Errand, State, may_become }
 import ./messages { Message, Reply }
 
-// What the courier's `carry` claims to return, given what it had to send.
+// What the courier's `carry` claims to have been answered, given what it had to send.
 spec fn may_have_carried(sent: Message?, reply: Reply?) -> Bool {
   match (sent, reply) {
     (none, none) => true
@@ -44,5 +45,5 @@ pub fn errand_ends(
     now.moves.row(errand.move) is some(move) and move.order_for(errand.vendor) != order
   }
 
-  now.hear(edit tx, errand, reply)
+  if reply is some(answer) { now.hear(edit tx, errand, answer) }
 }

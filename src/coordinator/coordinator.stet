@@ -24,6 +24,7 @@ pub fn run(address: net.Address, folder: Path, vendors: courier.Addresses, take_
   claim never uses lines.ask except [courier.carry]
   claim never uses Net.connect except [courier.carry]
   claim never uses State.hear except [courier.run]
+  claim never uses State.note_rejection except [courier.run]
 
   with saved_state.Store = database.open_in(folder) {
     planner = adopt_folder(take_over)

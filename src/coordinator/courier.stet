@@ -32,18 +32,23 @@ pub proof fn no_errand_is_given_up() { claim options.give_up is :not_ever }
 // last, up to `try_timeout`, so that a slow vendor is heard in the end.
 fn time_for_try(earlier_tries: Int) -> Duration { 5s + 5s * earlier_tries }
 
+// What came of an errand, if it had anything to send.
+pub type Report =
+  | answered(Reply)
+  | rejected(is_conflict: Bool)  // The reply was no answer, and changes the move's status.
+
 pub fn run(addresses: Addresses) {
   Errands {}.run(
     database,
     :peer_per_owner,
     job => carry(addresses, job.value, time_for_try(job.earlier_tries)),
-    (state, tx, errand, reply) => save_reply(edit state, edit tx, errand, reply),
+    (state, tx, errand, report) => save_report(edit state, edit tx, errand, report),
     options,
   )
 }
 
 // Returns none if the move no longer needs anything of this vendor.
-fn carry(addresses: Addresses, errand: Errand, time_limit: Duration) -> Reply? {
+fn carry(addresses: Addresses, errand: Errand, time_limit: Duration) -> Report? {
   // It sends only the errand's own message, and only to that vendor.
   claim before lines.ask(peer, line) {
     last State.message_for(_, asked) returned some(message)
@@ -52,14 +57,15 @@ fn carry(addresses: Addresses, errand: Errand, time_limit: Duration) -> Reply? {
       and peer == addresses.of(errand.vendor)
   }
 
-  // An errand ends only if it had nothing to send, or with the vendor's answer to what it sent.
+  // It reports nothing only if it had nothing to send, and no answer but the vendor's to what it
+  // sent.
   claim if succeeds and result is none { last State.message_for(_, errand) returned none }
-  claim if succeeds and result is some(reply) {
+  claim if succeeds and result is some(:answered(reply)) {
     last State.message_for(_, errand) returned some(message)
       and messages.is_answer(message.order, reply)
   }
 
-  claim if succeeds and result is some(reply) {
+  claim if succeeds and result is some(:answered(reply)) {
     last lines.ask(_, _) returned line and Reply.parse(line.words().list()) == reply
   }
 
@@ -67,18 +73,32 @@ fn carry(addresses: Addresses, errand: Errand, time_limit: Duration) -> Reply? {
   message = try database.state().message_for(errand)
 
   line = tasks.limit_waits(time_limit, () => lines.ask(addresses.of(errand.vendor), message.line()))
-  if Reply.parse(line.words().list()) is some(reply) and messages.is_answer(message.order, reply) {
-    return reply
+  reply = Reply.parse(line.words().list())
+  if reply is some(answer) and messages.is_answer(message.order, answer) {
+    return :answered(answer)
+  }
+
+  is_conflict = reply is some(:conflict)
+  if is_conflict != database.state().move(errand.move).conflicts.has(errand.vendor) {
+    return :rejected(is_conflict)
   }
 
   fail error.other("the {errand.vendor.name} replied {line} about move {errand.move}")
+}
+
+fn save_report(edit state: State, edit tx: Tx, errand: Errand, report: Report?) {
+  match report {
+    some(:answered(reply)) => save_reply(edit state, edit tx, errand, reply)
+    some(:rejected(is_conflict)) => state.note_rejection(edit tx, errand, is_conflict)
+    none => {}
+  }
 }
 
 // A decision to commit also calls off its rivals. Their PREPAREs may be held up until it's over,
 // and would then bring back a cancelled wedding, or cancel one that has been booked again. Every
 // vendor is holding the wedding at this moment, so each rival is given the answer that it would get
 // now.
-fn save_reply(edit state: State, edit tx: Tx, errand: Errand, reply: Reply?) {
+fn save_reply(edit state: State, edit tx: Tx, errand: Errand, reply: Reply) {
   spec before = old state
 
   // It counts the errand's own reply, and makes up nothing but a refusal.

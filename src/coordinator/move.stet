@@ -18,7 +18,8 @@ pub type Move {
   pub readonly agreed: List<Vendor> = [],      // who said yes before the decision
   pub readonly not_booked: List<Vendor> = [],  // which of those lacked a cancellation's date
   pub readonly decision: Decision? = none,
-  pub readonly finished: List<Vendor> = [],  // who has carried out the decision
+  pub readonly finished: List<Vendor> = [],   // who has carried out the decision
+  pub readonly conflicts: List<Vendor> = [],  // whose latest reply was a conflict
 }
   // A move commits exactly when all three have agreed, unless it's a cancellation and none of them
   // has the wedding on its date.
@@ -62,7 +63,7 @@ pub fn Move.expire(edit self, now: Moment) {
   if @decision is none and now >= @deadline { @decision = :abort(:silence) }
 }
 
-// A reply that's late or repeated changes nothing.
+// A reply that's late or repeated counts for nothing.
 pub fn Move.hear(edit self, vendor: Vendor, reply: Reply, now: Moment) {
   spec before = old self
   spec is_in_time = before.decision is none and now < before.deadline
@@ -98,6 +99,9 @@ pub fn Move.hear(edit self, vendor: Vendor, reply: Reply, now: Moment) {
     every each: Vendor { @not_booked.has(each) }
   }
 
+  claim not @conflicts.has(vendor)
+
+  @set_conflict(vendor, false)
   @expire(now)
   match (@decision, reply) {
     (none, :yes | :yes_not_booked) => {
@@ -112,6 +116,18 @@ pub fn Move.hear(edit self, vendor: Vendor, reply: Reply, now: Moment) {
     (some(:commit), :committed) | (some(:abort(_)), :aborted) => _ = @finished.push_unique(vendor)
     else => {}
   }
+}
+
+// Records whether this vendor's latest reply was a conflict.
+pub fn Move.set_conflict(edit self, vendor: Vendor, is_conflict: Bool) {
+  claim every each: Vendor {
+    @conflicts.has(each) == if each == vendor { is_conflict } else { (old @conflicts).has(each) }
+  }
+
+  claim identical(self, Move { ..old self, conflicts: @conflicts })
+
+  @conflicts.retain(each => each != vendor)
+  if is_conflict { @conflicts.push(vendor) }
 }
 
 // ## What the planner is told
@@ -133,11 +149,13 @@ pub fn Move.status_line(self) -> Text {
   if @decision is some(:abort(cause)) { line.add(" cause={@describe(cause)}") }
 
   awaited = Vendor.all.filter(vendor => @order_for(vendor) is not none)
-  if not awaited.is_empty() {
-    line.add(" awaiting={awaited.map(vendor => vendor.name).join(",")}")
-  }
-
+  line.add(listing("awaiting", awaited))
+  line.add(listing("conflict", awaited.filter(vendor => @conflicts.has(vendor))))
   line
+}
+
+fn listing(label: Str, vendors: [Vendor]) -> Text {
+  if vendors.is_empty() { "" } else { " {label}={vendors.map(vendor => vendor.name).join(",")}" }
 }
 
 fn Move.describe(self, cause: Cause) -> Text {

@@ -185,19 +185,18 @@ pub fn State.begin(edit self, edit tx: Tx, name: MoveName, plan: Plan) -> Move? 
   move
 }
 
-// Saves what came of an errand. It has no reply if it had nothing to send.
-pub fn State.hear(edit self, edit tx: Tx, errand: Errand, reply: Reply?) {
+// Saves the answer to an errand's message.
+pub fn State.hear(edit self, edit tx: Tx, errand: Errand, reply: Reply) {
   spec before = old self
 
   // A reply counts for the errand's own move and vendor, and for no other.
   claim @moves.differs_only_at(before.moves, errand.move)
-  claim if reply is none { identical(self, before) }
-  claim if reply is some(heard) and before.moves.row(errand.move) is some(move) {
-    @moves.row(errand.move) == after_hearing(move, errand.vendor, heard, (old tx).now)
+  claim if before.moves.row(errand.move) is some(move) {
+    @moves.row(errand.move) == after_hearing(move, errand.vendor, reply, (old tx).now)
   }
 
   claim may_become(before.moves.row(errand.move), @moves.row(errand.move))
-  claim if reply is some(:no(_)) and before.moves.row(errand.move)?.decision is none {
+  claim if reply is :no(_) and before.moves.row(errand.move)?.decision is none {
     @moves.row(errand.move)?.decision is some(:abort(_))
   }
 
@@ -207,14 +206,30 @@ pub fn State.hear(edit self, edit tx: Tx, errand: Errand, reply: Reply?) {
     @moves.row(errand.move),
   )
 
-  heard = reply else return
-  move = after_hearing(@move(errand.move), errand.vendor, heard, tx.now)
+  move = after_hearing(@move(errand.move), errand.vendor, reply, tx.now)
   @advance(edit tx, errand.move, move)
 }
 
 fn after_hearing(take move: Move, vendor: Vendor, reply: Reply, now: Moment) -> Move {
   move.hear(vendor, reply, now)
   move
+}
+
+// Saves that an errand's message got a reply which doesn't answer it. Another errand takes over.
+pub fn State.note_rejection(edit self, edit tx: Tx, errand: Errand, is_conflict: Bool) {
+  spec before = old self
+
+  claim @moves.differs_only_at(before.moves, errand.move)
+  claim @moves.row(errand.move) is some(move) and move.conflicts.has(errand.vendor) == is_conflict
+  claim may_become(before.moves.row(errand.move), @moves.row(errand.move))
+  claim any add_errand(_, next) returned _ {
+    next.move == errand.move and next.vendor == errand.vendor
+  }
+
+  var move = @move(errand.move)
+  move.set_conflict(errand.vendor, is_conflict)
+  @advance(edit tx, errand.move, move)
+  add_errand(edit tx, errand)
 }
 
 pub fn State.expire(edit self, edit tx: Tx, name: MoveName) {
