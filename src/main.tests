@@ -1281,6 +1281,38 @@ test "a status names just the awaited vendors whose latest reply was a conflict"
   })
 }
 
+fn start_band_on(folder: Str) {
+  host("band").kill()
+  _ = host("band").start_command("vendor band --listen 0.0.0.0:9000 --data {folder}")
+  wait(1s)
+}
+
+// The venue has to have 4 September booked.
+fn abort_while_the_band_is_on_an_empty_folder() {
+  plan = "zoe none 2027-09-04"
+  Links.treat(:venue, "", :hold_back)
+  _ = ask_coordinator("RESERVE r11 zoe 2027-09-04")
+  expect status_becomes("r11", "PREPARING {plan} awaiting=venue")
+
+  start_band_on("empty")
+  Links.treat(:venue, "", :pass)
+  stuck = "ABORTING {plan} cause=venue:date_booked awaiting=band conflict=band"
+  expect status_becomes("r11", stuck)
+  wait(1m)
+  expect ask_coordinator("STATUS r11") == stuck
+
+  start_band_on("data")
+  expect ending("r11") == "ABORTED {plan} cause=venue:date_booked"
+  expect ask(:band, "SHOW zoe") == unknown
+}
+
+test "a band on an empty folder can't confirm the abort of a move that it had agreed to" {
+  with_links(() => {
+    _ = ask(:venue, "BOOK hal 2027-09-04")
+    abort_while_the_band_is_on_an_empty_folder()
+  })
+}
+
 // ## A slow link
 
 // Returns a move's status after some minutes, if each of the band's replies takes this long.
