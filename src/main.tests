@@ -1313,6 +1313,66 @@ test "a band on an empty folder can't confirm the abort of a move that it had ag
   })
 }
 
+// What the band may be started on by mistake. A late copy of the PREPARE may reach it there.
+type WrongFolder = empty | with_same_bookings | with_date_taken | copy_from_before_the_move
+
+// Returns the first message of this kind that the band has answered.
+fn logged_message(since: Checkpoint, verb: Str) -> Text {
+  for line in since.log_lines(on: host("band")) {
+    if line.split('"').get(1) is some(message) and message.starts_with(verb) { return message }
+  }
+
+  panic("the band didn't log a {verb}")
+}
+
+// Has the band say yes to m1, and then run on a wrong folder until the move is stuck. Returns the
+// PREPARE that it was sent.
+fn get_stuck(kind: Kind, will_commit: Bool, folder: WrongFolder, gets_late_copy: Bool) -> Text {
+  book_lee()
+  if folder is :copy_from_before_the_move {
+    host("band").edit_disk(disk => {
+      for path, contents in copy disk.files {
+        disk.files[path.replace("data/", "wrong/")] = contents
+      }
+    })
+  }
+
+  since = checkpoint()
+  Links.treat(:venue, "", :hold_back)
+  _ = ask_coordinator(kind.request())
+  expect status_becomes("m1", "PREPARING {kind.plan} awaiting=venue")
+  prepare = logged_message(since, "PREPARE")
+
+  start_band_on("wrong")
+  if folder is :with_same_bookings { _ = ask(:band, "BOOK lee 2027-06-12") }
+  if folder is :with_date_taken { _ = ask(:band, "BOOK kim 2027-06-19") }
+  if gets_late_copy { _ = ask(:band, prepare) }
+
+  Links.treat(:venue, "", :pass)
+  if not will_commit { Links.treat(:venue, "PREPARE", :answer("NO date_held")) }
+  wait(40s)
+  expect ask_coordinator("STATUS m1")
+    == if will_commit {
+      "COMMITTING {kind.plan} awaiting=band conflict=band"
+    } else {
+      "ABORTING {kind.plan} cause=venue:date_held awaiting=band conflict=band"
+    }
+
+  prepare
+}
+
+test "a move is over only once the calendar whose yes was counted has confirmed it" {
+  set_time_limit(120s)
+  with_links(() => {
+    (kind, will_commit, folder) = (each_kind(), each(true, false), each(WrongFolder.all))
+    _ = get_stuck(kind, will_commit, folder, gets_late_copy: each(false, true))
+
+    start_band_on("data")
+    expect ending("m1").starts_with(if will_commit { "COMMITTED" } else { "ABORTED" })
+    expect calendars(kind.wedding()) == thrice(if will_commit { kind.after } else { kind.before })
+  })
+}
+
 // ## A slow link
 
 // Returns a move's status after some minutes, if each of the band's replies takes this long.
