@@ -6,7 +6,7 @@
 // reordered. A crash is no step at all, since each side only sends what it has already saved.
 import ./coordinator/move { Move }
 import ./messages { Order, Reply }
-import ./terms { Plan, PlannerId, Ticket, Vendor }
+import ./terms { Plan, PlannerId, Receipt, Ticket, Vendor }
 import ./vendor/calendar { Calendar, Promise }
 
 pub spec fn promise_for(move: Move, calendar: Calendar) -> Promise? {
@@ -64,12 +64,14 @@ pub proof fn coordinator_sends(move: Move, vendor: Vendor) {
   claim if move.order_for(vendor) is some(order) { may_have_ordered(move, order) }
 }
 
+// A message with another calendar's receipt is no step at all, since it changes nothing.
 pub fn vendor_receives(
   move: Move,
   vendor: Vendor,
   edit calendar: Calendar,
   order: Order,
   planner: PlannerId?,
+  receipt: Receipt,
 ) -> Reply {
   spec was = promise_for(move, old calendar)
 
@@ -89,10 +91,16 @@ pub fn vendor_receives(
 
   claim if was is not none { yes_for(move, calendar) == yes_for(move, old calendar) }
 
-  calendar.receive(move.ticket, order, planner)
+  calendar.receive(move.ticket, order, planner, receipt)
 }
 
-pub fn coordinator_hears(edit move: Move, sender: Vendor, reply: Reply, now: Moment) {
+pub fn coordinator_hears(
+  edit move: Move,
+  sender: Vendor,
+  reply: Reply,
+  now: Moment,
+  receipt: Receipt,
+) {
   claim every vendor: Vendor, promise: Promise? {
     if agrees(old move, vendor, promise)
         and (vendor != sender or may_have_replied(promise, reply)) {
@@ -109,7 +117,7 @@ pub fn coordinator_hears(edit move: Move, sender: Vendor, reply: Reply, now: Mom
     move.order_for(sender) != order
   }
 
-  move.hear(sender, reply, now)
+  move.hear(sender, reply, now, receipt)
 }
 
 pub fn time_passes(edit move: Move, now: Moment) {

@@ -14,8 +14,8 @@ import ./agreement {
 }
 import ./coordinator/move { Move }
 import ./coordinator/state { Errand, State, may_become, newly_committed }
-import ./messages { Order, Reply }
-import ./terms { ClosureName, MoveName, Plan, PlannerId, Ticket, Vendor, WeddingName }
+import ./messages { Message, Reply }
+import ./terms { ClosureName, MoveName, Plan, PlannerId, Receipt, Ticket, Vendor, WeddingName }
 import ./vendor/calendar { Calendar }
 import ./vendor/closure { Span }
 
@@ -162,7 +162,13 @@ pub fn vendor_reopens(state: State, vendor: Vendor, edit calendar: Calendar, nam
 }
 
 // The courier chose this message from the state `seen`, however long ago.
-pub fn message_arrives(seen: State, errand: Errand, state: State, edit calendar: Calendar) {
+pub fn message_arrives(
+  seen: State,
+  errand: Errand,
+  state: State,
+  edit calendar: Calendar,
+  new_receipt: Receipt,
+) {
   proved require in_step(state, errand.vendor, calendar)
   proved require may_become(seen.moves.row(errand.move), state.moves.row(errand.move))
 
@@ -172,7 +178,7 @@ pub fn message_arrives(seen: State, errand: Errand, state: State, edit calendar:
   }
 
   message = seen.message_for(errand) else return
-  _ = calendar.receive(message.ticket, message.order, message.planner)
+  _ = calendar.respond(message, new_receipt)
 }
 
 // Another planner who shares this vendor can only affect the wedding that their own move is about,
@@ -181,17 +187,16 @@ pub fn other_planner_sends(
   state: State,
   vendor: Vendor,
   edit calendar: Calendar,
-  ticket: Ticket,
-  order: Order,
-  planner: PlannerId?,
+  message: Message,
+  new_receipt: Receipt,
 ) {
-  proved require in_step(state, vendor, calendar), not has_issued(state, ticket)
+  proved require in_step(state, vendor, calendar), not has_issued(state, message.ticket)
 
   claim in_step(state, vendor, calendar)
   claim every course: Course {
     if is_on(course, state, old calendar) {
       is_on(course, state, calendar)
-        or (calendar.promises.row(ticket) is some(:committed(plan))
+        or (calendar.promises.row(message.ticket) is some(:committed(plan))
           and plan.wedding == course.wedding)
     }
   }
@@ -199,12 +204,14 @@ pub fn other_planner_sends(
   // Any hold that's already there is for one of the owner's moves, whose ticket only the owner has.
   claim every wedding: WeddingName {
     was = (old calendar).booking(wedding)
-    if was.planner is not none and was.planner != planner and was.hold?.ticket != ticket {
+    if was.planner is not none
+        and was.planner != message.planner
+        and was.hold?.ticket != message.ticket {
       calendar.booking(wedding) == was
     }
   }
 
-  _ = calendar.receive(ticket, order, planner)
+  _ = calendar.respond(message, new_receipt)
 }
 
 // ## The coordinator's changes
@@ -294,6 +301,7 @@ pub fn reply_arrives(
   edit tx: Tx,
   errand: Errand,
   reply: Reply,
+  receipt: Receipt,
   vendor: Vendor,
   calendar: Calendar,
 ) {
@@ -338,7 +346,7 @@ pub fn reply_arrives(
     }
   }
 
-  state.hear(edit tx, errand, reply)
+  state.hear(edit tx, errand, reply, receipt)
 }
 
 // ## What a calendar shows

@@ -1373,6 +1373,25 @@ test "a move is over only once the calendar whose yes was counted has confirmed 
   })
 }
 
+// README.md gives these steps.
+test "if that calendar is gone for good, a person ends the move at its replacement" {
+  set_time_limit(120s)
+  with_links(() => {
+    (kind, will_commit) = (each_kind(), each(true, false))
+    prepare = get_stuck(kind, will_commit, :with_same_bookings, gets_late_copy: each(false, true))
+    ticket = prepare.words().get(2) else panic("a message has a ticket")
+    if will_commit {
+      expect ask(:band, prepare).starts_with("YES")
+      expect ask(:band, "COMMIT band {ticket}") == "COMMITTED"
+    } else {
+      expect ask(:band, "ABORT band {ticket}") == "ABORTED"
+    }
+
+    expect ending("m1").starts_with(if will_commit { "COMMITTED" } else { "ABORTED" })
+    expect calendars(kind.wedding()) == thrice(if will_commit { kind.after } else { kind.before })
+  })
+}
+
 // ## A slow link
 
 // Returns a move's status after some minutes, if each of the band's replies takes this long.

@@ -1,11 +1,17 @@
 // The two-phase commit messages that the coordinator sends a vendor, and the vendor's replies.
-import ./terms { Plan, PlannerId, Ticket, Vendor }
+import ./terms { Plan, PlannerId, Receipt, Ticket, Vendor, blank_receipt }
 
 pub type Order = prepare(Plan) | commit | abort
 
 // A message names its vendor, so that with mixed-up addresses one vendor can't answer for another.
-// One that's sent by hand, or by an older coordinator, may name no planner.
-pub data Message { vendor: Vendor, ticket: Ticket, order: Order, planner: PlannerId? = none }
+// One that's sent by hand, or by an older coordinator, may have no planner and no receipt.
+pub data Message {
+  vendor: Vendor,
+  ticket: Ticket,
+  order: Order,
+  planner: PlannerId? = none,
+  receipt: Receipt? = none,  // that of the yes that the coordinator counted from this vendor
+}
 
 pub type Refusal =
   | date_booked  // Another wedding has the date.
@@ -25,6 +31,9 @@ pub type Reply =
   | committed
   | aborted
   | conflict  // The message contradicts what the vendor knows of the move, and changed nothing.
+
+// A whole line from a vendor.
+pub data Response { reply: Reply, receipt: Receipt = blank_receipt }
 
 pub fn is_answer(order: Order, reply: Reply) -> Bool {
   match (order, reply) {
@@ -47,17 +56,19 @@ pub fn Message.line(self) -> Text {
   }
 
   if @planner is some(planner) { line.add(" planner={planner}") }
+  if @receipt is some(receipt) { line.add(" receipt={receipt}") }
   line
 }
 
-// Takes a last word of `tag` and a name off the words, if they end with one.
+// If the last word begins with `tag`, returns the other words and the rest of that one.
 fn cut_tag(words: [Str], tag: Str) -> ([Str], Str?) {
   value = words.last()?.strip_prefix(tag) else return (words, none)
   (words[..words.size - 1], value)
 }
 
 pub fn Message.parse(all_words: [Str]) -> Message? {
-  (words, planner) = cut_tag(all_words, "planner=")
+  (first_words, receipt) = cut_tag(all_words, "receipt=")
+  (words, planner) = cut_tag(first_words, "planner=")
   order: Order = match words {
     ["PREPARE", _, _, wedding, from, to] => :prepare(try Plan.parse(wedding, from, to))
     ["PREPARE_RESERVE", _, _, wedding, date] => :prepare(try Plan.parse_reservation(wedding, date))
@@ -72,10 +83,20 @@ pub fn Message.parse(all_words: [Str]) -> Message? {
     ticket: try Ticket.of(words[2]),
     order,
     planner: if planner is some(id) { try PlannerId.of(id) } else { none },
+    receipt: if receipt is some(id) { try Receipt.of(id) } else { none },
   }
 }
 
-pub fn Reply.line(self) -> Text {
+pub fn Response.line(self) -> Text {
+  if @receipt == blank_receipt { @reply.line() } else { "{@reply.line()} receipt={@receipt}" }
+}
+
+pub fn Response.parse(all_words: [Str]) -> Response? {
+  (words, receipt) = cut_tag(all_words, "receipt=")
+  Response { reply: try Reply.parse(words), receipt: try Receipt.of(receipt else blank_receipt) }
+}
+
+fn Reply.line(self) -> Text {
   match self {
     :yes => "YES"
     :yes_not_booked => "YES not_booked"
@@ -86,7 +107,7 @@ pub fn Reply.line(self) -> Text {
   }
 }
 
-pub fn Reply.parse(words: [Str]) -> Reply? {
+fn Reply.parse(words: [Str]) -> Reply? {
   match words {
     ["YES"] => :yes
     ["YES", "not_booked"] => :yes_not_booked
@@ -102,6 +123,6 @@ test "a message is read as it was written" (message: Message) {
   expect Message.parse(message.line().words().list()) == message
 }
 
-test "a reply is read as it was written" (reply: Reply) {
-  expect Reply.parse(reply.line().words().list()) == reply
+test "a reply is read as it was written" (response: Response) {
+  expect Response.parse(response.line().words().list()) == response
 }

@@ -8,13 +8,13 @@
 import server/saved_state { Tx }
 import ./coordinator/move { Move }
 import ./coordinator/state { Errand, State, may_become }
-import ./messages { Message, Reply }
+import ./messages { Message, Response }
 
 // What the courier's `carry` claims to have been answered, given what it had to send.
-spec fn may_have_carried(sent: Message?, reply: Reply?) -> Bool {
-  match (sent, reply) {
+spec fn may_have_carried(sent: Message?, response: Response?) -> Bool {
+  match (sent, response) {
     (none, none) => true
-    (some(message), some(answer)) => messages.is_answer(message.order, answer)
+    (some(message), some(answer)) => messages.is_answer(message.order, answer.reply)
     else => false
   }
 }
@@ -34,16 +34,16 @@ pub fn errand_ends(
   edit now: State,
   edit tx: Tx,
   errand: Errand,
-  reply: Reply?,
+  response: Response?,
 ) {
   spec chosen_from = seen.moves.row(errand.move)
 
   claim if may_become(added, chosen_from)
       and may_become(chosen_from, (old now).moves.row(errand.move))
-      and may_have_carried(seen.message_for(errand), reply)
+      and may_have_carried(seen.message_for(errand), response)
       and added.order_for(errand.vendor) is some(order) {
     now.moves.row(errand.move) is some(move) and move.order_for(errand.vendor) != order
   }
 
-  if reply is some(answer) { now.hear(edit tx, errand, answer) }
+  if response is some(answer) { now.hear(edit tx, errand, answer.reply, answer.receipt) }
 }

@@ -18,6 +18,13 @@ pub type Ticket = Text where is_name(it)
 // What vendors know a coordinator by, and so whose a wedding is. It's made up for each new folder.
 pub type PlannerId = Text where is_name(it)
 
+// What a calendar gives with its yes. It makes up a new one for each hold, so no other calendar has
+// it, even one that has agreed to the same move.
+pub type Receipt = Text where is_name(it)
+
+// The receipt for a yes that came without one, as every yes did before there were receipts.
+pub const blank_receipt: Receipt = "none"
+
 // What a move is to do. A reservation is a move from no date, and a cancellation is one to no date.
 pub data Plan { wedding: WeddingName, from: Date?, to: Date? } where from != to
 

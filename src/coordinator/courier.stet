@@ -8,8 +8,8 @@ import tasks
 import server/jobs { Queue }
 import server/saved_state { Tx }
 import ../lines
-import ../messages { Reply }
-import ../terms { MoveName, Vendor }
+import ../messages { Reply, Response }
+import ../terms { MoveName, Receipt, Vendor, blank_receipt }
 import ./state { database, Errand, Errands, State, may_become, newly_committed }
 
 pub data Addresses {
@@ -34,7 +34,7 @@ fn time_for_try(earlier_tries: Int) -> Duration { 5s + 5s * earlier_tries }
 
 // What came of an errand, if it had anything to send.
 pub type Report =
-  | answered(Reply)
+  | answered(Response)
   | rejected(is_conflict: Bool)  // The reply was no answer, and changes the move's status.
 
 pub fn run(addresses: Addresses) {
@@ -60,25 +60,25 @@ fn carry(addresses: Addresses, errand: Errand, time_limit: Duration) -> Report? 
   // It reports nothing only if it had nothing to send, and no answer but the vendor's to what it
   // sent.
   claim if succeeds and result is none { last State.message_for(_, errand) returned none }
-  claim if succeeds and result is some(:answered(reply)) {
+  claim if succeeds and result is some(:answered(response)) {
     last State.message_for(_, errand) returned some(message)
-      and messages.is_answer(message.order, reply)
+      and messages.is_answer(message.order, response.reply)
   }
 
-  claim if succeeds and result is some(:answered(reply)) {
-    last lines.ask(_, _) returned line and Reply.parse(line.words().list()) == reply
+  claim if succeeds and result is some(:answered(response)) {
+    last lines.ask(_, _) returned line and Response.parse(line.words().list()) == response
   }
 
   // This reads only what has been synced, so no vendor hears a decision that a crash could undo.
   message = try database.state().message_for(errand)
 
   line = tasks.limit_waits(time_limit, () => lines.ask(addresses.of(errand.vendor), message.line()))
-  reply = Reply.parse(line.words().list())
-  if reply is some(answer) and messages.is_answer(message.order, answer) {
+  response = Response.parse(line.words().list())
+  if response is some(answer) and messages.is_answer(message.order, answer.reply) {
     return :answered(answer)
   }
 
-  is_conflict = reply is some(:conflict)
+  is_conflict = response?.reply is some(:conflict)
   if is_conflict != database.state().move(errand.move).conflicts.has(errand.vendor) {
     return :rejected(is_conflict)
   }
@@ -88,7 +88,7 @@ fn carry(addresses: Addresses, errand: Errand, time_limit: Duration) -> Report? 
 
 fn save_report(edit state: State, edit tx: Tx, errand: Errand, report: Report?) {
   match report {
-    some(:answered(reply)) => save_reply(edit state, edit tx, errand, reply)
+    some(:answered(answer)) => save_reply(edit state, edit tx, errand, answer.reply, answer.receipt)
     some(:rejected(is_conflict)) => state.note_rejection(edit tx, errand, is_conflict)
     none => {}
   }
@@ -98,12 +98,18 @@ fn save_report(edit state: State, edit tx: Tx, errand: Errand, report: Report?) 
 // and would then bring back a cancelled wedding, or cancel one that has been booked again. Every
 // vendor is holding the wedding at this moment, so each rival is given the answer that it would get
 // now.
-fn save_reply(edit state: State, edit tx: Tx, errand: Errand, reply: Reply) {
+fn save_reply(
+  edit state: State,
+  edit tx: Tx,
+  errand: Errand,
+  reply: Reply,
+  receipt: Receipt = blank_receipt,
+) {
   spec before = old state
 
   // It counts the errand's own reply, and makes up nothing but a refusal.
-  claim if succeeds { State.hear(_, _, errand, reply) returned _ }
-  claim before State.hear(_, _, asked, heard) {
+  claim if succeeds { State.hear(_, _, errand, reply, receipt) returned _ }
+  claim before State.hear(_, _, asked, heard, _) {
     (asked == errand and heard == reply) or heard == Reply.no(:already_moving)
   }
 
@@ -121,7 +127,7 @@ fn save_reply(edit state: State, edit tx: Tx, errand: Errand, reply: Reply) {
   claim every name: MoveName { may_become(before.moves.row(name), state.moves.row(name)) }
 
   was_undecided = state.move(errand.move).decision is none
-  state.hear(edit tx, errand, reply)
+  state.hear(edit tx, errand, reply, receipt)
 
   move = state.move(errand.move)
   if was_undecided and move.decision is some(:commit) {

@@ -2,7 +2,7 @@
 // cancellation is a move too. Nothing here waits.
 import server/store
 import ../messages { Order, Refusal, Reply }
-import ../terms { Plan, Ticket, Vendor }
+import ../terms { Plan, Receipt, Ticket, Vendor, blank_receipt }
 
 // Long enough for a vendor or the coordinator to restart, and short enough that the vendors who
 // have agreed don't hold a date for long on a silent one's account.
@@ -20,6 +20,9 @@ pub type Move {
   pub readonly decision: Decision? = none,
   pub readonly finished: List<Vendor> = [],   // who has carried out the decision
   pub readonly conflicts: List<Vendor> = [],  // whose latest reply was a conflict
+
+  // What came with each yes that counted. It's dropped once its vendor has finished, to save room.
+  pub readonly receipts: Map<Vendor, Receipt> = Map(),
 }
   // A move commits exactly when all three have agreed, unless it's a cancellation and none of them
   // has the wedding on its date.
@@ -55,6 +58,12 @@ pub fn Move.order_for(self, vendor: Vendor) -> Order? {
   }
 }
 
+// Returns the receipt that this vendor's outcome has to go with, if its yes was counted.
+pub fn Move.receipt_from(self, vendor: Vendor) -> Receipt? {
+  if not @agreed.has(vendor) or @finished.has(vendor) { return none }
+  @receipts.get(vendor) else blank_receipt
+}
+
 // Calls the move off if it's still undecided at its deadline.
 pub fn Move.expire(edit self, now: Moment) {
   claim if now >= @deadline { @decision is not none }
@@ -64,7 +73,13 @@ pub fn Move.expire(edit self, now: Moment) {
 }
 
 // A reply that's late or repeated counts for nothing.
-pub fn Move.hear(edit self, vendor: Vendor, reply: Reply, now: Moment) {
+pub fn Move.hear(
+  edit self,
+  vendor: Vendor,
+  reply: Reply,
+  now: Moment,
+  receipt: Receipt = blank_receipt,
+) {
   spec before = old self
   spec is_in_time = before.decision is none and now < before.deadline
 
@@ -99,12 +114,18 @@ pub fn Move.hear(edit self, vendor: Vendor, reply: Reply, now: Moment) {
     every each: Vendor { @not_booked.has(each) }
   }
 
+  // The receipt that's kept is that of the yes that counted.
+  claim if @agreed.has(vendor) and not before.agreed.has(vendor) {
+    @receipt_from(vendor) == receipt
+  }
+
   claim not @conflicts.has(vendor)
 
   @set_conflict(vendor, false)
   @expire(now)
   match (@decision, reply) {
     (none, :yes | :yes_not_booked) => {
+      if not @agreed.has(vendor) { @receipts[vendor] = receipt }
       _ = @agreed.push_unique(vendor)
       if reply is :yes_not_booked { @not_booked.push_unique(vendor) }
       if Vendor.all.all(each => @agreed.has(each)) {
@@ -113,7 +134,10 @@ pub fn Move.hear(edit self, vendor: Vendor, reply: Reply, now: Moment) {
       }
     }
     (none, :no(refusal)) => @decision = :abort(:refused(vendor, refusal))
-    (some(:commit), :committed) | (some(:abort(_)), :aborted) => _ = @finished.push_unique(vendor)
+    (some(:commit), :committed) | (some(:abort(_)), :aborted) => {
+      _ = @finished.push_unique(vendor)
+      _ = @receipts.swap_remove(vendor)
+    }
     else => {}
   }
 }

@@ -77,3 +77,14 @@ test "a cancellation blames a vendor's refusal or silence, and not the others' l
   move.hear(:band, reply, began + delay)
   expect move.status_line().contains(" cause={cause} ")
 }
+
+test "the first yes's receipt is kept until its vendor has finished" {
+  var move = move_after([])
+  for receipt in [Receipt("first"), "second"] { move.hear(:band, :yes, began, receipt) }
+  move.hear(:venue, :no(:date_held), began)
+  move.hear(:caterer, :yes, began, "too-late")
+  expect Vendor.all.map(vendor => move.receipt_from(vendor)) == [none, none, some("first")]
+
+  move.hear(:band, :aborted, began)
+  expect move.receipts.is_empty()
+}

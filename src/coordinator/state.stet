@@ -4,7 +4,7 @@ import server/jobs
 import server/saved_state { Tx }
 import server/store
 import ../messages { Message, Reply }
-import ../terms { MoveName, Plan, PlannerId, Ticket, Vendor, WeddingName }
+import ../terms { MoveName, Plan, PlannerId, Receipt, Ticket, Vendor, WeddingName, blank_receipt }
 import ./move { Move }
 
 // A decision adds errands. With this limit, those of every move under way fit in the memory that
@@ -70,6 +70,9 @@ fn keeps_answers(earlier: Move, later: Move, vendor: Vendor) -> Bool {
   (later.agreed.has(vendor) or not earlier.agreed.has(vendor))
     and (later.not_booked.has(vendor) or not earlier.not_booked.has(vendor))
     and (later.finished.has(vendor) or not earlier.finished.has(vendor))
+    and (later.receipt_from(vendor) == earlier.receipt_from(vendor)
+      or not earlier.agreed.has(vendor)
+      or later.finished.has(vendor))
 }
 
 pub const database = saved_state.Database<State>.new()
@@ -150,11 +153,14 @@ pub fn State.message_for(self, errand: Errand) -> Message? {
       message.vendor == errand.vendor
         and message.ticket == move.ticket
         and message.planner == @planner
+        and (message.receipt is not none) == move.agreed.has(errand.vendor)
+        and message.receipt == move.receipt_from(errand.vendor)
     }
 
   move = @move(errand.move)
   order = try move.order_for(errand.vendor)
-  Message { vendor: errand.vendor, ticket: move.ticket, order, planner: @planner }
+  receipt = move.receipt_from(errand.vendor)
+  Message { vendor: errand.vendor, ticket: move.ticket, order, planner: @planner, receipt }
 }
 
 // Returns the move with this name, which is begun with this plan if there isn't one yet. Returns
@@ -186,13 +192,19 @@ pub fn State.begin(edit self, edit tx: Tx, name: MoveName, plan: Plan) -> Move? 
 }
 
 // Saves the answer to an errand's message.
-pub fn State.hear(edit self, edit tx: Tx, errand: Errand, reply: Reply) {
+pub fn State.hear(
+  edit self,
+  edit tx: Tx,
+  errand: Errand,
+  reply: Reply,
+  receipt: Receipt = blank_receipt,
+) {
   spec before = old self
 
   // A reply counts for the errand's own move and vendor, and for no other.
   claim @moves.differs_only_at(before.moves, errand.move)
   claim if before.moves.row(errand.move) is some(move) {
-    @moves.row(errand.move) == after_hearing(move, errand.vendor, reply, (old tx).now)
+    @moves.row(errand.move) == after_hearing(move, errand.vendor, reply, (old tx).now, receipt)
   }
 
   claim may_become(before.moves.row(errand.move), @moves.row(errand.move))
@@ -206,12 +218,18 @@ pub fn State.hear(edit self, edit tx: Tx, errand: Errand, reply: Reply) {
     @moves.row(errand.move),
   )
 
-  move = after_hearing(@move(errand.move), errand.vendor, reply, tx.now)
+  move = after_hearing(@move(errand.move), errand.vendor, reply, tx.now, receipt)
   @advance(edit tx, errand.move, move)
 }
 
-fn after_hearing(take move: Move, vendor: Vendor, reply: Reply, now: Moment) -> Move {
-  move.hear(vendor, reply, now)
+fn after_hearing(
+  take move: Move,
+  vendor: Vendor,
+  reply: Reply,
+  now: Moment,
+  receipt: Receipt,
+) -> Move {
+  move.hear(vendor, reply, now, receipt)
   move
 }
 

@@ -3,13 +3,20 @@
 import time { Date }
 import server/saved_state
 import server/store
-import ../messages { Order, Refusal, Reply }
-import ../terms { ClosureName, Plan, PlannerId, Ticket, Vendor, WeddingName }
+import ../messages { Message, Order, Refusal, Reply, Response }
+import ../terms {
+  ClosureName, Plan, PlannerId, Receipt, Ticket, Vendor, WeddingName, blank_receipt,
+}
 import ./closure { Closure, ClosureIndexes, Span }
 
 // An undecided move that the vendor has agreed to, and the new date that's kept for the wedding
 // meanwhile. A cancellation has none.
-pub data Hold { ticket: Ticket, date: Date?, planner: PlannerId? = none }
+pub data Hold {
+  ticket: Ticket,
+  date: Date?,
+  planner: PlannerId? = none,
+  receipt: Receipt = blank_receipt,
+}
 
 // What a calendar has of one wedding. One that it doesn't know is `Booking {}`, and has no row. One
 // that's cancelled keeps its row, so that a late BOOK can't bring it back.
@@ -388,11 +395,58 @@ pub fn Calendar.reopen(edit self, name: ClosureName) -> Bool {
 
 // ## Moves
 
+// Returns the receipt for a move's hold, or none if this calendar has no hold for it.
+pub fn Calendar.receipt_for(self, ticket: Ticket) -> Receipt? {
+  some(:holding(plan)) = @promises.get(ticket) else return none
+  @booking(plan.wedding).hold?.receipt
+}
+
+// `new_receipt` is for the hold that the message takes, if it takes one.
+pub fn Calendar.respond(edit self, message: Message, new_receipt: Receipt) -> Response {
+  spec before = old self
+  spec has_outcome = before.promises.row(message.ticket) is some(:committed(_) | :aborted)
+
+  // Only the calendar that gave a receipt carries out a message that has it. Any other replies with
+  // a conflict, unless a person has already given it the outcome.
+  claim if message.receipt is some(receipt) and before.receipt_for(message.ticket) != receipt {
+    identical(self, before) and (result.reply is :conflict or has_outcome)
+  }
+
+  claim if message.receipt is some(receipt) and before.receipt_for(message.ticket) == receipt {
+    match message.order {
+      :commit => result.reply is :committed
+      :abort => result.reply is :aborted
+      :prepare(_) => true
+    }
+  }
+
+  // Each yes for a hold comes with that hold's receipt.
+  claim if result.reply is :yes | :yes_not_booked
+      and @receipt_for(message.ticket) is some(receipt) {
+    result.receipt == receipt
+  }
+
+  if message.receipt is some(receipt) and not @may_confirm(message.ticket, receipt) {
+    return Response { reply: :conflict }
+  }
+
+  // An older coordinator, which names no planner, couldn't read a yes with a receipt.
+  receipt = if message.planner is none { blank_receipt } else { new_receipt }
+  reply = @receive(message.ticket, message.order, message.planner, receipt)
+  if reply is not :yes | :yes_not_booked { return Response { reply } }
+  Response { reply, receipt: @receipt_for(message.ticket) else blank_receipt }
+}
+
+fn Calendar.may_confirm(self, ticket: Ticket, receipt: Receipt) -> Bool {
+  @receipt_for(ticket) == receipt or @promises.get(ticket) is some(:committed(_) | :aborted)
+}
+
 pub fn Calendar.receive(
   edit self,
   ticket: Ticket,
   order: Order,
   planner: PlannerId? = none,
+  receipt: Receipt = blank_receipt,
 ) -> Reply {
   spec before = old self
   spec was = before.promises.row(ticket)
@@ -424,8 +478,10 @@ pub fn Calendar.receive(
     if result is :no(_) {
       identical(@bookings, before.bookings)
     } else {
-      @booking(plan.wedding)
-        == Booking { ..before.booking(plan.wedding), hold: Hold { ticket, date: plan.to, planner } }
+      @booking(plan.wedding) == Booking {
+        ..before.booking(plan.wedding),
+        hold: Hold { ticket, date: plan.to, planner, receipt },
+      }
     }
   }
 
@@ -466,7 +522,7 @@ pub fn Calendar.receive(
   }
 
   match order {
-    :prepare(plan) => @prepare(ticket, plan, planner)
+    :prepare(plan) => @prepare(ticket, plan, planner, receipt)
     :commit => @commit(ticket, planner)
     :abort => @abort(ticket)
   }
@@ -491,7 +547,13 @@ pub fn Calendar.yes_to(self, ticket: Ticket, plan: Plan) -> Reply {
   if plan.is_cancellation() and @not_booked.has(ticket) { :yes_not_booked } else { :yes }
 }
 
-fn Calendar.prepare(edit self, ticket: Ticket, plan: Plan, planner: PlannerId?) -> Reply {
+fn Calendar.prepare(
+  edit self,
+  ticket: Ticket,
+  plan: Plan,
+  planner: PlannerId?,
+  receipt: Receipt,
+) -> Reply {
   if @promises.get(ticket) is some(promise) {
     return match promise {
       :holding(agreed) | :committed(agreed) => if agreed == plan {
@@ -510,7 +572,8 @@ fn Calendar.prepare(edit self, ticket: Ticket, plan: Plan, planner: PlannerId?) 
   }
 
   booking = @booking(plan.wedding)
-  @set_booking(plan.wedding, Booking { ..booking, hold: Hold { ticket, date: plan.to, planner } })
+  hold = Hold { ticket, date: plan.to, planner, receipt }
+  @set_booking(plan.wedding, Booking { ..booking, hold })
   @promises.insert(ticket, :holding(plan))
   if plan.is_cancellation() and booking.date != plan.from { @not_booked.put(ticket, plan.wedding) }
   @yes_to(ticket, plan)

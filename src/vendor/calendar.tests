@@ -338,6 +338,38 @@ test "a wedding can't be taken from its planner, held for another, or given one 
   expect tx.broken_rule is not none
 }
 
+// ## Receipts
+
+fn message(order: Order, receipt: Receipt? = none) -> Message {
+  Message { vendor: :band, ticket: "a", order, planner: "ann", receipt }
+}
+
+test "a hold keeps its first receipt, and takes no outcome that has another" {
+  var calendar = two_weddings()
+  for new_receipt in [Receipt("first"), "second"] {
+    expect calendar.respond(message(prepare("lee", 1, 9)), new_receipt)
+      == Response { reply: :yes, receipt: "first" }
+  }
+
+  (order, reply) = each((Order.commit, Reply.committed), (Order.abort, Reply.aborted))
+  for wrong in [Receipt("second"), blank_receipt] {
+    expect calendar.respond(message(order, wrong), "third") == Response { reply: :conflict }
+  }
+
+  for _ in 0..2 {
+    expect calendar.respond(message(order, "first"), "third") == Response { reply }
+  }
+}
+
+test "a yes to an older coordinator has no receipt, and the newer one can still end the move" {
+  var calendar = two_weddings()
+  order = prepare("lee", 1, 9)
+  expect calendar.respond(message(:abort, blank_receipt), "r").reply == :conflict
+  expect calendar.respond(Message { ..message(order), planner: none }, "r").line() == "YES"
+  expect calendar.respond(message(order), "r").line() == "YES"
+  expect calendar.respond(message(:abort, blank_receipt), "r").reply == :aborted
+}
+
 // ## Closures
 
 fn span(first: Int, last: Int) -> Span { Span { first: june(first), last: june(last) } }

@@ -1,13 +1,14 @@
 // A vendor's server. It replies to a change only once that's on disk.
+import codec
 import net
 import settings
 import time { Date }
 import server/rules
 import server/saved_state
 import ../lines
-import ../messages { Message, Reply }
+import ../messages { Message, Response }
 import ../room
-import ../terms { ClosureName, Vendor, WeddingName }
+import ../terms { ClosureName, Receipt, Vendor, WeddingName }
 import ./calendar { database, Calendar }
 import ./closure { Span }
 
@@ -24,7 +25,8 @@ pub fn run(vendor: Vendor, address: net.Address, folder: Path) {
     reopen,
     receive,
   ]
-  claim never uses Calendar.receive except [receive]
+  claim never uses Calendar.respond except [receive]
+  claim never uses Calendar.receive except [Calendar.respond]
 
   // Nothing but a REOPEN ends a closure.
   claim never uses Calendar.reopen except [reopen]
@@ -98,30 +100,31 @@ fn reopen(name: ClosureName) -> Text {
 }
 
 fn receive(vendor: Vendor, message: Message) -> Text {
-  // Only a message for this vendor reaches its calendar, and under its own ticket and planner.
-  claim before Calendar.receive(_, ticket, order, planner) {
-    message.vendor == vendor
-      and ticket == message.ticket
-      and order == message.order
-      and planner == message.planner
-  }
+  // Only a message for this vendor reaches its calendar, and just as it was sent.
+  claim before Calendar.respond(_, heard, _) { message.vendor == vendor and heard == message }
 
   // The reply is that of a change that has been saved.
   claim if succeeds and message.vendor == vendor {
-    any saved_state.Database<Calendar>.change<Reply>(_, _) returned reply { result == reply.line() }
+    any saved_state.Database<Calendar>.change<Response>(_, _) returned response {
+      result == response.line()
+    }
   }
 
   if message.vendor != vendor { return "ERR wrong_vendor" }
   check_room_for(message)
-  reply = database.change(rules.no_caller(), (state, tx) => {
+  new_receipt = Receipt(codec.hex(Random.bytes(8)))
+  response = database.change(rules.no_caller(), (state, tx) => {
     // A move can't end until every vendor has confirmed its outcome.
     if message.order is :commit | :abort { tx.allow_when_full() }
-    state.receive(message.ticket, message.order, message.planner)
+    state.respond(message, new_receipt)
   })
 
-  Log.line("answered {message.line()} with {reply.line()}")
-  if reply is :no(:other_planner) and message.order is :prepare(plan) { log_planner(plan.wedding) }
-  reply.line()
+  Log.line("answered {message.line()} with {response.line()}")
+  if response.reply is :no(:other_planner) and message.order is :prepare(plan) {
+    log_planner(plan.wedding)
+  }
+
+  response.line()
 }
 
 // This is how to learn a lost coordinator's id, which no reply gives away.
@@ -130,9 +133,9 @@ fn log_planner(wedding: WeddingName) {
   Log.line("{wedding} belongs to planner {planner}")
 }
 
-// Only the first message about a move adds to the calendar.
+// Only the first message about a move adds to the calendar, and never one with a receipt.
 fn check_room_for(message: Message) {
-  if database.state().promises.has(message.ticket) { return }
+  if message.receipt is not none or database.state().promises.has(message.ticket) { return }
   match message.order {
     :prepare(_) => room.check(:new_work)
     :abort => room.check(:unknown_abort)
