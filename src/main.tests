@@ -1,10 +1,11 @@
 // These tests run the real main on a simulated network, disk and clock.
 import runtime
 import tasks
+import time { Date }
 import server/listener
 import server/scenarios {
   Checkpoint, HostProcess, becomes_true, checkpoint, close, day, heal_network, host, main_host,
-  partition, power_loss, set_disk_fault, start, start_command, wait, write_bytes,
+  partition, power_loss, set_disk_fault, start, start_command, wait, write_bytes, write_bytes_until,
 }
 import ./links { Fate, Links }
 
@@ -1390,6 +1391,65 @@ test "if that calendar is gone for good, a person ends the move at its replaceme
     expect ending("m1").starts_with(if will_commit { "COMMITTED" } else { "ABORTED" })
     expect calendars(kind.wedding()) == thrice(if will_commit { kind.after } else { kind.before })
   })
+}
+
+// ## Moves that are stuck
+
+fn crowd_plan(number: Int) -> Text {
+  date = Date { year: 2030, month: 1, day: 1 }.plus_days(number) else panic("that's too far off")
+  "w{number} none {date}"
+}
+
+// Sends the requests in one write, and returns their replies.
+fn ask_coordinator_all(requests: [Text]) -> List<Text> {
+  text = requests.map(request => "{request}\n").join("")
+  reply = write_bytes_until("at {checkpoint().at}", text, 1m, it => {
+    it.bytes().count(byte => byte == '\n') == requests.size
+  })
+
+  reply.bytes().utf8_lossy().lines().map(line => copy line)
+}
+
+// Reserves that many weddings, one after another.
+fn reserve_crowd(size: Int) {
+  _ = ask_coordinator_all(
+    List.filled_by(size, i => "RESERVE w{i} {crowd_plan(i).replace(" none", "")}")
+  )
+}
+
+fn crowd_becomes(size: Int, stage: Str, rest: Str) -> Bool {
+  expected = List.filled_by(size, i => "{stage} {crowd_plan(i)}{rest}")
+  for _ in 0..6 {
+    wait(5s)
+    if ask_coordinator_all(List.filled_by(size, i => "STATUS w{i}")) == expected { return true }
+  }
+
+  false
+}
+
+fn expect_prompt_reservation() {
+  _ = ask_coordinator("RESERVE r13 sam 2027-11-06")
+  wait(4s)
+  expect ask_coordinator("STATUS r13") == "COMMITTED sam none 2027-11-06"
+}
+
+fn reserve_behind_stuck_commits(size: Int, loss: Fate) {
+  Links.treat(:band, "COMMIT", loss)
+  reserve_crowd(size)
+  expect crowd_becomes(size, "COMMITTING", " awaiting=band")
+
+  start_band_on("another-empty")
+  Links.treat(:band, "", :pass)
+  expect crowd_becomes(size, "COMMITTING", " awaiting=band conflict=band")
+  expect_prompt_reservation()
+
+  start_band_on("data")
+  expect crowd_becomes(size, "COMMITTED", "")
+}
+
+test "a reservation commits within five seconds, behind 300 that the band rejects" {
+  set_time_limit(120s)
+  with_links(() => reserve_behind_stuck_commits(300, each(Fate.lose, :hang_up)))
 }
 
 // ## A slow link
