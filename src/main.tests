@@ -1317,14 +1317,13 @@ test "a band on an empty folder can't confirm the abort of a move that it had ag
 // What the band may be started on by mistake. A late copy of the PREPARE may reach it there.
 type WrongFolder = empty | with_same_bookings | with_date_taken | copy_from_before_the_move
 
-// Returns the first message of this kind that the band has answered.
-fn logged_message(since: Checkpoint, verb: Str) -> Text {
-  for line in since.log_lines(on: host("band")) {
-    if line.split('"').get(1) is some(message) and message.starts_with(verb) { return message }
-  }
-
-  panic("the band didn't log a {verb}")
+// Returns the messages of this kind that the band has answered.
+fn logged_messages(since: Checkpoint, verb: Str) -> List<Text> {
+  quoted = since.log_lines(on: host("band")).map(line => copy (line.split('"').get(1) else ""))
+  quoted.filter(message => message.starts_with(verb))
 }
+
+fn ticket_of(message: Str) -> Text { message.words().get(2) else panic("a message has a ticket") }
 
 // Has the band say yes to m1, and then run on a wrong folder until the move is stuck. Returns the
 // PREPARE that it was sent.
@@ -1342,7 +1341,7 @@ fn get_stuck(kind: Kind, will_commit: Bool, folder: WrongFolder, gets_late_copy:
   Links.treat(:venue, "", :hold_back)
   _ = ask_coordinator(kind.request())
   expect status_becomes("m1", "PREPARING {kind.plan} awaiting=venue")
-  prepare = logged_message(since, "PREPARE")
+  prepare = logged_messages(since, "PREPARE")[0]
 
   start_band_on("wrong")
   if folder is :with_same_bookings { _ = ask(:band, "BOOK lee 2027-06-12") }
@@ -1380,7 +1379,7 @@ test "if that calendar is gone for good, a person ends the move at its replaceme
   with_links(() => {
     (kind, will_commit) = (each_kind(), each(true, false))
     prepare = get_stuck(kind, will_commit, :with_same_bookings, gets_late_copy: each(false, true))
-    ticket = prepare.words().get(2) else panic("a message has a ticket")
+    ticket = ticket_of(prepare)
     if will_commit {
       expect ask(:band, prepare).starts_with("YES")
       expect ask(:band, "COMMIT band {ticket}") == "COMMITTED"
@@ -1410,10 +1409,10 @@ fn ask_coordinator_all(requests: [Text]) -> List<Text> {
   reply.bytes().utf8_lossy().lines().map(line => copy line)
 }
 
-// Reserves that many weddings, one after another.
-fn reserve_crowd(size: Int) {
+// Reserves or cancels that many weddings, one after another.
+fn ask_for_crowd(verb: Str, size: Int) {
   _ = ask_coordinator_all(
-    List.filled_by(size, i => "RESERVE w{i} {crowd_plan(i).replace(" none", "")}")
+    List.filled_by(size, i => "{verb} w{i} {crowd_plan(i).replace(" none", "")}")
   )
 }
 
@@ -1435,7 +1434,7 @@ fn expect_prompt_reservation() {
 
 fn reserve_behind_stuck_commits(size: Int, loss: Fate) {
   Links.treat(:band, "COMMIT", loss)
-  reserve_crowd(size)
+  ask_for_crowd("RESERVE", size)
   expect crowd_becomes(size, "COMMITTING", " awaiting=band")
 
   start_band_on("another-empty")
@@ -1450,6 +1449,42 @@ fn reserve_behind_stuck_commits(size: Int, loss: Fate) {
 test "a reservation commits within five seconds, behind 300 that the band rejects" {
   set_time_limit(120s)
   with_links(() => reserve_behind_stuck_commits(300, each(Fate.lose, :hang_up)))
+}
+
+test "whichever outcomes a vendor keeps rejecting, and however, a new move isn't held up" {
+  set_time_limit(120s)
+  with_links(() => {
+    (request, outcome) = each(("RESERVE", "COMMIT"), ("CANCEL", "ABORT"))
+    rejection = each("ERR conflict", "ERR try_again")
+    since = checkpoint()
+    Links.treat(:band, outcome, :answer(rejection))
+    ask_for_crowd(request, 100)
+    wait(10s)
+
+    // From here on, it rejects only the crowd's.
+    Links.treat(:band, outcome, :pass)
+    for prepare in logged_messages(since, "PREPARE") {
+      Links.treat(:band, "{outcome} band {ticket_of(prepare)}", :answer(rejection))
+    }
+
+    if each(false, true) {
+      power_loss()
+      start([])
+    }
+
+    expect_prompt_reservation()
+  })
+}
+
+test "however a vendor's outcomes are lost, it's still asked at once about a new move" {
+  with_links(() => {
+    Links.treat(:band, "COMMIT", each(Fate.lose, :hang_up))
+    ask_for_crowd("RESERVE", 100)
+    wait(1s * each(3, 40))
+    _ = ask_coordinator("RESERVE r13 sam 2027-11-06")
+    wait(1s)
+    expect ask_coordinator("STATUS r13") == "COMMITTING sam none 2027-11-06 awaiting=band"
+  })
 }
 
 // ## A slow link
