@@ -41,7 +41,8 @@ pub fn errand_ends(
   claim if may_become(added, chosen_from)
       and may_become(chosen_from, (old now).moves.row(errand.move))
       and may_have_carried(seen.message_for(errand), response)
-      and added.order_for(errand.vendor) is some(order) {
+      and added.order_for(errand.vendor) is some(order)
+      and errand.lane.carries(order) {
     now.moves.row(errand.move) is some(move) and move.order_for(errand.vendor) != order
   }
 

@@ -10,7 +10,7 @@ import server/saved_state { Tx }
 import ../lines
 import ../messages { Reply, Response }
 import ../terms { MoveName, Receipt, Vendor, blank_receipt }
-import ./state { database, Errand, Errands, State, may_become, newly_committed }
+import ./state { database, Errand, Errands, Lane, State, may_become, newly_committed }
 
 pub data Addresses {
   venue: settings.Peer,    // where the venue listens
@@ -35,7 +35,7 @@ fn time_for_try(earlier_tries: Int) -> Duration { 5s + 5s * earlier_tries }
 // What came of an errand, if it had anything to send.
 pub type Report =
   | answered(Response)
-  | rejected(is_conflict: Bool)  // The reply was no answer, and changes the move's status.
+  | rejected(is_conflict: Bool)  // The reply was no answer, and changes the status or the lane.
 
 pub fn run(addresses: Addresses) {
   Errands {}.run(
@@ -79,7 +79,8 @@ fn carry(addresses: Addresses, errand: Errand, time_limit: Duration) -> Report? 
   }
 
   is_conflict = response?.reply is some(:conflict)
-  if is_conflict != database.state().move(errand.move).conflicts.has(errand.vendor) {
+  was_conflict = database.state().move(errand.move).conflicts.has(errand.vendor)
+  if is_conflict != was_conflict or errand.lane != Lane.for_rejection(is_conflict) {
     return :rejected(is_conflict)
   }
 

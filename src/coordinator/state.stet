@@ -3,7 +3,7 @@ import json { Json }
 import server/jobs
 import server/saved_state { Tx }
 import server/store
-import ../messages { Message, Reply }
+import ../messages { Message, Order, Reply }
 import ../terms { MoveName, Plan, PlannerId, Receipt, Ticket, Vendor, WeddingName, blank_receipt }
 import ./move { Move }
 
@@ -77,8 +77,23 @@ fn keeps_answers(earlier: Move, later: Move, vendor: Vendor) -> Bool {
 
 pub const database = saved_state.Database<State>.new()
 
-// A job that sends a vendor whatever its move is then waiting for it to answer.
-pub data Errand { move: MoveName, vendor: Vendor }
+// The queue runs a few of a lane's errands at a time, and slows the lane down while they fail. Each
+// vendor has all four, so that errands which can't end don't hold up those that can.
+pub type Lane =
+  | prepare   // for a new move, whose time is running
+  | outcome   // for a decision
+  | conflict  // for a message that has got `ERR conflict`
+  | error     // for one that has got any other reply that doesn't answer it
+
+pub fn Lane.for_rejection(is_conflict: Bool) -> Lane {
+  if is_conflict { :conflict } else { :error }
+}
+
+pub fn Lane.carries(self, order: Order) -> Bool { self is not :prepare or order is :prepare(_) }
+
+// A job that sends a vendor whatever its move is then waiting for it to answer, if its lane carries
+// that. One that was saved before there were lanes has the default, which carries anything.
+pub data Errand { move: MoveName, vendor: Vendor, lane: Lane = :outcome }
 pub Errand is Json { is_saved = true }
 
 pub data Errands {}
@@ -140,15 +155,23 @@ pub fn State.rivals_of(self, plan: Plan) -> List<MoveName> {
 spec fn has_errand_for_each_new_order(name: MoveName, was: Move?, now: Move?) -> Bool {
   every vendor: Vendor {
     if now?.order_for(vendor) is some(order) and was?.order_for(vendor) != order {
-      any add_errand(_, errand) returned _ { errand.move == name and errand.vendor == vendor }
+      any add_errand(_, errand) returned _ {
+        errand.move == name and errand.vendor == vendor and errand.lane.carries(order)
+      }
     }
   }
 }
 
-// Returns what this errand has to send now, or none if its move isn't waiting for its vendor.
+// Returns what this errand has to send now, or none if its move isn't waiting for its vendor or
+// is waiting for something that its lane doesn't carry.
 pub fn State.message_for(self, errand: Errand) -> Message? {
   claim @moves.row(errand.move) is some(move)
-    and result?.order == move.order_for(errand.vendor)
+    and result?.order
+      == if move.order_for(errand.vendor) is some(order) and errand.lane.carries(order) {
+        order
+      } else {
+        none
+      }
     and if result is some(message) {
       message.vendor == errand.vendor
         and message.ticket == move.ticket
@@ -159,6 +182,7 @@ pub fn State.message_for(self, errand: Errand) -> Message? {
 
   move = @move(errand.move)
   order = try move.order_for(errand.vendor)
+  if not errand.lane.carries(order) { return none }
   receipt = move.receipt_from(errand.vendor)
   Message { vendor: errand.vendor, ticket: move.ticket, order, planner: @planner, receipt }
 }
@@ -187,7 +211,7 @@ pub fn State.begin(edit self, edit tx: Tx, name: MoveName, plan: Plan) -> Move? 
   if @moves.all_by(it => it.under_way).count() >= max_moves_under_way { return none }
   move = Move.new(tx.new_id(), plan, tx.now)
   @moves.insert(name, move)
-  add_errands(edit tx, name)
+  add_errands(edit tx, name, :prepare)
   move
 }
 
@@ -241,13 +265,13 @@ pub fn State.note_rejection(edit self, edit tx: Tx, errand: Errand, is_conflict:
   claim @moves.row(errand.move) is some(move) and move.conflicts.has(errand.vendor) == is_conflict
   claim may_become(before.moves.row(errand.move), @moves.row(errand.move))
   claim any add_errand(_, next) returned _ {
-    next.move == errand.move and next.vendor == errand.vendor
+    next.move == errand.move and next.vendor == errand.vendor and next.lane is :conflict | :error
   }
 
   var move = @move(errand.move)
   move.set_conflict(errand.vendor, is_conflict)
   @advance(edit tx, errand.move, move)
-  add_errand(edit tx, errand)
+  add_errand(edit tx, Errand { ..errand, lane: Lane.for_rejection(is_conflict) })
 }
 
 pub fn State.expire(edit self, edit tx: Tx, name: MoveName) {
@@ -269,17 +293,21 @@ pub fn State.expire(edit self, edit tx: Tx, name: MoveName) {
 // Saves a move's progress. A new decision is saved together with the errands that announce it.
 fn State.advance(edit self, edit tx: Tx, name: MoveName, move: Move) {
   tx.allow_when_full()  // Vendors are holding dates, so a move that has begun has to finish.
-  if move.decision != @move(name).decision { add_errands(edit tx, name) }
+  if move.decision != @move(name).decision { add_errands(edit tx, name, :outcome) }
   @moves.put(name, move)
 }
 
-fn add_errands(edit tx: Tx, name: MoveName) {
-  for vendor in Vendor.all { add_errand(edit tx, Errand { move: name, vendor }) }
+fn add_errands(edit tx: Tx, name: MoveName, lane: Lane) {
+  for vendor in Vendor.all { add_errand(edit tx, Errand { move: name, vendor, lane }) }
 }
 
-// Each vendor owns its errands, so one that's down doesn't hold up the others'.
-fn add_errand(edit tx: Tx, errand: Errand) {
-  claim any jobs.Queue.add(_, _, owner, _) returned _ { owner == errand.vendor.name }
+// The queue keeps each owner's jobs from holding up another's.
+fn owner_of(vendor: Vendor, lane: Lane) -> Text { "{vendor.name} {lane.name}" }
 
-  Errands {}.add(edit tx, errand.vendor.name, errand)
+fn add_errand(edit tx: Tx, errand: Errand) {
+  claim any jobs.Queue.add(_, _, owner, _) returned _ {
+    owner == owner_of(errand.vendor, errand.lane)
+  }
+
+  Errands {}.add(edit tx, owner_of(errand.vendor, errand.lane), errand)
 }
