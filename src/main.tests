@@ -1489,28 +1489,16 @@ test "however a vendor's outcomes are lost, it's still asked at once about a new
 
 // ## A slow link
 
-// Returns a move's status after some minutes, if each of the band's replies takes this long.
-fn status_over_slow_link(delay: Duration) -> Text {
-  Links.treat(:band, "", :late(delay))
-  _ = ask_coordinator("MOVE m1 {lee_plan}")
-  wait(3m)
-  ask_coordinator("STATUS m1")
-}
-
-test "a vendor whose replies take six seconds still moves" {
-  with_links(() => {
-    book_lee()
-    expect status_over_slow_link(6s) == "COMMITTED {lee_plan}"
-  })
-}
-
-test "a move ends if each of a vendor's replies takes anything under 30 seconds" {
+test "a move commits if each of a vendor's replies takes anything under 30 seconds" {
   set_time_limit(120s)
   with_links(() => {
     book_lee()
-    status = status_over_slow_link(1s * each(1, 5, 10, 14, 15, 20, 25, 29))
-    expect status == "COMMITTED {lee_plan}" or status == "ABORTED {lee_plan} cause=band:silent"
-    expect_all_or_none(:move, [status])
+    delay = 1s * each(1, 5, 6, 10, 14, 15, 20, 25, 29)
+    Links.treat(:band, "", each(Fate.late(delay), :slow(delay)))
+    _ = ask_coordinator("MOVE m1 {lee_plan}")
+    wait(3m)
+    expect ask_coordinator("STATUS m1") == "COMMITTED {lee_plan}"
+    expect calendars("lee") == thrice(moved)
   })
 }
 
