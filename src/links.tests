@@ -15,11 +15,13 @@ pub type Fate =
   | hang_up         // It never arrives, and its connection is closed.
   | answer(Text)    // It never arrives, and the relay gives this reply.
 
-pub shared port Links = Fates { treat, treat_next, next_fate, standing_fate }
+pub shared port Links = Fates { treat, treat_next, arrive, standing_fate, arrivals }
 
 data Rule { vendor: Vendor, prefix: Text, fate: Fate }
 
-pub type Fates { rules: List<Rule> = [], next: List<Rule> = [] }
+pub data Arrival { at: Moment, line: Text, fate: Fate }
+
+pub type Fates { rules: List<Rule> = [], next: List<Rule> = [], arrived: List<Arrival> = [] }
 
 pub fn no_faults() -> Fates { Fates {} }
 
@@ -33,9 +35,16 @@ pub fn Fates.treat_next(edit self, vendor: Vendor, prefix: Str, fate: Fate) {
   @next.push(Rule { vendor, prefix, fate })
 }
 
-pub fn Fates.next_fate(edit self, vendor: Vendor, line: Str) -> Fate? {
-  at = try @next.find_where(rule => rule.covers(vendor, line))
-  @next.remove(at).fate
+pub fn Fates.arrive(edit self, vendor: Vendor, line: Str, now: Moment) -> Fate {
+  next = @next.find_where(rule => rule.covers(vendor, line))
+  fate = if next is some(at) { @next.remove(at).fate } else { @standing_fate(vendor, line) }
+  @arrived.push(Arrival { at: now, line, fate })
+  fate
+}
+
+// Returns the messages with this prefix that have reached the relay.
+pub fn Fates.arrivals(self, prefix: Str) -> List<Arrival> {
+  @arrived.filter(arrival => arrival.line.starts_with(prefix))
 }
 
 pub fn Fates.standing_fate(self, vendor: Vendor, line: Str) -> Fate {
@@ -67,7 +76,7 @@ fn relay_to(vendor: Vendor) {
 fn relay_message(socket: net.Conn, vendor: Vendor) {
   var caller = listener.wrap_outgoing(socket.id(), forever)
   line = caller.read_line(1_024).utf8_lossy()
-  var fate = Links.next_fate(vendor, line) else Links.standing_fate(vendor, line)
+  var fate = Links.arrive(vendor, line, Clock.now())
   while fate is :hold_back and tasks.sleep(250ms) is :woke {
     fate = Links.standing_fate(vendor, line)
   }
