@@ -32,6 +32,7 @@ Here and below, a move is any of the planner's `MOVE`, `RESERVE` and `CANCEL`.
 13. Reopening one closure never opens a day that another still covers.
 14. No planner books, moves or cancels a wedding that belongs to another.
 15. I'm told that a move is over only once each calendar whose yes was counted has itself confirmed it.
+16. A yes that reaches a running coordinator within the move's 30 seconds counts.
 
 ## Other rules
 - There's no sign-in. Anyone who can reach a server can book, hold, move, cancel, close or reopen

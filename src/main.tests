@@ -1557,6 +1557,19 @@ test "a message that's lost is sent again in five seconds, and after a hang-up m
   })
 }
 
+test "a yes that's back in time counts, though a slow disk saves it after the deadline" {
+  with_links(() => {
+    Links.treat(:band, "PREPARE", :slow(28s))
+    _ = ask_coordinator("RESERVE r1 lee 2027-06-12")
+    wait(26s)
+    set_disk_fault(:slow(6s))
+    _ = write_bytes("another planner", "RESERVE r2 kim 2027-06-13\n", 100ms)
+    wait(10s)
+    set_disk_fault(:ok)
+    expect ending("r1") == "COMMITTED lee none 2027-06-12"
+  })
+}
+
 // ## When memory is short
 // A simulated shortage is past the store's own limit too, so the log tells who refused.
 

@@ -1,6 +1,7 @@
 // Carries each move's messages to its vendors, and saves their replies. An errand is saved with the
 // change that calls for it, and is tried until its reply is saved. That's all the recovery that
 // there is: after a restart, the errands that are left are simply tried again.
+import backoff
 import cli
 import error
 import settings
@@ -20,20 +21,24 @@ pub data Addresses {
 
 pub Addresses is cli.Cli
 
+// The waits after a failure double from the first to the longest.
+const first_wait = 250ms
+const longest_wait = 5s
+
+// A message with no reply after this long may have been lost.
+const time_to_repeat = 5s
+
 const options = jobs.Options {
-  try_timeout: 30s,
-  waits: jobs.doubling(250ms, 5s),
+  try_timeout: 30s,  // This is all the time that a move gives its vendors.
+  waits: jobs.doubling(first_wait, longest_wait),
   give_up: :not_ever,  // A vendor keeps its hold until it's told the outcome.
 }
 
 pub proof fn no_errand_is_given_up() { claim options.give_up is :not_ever }
 
-// The first tries are short, so that a lost message is soon sent again. Each is longer than the
-// last, up to `try_timeout`, so that a slow vendor is heard in the end.
-fn time_for_try(earlier_tries: Int) -> Duration { 5s + 5s * earlier_tries }
-
-// What came of an errand, if it had anything to send.
+// What came of an errand.
 pub type Report =
+  | nothing_to_send
   | answered(Response)
   | rejected(is_conflict: Bool)  // The reply was no answer, and changes the status or the lane.
 
@@ -41,14 +46,56 @@ pub fn run(addresses: Addresses) {
   Errands {}.run(
     database,
     :peer_per_owner,
-    job => carry(addresses, job.value, time_for_try(job.earlier_tries)),
+    job => carry_and_repeat(addresses, job.value),
     (state, tx, errand, report) => save_report(edit state, edit tx, errand, report),
     options,
   )
 }
 
-// Returns none if the move no longer needs anything of this vendor.
-fn carry(addresses: Addresses, errand: Errand, time_limit: Duration) -> Report? {
+// A slow reply can't be told from a lost one. So after each silence this sends another copy, and
+// goes on listening to the earlier ones until one has a report, or `try_timeout` is up.
+// allow(may-not-terminate): Each level begins 5 seconds after the last, and a try has 30.
+fn carry_and_repeat(addresses: Addresses, errand: Errand) -> Report {
+  claim if succeeds {
+    any carry(_, asked) returned report { asked == errand and result == report }
+      or any carry_and_repeat(_, asked) returned report { asked == errand and result == report }
+  }
+
+  repeat_at = Clock.monotonic() + time_to_repeat
+  (first, later) = tasks.all(
+    () => {
+      report = carry(addresses, errand) catch e {
+        if Clock.monotonic() < repeat_at { fail e }  // There's no other copy to wait for.
+        return none
+      }
+
+      tasks.cancel_siblings()
+      some(report)
+    },
+    () => {
+      var wait = time_to_repeat, failures = 0
+      while tasks.sleep(wait) is :woke {
+        report = carry_and_repeat(addresses, errand) catch _ {
+          failures += 1
+          wait = backoff.delay_after(failures, first_wait, longest_wait)
+          continue
+        }
+
+        tasks.cancel_siblings()
+        return some(report)
+      }
+
+      none
+    },
+  )
+
+  first
+    else later
+    else fail error.other("the {errand.vendor.name} hasn't answered about move {errand.move}")
+}
+
+// Sends one copy of the errand's message.
+fn carry(addresses: Addresses, errand: Errand) -> Report {
   // It sends only the errand's own message, and only to that vendor.
   claim before lines.ask(peer, line) {
     last State.message_for(_, asked) returned some(message)
@@ -59,20 +106,23 @@ fn carry(addresses: Addresses, errand: Errand, time_limit: Duration) -> Report? 
 
   // It reports nothing only if it had nothing to send, and no answer but the vendor's to what it
   // sent.
-  claim if succeeds and result is none { last State.message_for(_, errand) returned none }
-  claim if succeeds and result is some(:answered(response)) {
+  claim if succeeds and result is :nothing_to_send {
+    last State.message_for(_, errand) returned none
+  }
+
+  claim if succeeds and result is :answered(response) {
     last State.message_for(_, errand) returned some(message)
       and messages.is_answer(message.order, response.reply)
   }
 
-  claim if succeeds and result is some(:answered(response)) {
+  claim if succeeds and result is :answered(response) {
     last lines.ask(_, _) returned line and Response.parse(line.words().list()) == response
   }
 
   // This reads only what has been synced, so no vendor hears a decision that a crash could undo.
-  message = try database.state().message_for(errand)
+  message = database.state().message_for(errand) else return :nothing_to_send
 
-  line = tasks.limit_waits(time_limit, () => lines.ask(addresses.of(errand.vendor), message.line()))
+  line = lines.ask(addresses.of(errand.vendor), message.line())
   response = Response.parse(line.words().list())
   if response is some(answer) and messages.is_answer(message.order, answer.reply) {
     return :answered(answer)
@@ -80,18 +130,19 @@ fn carry(addresses: Addresses, errand: Errand, time_limit: Duration) -> Report? 
 
   is_conflict = response?.reply is some(:conflict)
   was_conflict = database.state().move(errand.move).conflicts.has(errand.vendor)
-  if is_conflict != was_conflict or errand.lane != Lane.for_rejection(is_conflict) {
-    return :rejected(is_conflict)
-  }
+
+  // A PREPARE keeps its lane, since a report hangs up on other copies, which may yet bring a yes.
+  changes_lane = message.order is not :prepare(_) and errand.lane != Lane.for_rejection(is_conflict)
+  if is_conflict != was_conflict or changes_lane { return :rejected(is_conflict) }
 
   fail error.other("the {errand.vendor.name} replied {line} about move {errand.move}")
 }
 
-fn save_report(edit state: State, edit tx: Tx, errand: Errand, report: Report?) {
+fn save_report(edit state: State, edit tx: Tx, errand: Errand, report: Report) {
   match report {
-    some(:answered(answer)) => save_reply(edit state, edit tx, errand, answer.reply, answer.receipt)
-    some(:rejected(is_conflict)) => state.note_rejection(edit tx, errand, is_conflict)
-    none => {}
+    :answered(answer) => save_reply(edit state, edit tx, errand, answer.reply, answer.receipt)
+    :rejected(is_conflict) => state.note_rejection(edit tx, errand, is_conflict)
+    :nothing_to_send => {}
   }
 }
 

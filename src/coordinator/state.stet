@@ -83,7 +83,7 @@ pub type Lane =
   | prepare   // for a new move, whose time is running
   | outcome   // for a decision
   | conflict  // for a message that has got `ERR conflict`
-  | error     // for one that has got any other reply that doesn't answer it
+  | error     // for an outcome that has got any other reply that doesn't answer it
 
 pub fn Lane.for_rejection(is_conflict: Bool) -> Lane {
   if is_conflict { :conflict } else { :error }
