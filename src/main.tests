@@ -623,7 +623,7 @@ test "a cancelled wedding shows only what's awaited, and is cancelled again if t
 }
 
 // ## A planner's season
-// These are two tickets' cases, which run in order on one set of servers.
+// These are three tickets' cases, which run in order on one set of servers.
 
 fn reserve_and_move() {
   expect outcome_of("RESERVE r1 lee 2027-06-12") == "COMMITTED lee none 2027-06-12"
@@ -775,15 +775,76 @@ fn close_a_leap_year_and_no_more() {
   expect ask_coordinator("CLOSE x 2027-10-01 2027-10-02") == "ERR bad_request"
 }
 
+fn close_and_reopen_days() {
+  close_for_a_tour()
+  ask_for_a_closed_day()
+  close_around_a_wedding()
+  reopen_one_of_two_closures()
+  move_to_a_reopened_day()
+  close_a_leap_year_and_no_more()
+}
+
 test "after that season, the vendors close and reopen days" {
   with_empty_calendars(() => {
     play_season()
-    close_for_a_tour()
-    ask_for_a_closed_day()
-    close_around_a_wedding()
-    reopen_one_of_two_closures()
-    move_to_a_reopened_day()
-    close_a_leap_year_and_no_more()
+    close_and_reopen_days()
+  })
+}
+
+fn share_the_band() {
+  start_second_planner()
+  expect outcome_at("second", "RESERVE s1 kim 2027-07-10")
+    == "ABORTED kim none 2027-07-10 cause=band:other_planner"
+  expect ask_at("second-venue", "SHOW kim") == unknown
+  expect outcome_at("second", "RESERVE s2 kim-b 2027-07-10")
+    == "ABORTED kim-b none 2027-07-10 cause=band:date_booked"
+  expect outcome_at("second", "RESERVE s3 lee 2027-10-02") == "COMMITTED lee none 2027-10-02"
+  expect outcome_at("second", "RESERVE s4 fay 2027-09-19") == "COMMITTED fay none 2027-09-19"
+  expect outcome_of("RESERVE r9 lee 2027-10-09")
+    == "ABORTED lee none 2027-10-09 cause=band:other_planner"
+}
+
+fn keep_owners_through_a_crash() {
+  for machine in [host("band"), host("second"), main_host()] { machine.kill() }
+  for machine in ["band", "second"] { host(machine).start() }
+  start([])
+  for machine in ["second-venue", "second-caterer"] {
+    expect ask_at(machine, "BOOK kim 2027-07-10") == "BOOKED 2027-07-10"
+  }
+
+  expect outcome_at("second", "MOVE s5 kim 2027-07-10 2027-07-17")
+    == "ABORTED kim 2027-07-10 2027-07-17 cause=band:other_planner"
+  expect outcome_at("second", "CANCEL s6 kim 2027-07-10")
+    == "ABORTED kim 2027-07-10 none cause=band:other_planner"
+  expect ask(:band, "SHOW kim") == "BOOKED 2027-07-10"
+  expect outcome_of("RESERVE r10 kim 2027-07-10") == "COMMITTED kim none 2027-07-10"
+  expect outcome_of("MOVE m6 kim 2027-07-10 2027-07-17") == "COMMITTED kim 2027-07-10 2027-07-17"
+}
+
+fn wait_for_a_slow_band() {
+  Links.treat(:band, "", :slow(15s))
+  expect outcome_of("RESERVE r12 pat 2027-10-16") == "COMMITTED pat none 2027-10-16"
+  Links.treat(:band, "", :slow(29s))
+  expect outcome_of("MOVE m7 pat 2027-10-16 2027-10-23") == "COMMITTED pat 2027-10-16 2027-10-23"
+
+  Links.treat(:band, "", :pass)
+  Links.treat_next(:band, "", :lose)
+  _ = ask_coordinator("CANCEL c6 pat 2027-10-23")
+  wait(9s)
+  expect ask_coordinator("STATUS c6") == "COMMITTED pat 2027-10-23 none"
+}
+
+test "after those, a second planner shares the band, which is then misplaced, slow and stuck" {
+  set_time_limit(120s)
+  with_links(() => {
+    play_season()
+    close_and_reopen_days()
+    share_the_band()
+    keep_owners_through_a_crash()
+    abort_while_the_band_is_on_an_empty_folder()
+    wait_for_a_slow_band()
+    split_and_mend("m8", "ana", "2027-08-07", "2027-10-30")
+    reserve_behind_stuck_commits(300, :lose)
   })
 }
 
@@ -1207,20 +1268,25 @@ fn split_by_a_restore(name: Str, plan: Str) {
   start([])
 }
 
+fn split_and_mend(name: Str, wedding: Str, from: Str, to: Str) {
+  plan = "{wedding} {from} {to}"
+  split_by_a_restore(name, plan)
+  expect status_becomes(
+    name,
+    "ABORTING {plan} cause=band:silent awaiting=venue,caterer conflict=venue,caterer",
+  )
+  expect calendars(wedding) == ["BOOKED {to}", "BOOKED {to}", "BOOKED {from}"]
+
+  // README.md gives these steps for a split wedding.
+  expect outcome_of("CANCEL mend-1 {wedding} {to}") == "COMMITTED {wedding} {to} none"
+  expect outcome_of("RESERVE mend-2 {wedding} {to}") == "COMMITTED {wedding} none {to}"
+  expect calendars(wedding) == thrice("BOOKED {to}")
+}
+
 test "when a restore has split a wedding, the status says who contradicts it" {
   with_links(() => {
     book_lee()
-    split_by_a_restore("m1", lee_plan)
-    expect status_becomes(
-      "m1",
-      "ABORTING {lee_plan} cause=band:silent awaiting=venue,caterer conflict=venue,caterer",
-    )
-    expect calendars("lee") == [moved, moved, unmoved]
-
-    // README.md gives these steps for a split wedding.
-    expect outcome_of("CANCEL mend-1 lee 2027-06-19") == "COMMITTED lee 2027-06-19 none"
-    expect outcome_of("RESERVE mend-2 lee 2027-06-19") == "COMMITTED lee none 2027-06-19"
-    expect calendars("lee") == thrice(moved)
+    split_and_mend("m1", "lee", "2027-06-12", "2027-06-19")
   })
 }
 
