@@ -17,8 +17,14 @@ fn port_of(server: Str) -> net.Port {
   net.Port.of(Int(first) + offset) else panic("PORT is too high")
 }
 
-pub fn start(server: Str, memory: system.Setting = "1G") -> exec.Child {
-  var arguments: List<Text> = ["--listen", "127.0.0.1:{port_of(server)}", "--data", server]
+// A server's folder has its own name, unless another is given.
+pub fn start(server: Str, memory: system.Setting = "1G", folder: Str? = none) -> exec.Child {
+  var arguments: List<Text> = [
+    "--listen",
+    "127.0.0.1:{port_of(server)}",
+    "--data",
+    folder else server,
+  ]
   if server == "coordinator" {
     arguments.push("coordinator")
     for vendor in vendors { arguments.push("--{vendor}=127.0.0.1:{port_of(vendor)}") }
@@ -103,18 +109,25 @@ pub fn check_calendars(wedding: Str, expected: Str) {
   for vendor in vendors { check(vendor, "SHOW {wedding}", expected) }
 }
 
-// Waits for these moves to be over, and returns whether each one committed.
-pub fn outcomes(moves: [Text]) -> List<Bool> {
+// Asks the coordinator until every reply is as expected, and returns those replies.
+pub fn await_replies(requests: [Text], is_expected: fn(Str) -> Bool) -> ignorable List<Text> {
   for _ in 0..60 {
-    statuses = ask_all("coordinator", moves.map(move => "STATUS {move}"))
-    if statuses.all(status => status.starts_with("COMMITTED") or status.starts_with("ABORTED")) {
-      return statuses.map(status => status.starts_with("COMMITTED"))
-    }
-
+    replies = ask_all("coordinator", requests)
+    if replies.all(reply => is_expected(reply)) { return replies }
     _ = tasks.sleep(1s)
   }
 
-  panic("some moves never ended")
+  panic("some moves never got there")
+}
+
+// Waits for these moves to be over, and returns whether each one committed.
+pub fn outcomes(moves: [Text]) -> List<Bool> {
+  statuses = await_replies(
+    moves.map(move => "STATUS {move}"),
+    status => status.starts_with("COMMITTED") or status.starts_with("ABORTED"),
+  )
+
+  statuses.map(status => status.starts_with("COMMITTED"))
 }
 
 pub fn stop_all(take servers: List<exec.Child>) {
