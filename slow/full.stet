@@ -2,7 +2,7 @@
 // each thousand arrives, so the last has the longest backlog when there's the least room. Every
 // move that was accepted has to end, and a full coordinator has to keep its deadlines.
 //
-// It takes a few minutes. Run it in an empty folder, with PROGRAM and PORT set as for test/.
+// It takes a few minutes. Run it by slow/run.sh.
 import tasks
 import ../test/support/servers {
   ask_all, doomed_request, fill_band_date, outcomes, random_name, restart_with_less_memory, start,

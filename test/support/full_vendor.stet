@@ -1,0 +1,116 @@
+// Fills the memory of a vendor that's holding dates. It still has to commit or release each hold,
+// and to confirm the end of a move that it had no room to hear of.
+import exec
+import system
+import time { Date }
+import ./servers { ask_all, outcomes, random_name, restart_with_less_memory, start, stop_all }
+
+const batch_size = 1_000
+
+// Each of the three rounds ends this many holds, which are for each kind of request in turn.
+const holds_per_round = 600
+
+type Kind = move | reservation | cancellation
+
+fn kind_of(wedding: Int) -> Kind { Kind.all[wedding % 3] }
+
+fn old_date(wedding: Int) -> Date { Date { year: 2030 + wedding, month: 6, day: 12 } }
+fn new_date(wedding: Int) -> Date { Date { year: 2030 + wedding, month: 6, day: 19 } }
+
+// The names are short, so that ending a hold frees as little memory as it can.
+fn prepare(wedding: Int) -> Text {
+  match kind_of(wedding) {
+    :move => "PREPARE band t{wedding} w{wedding} {old_date(wedding)} {new_date(wedding)}"
+    :reservation => "PREPARE_RESERVE band t{wedding} w{wedding} {new_date(wedding)}"
+    :cancellation => "PREPARE_CANCEL band t{wedding} w{wedding} {old_date(wedding)}"
+  }
+}
+
+// A reservation's old date goes to another wedding, so that its own is unknown.
+fn book(wedding: Int) -> Text {
+  name = if kind_of(wedding) is :reservation { "x{wedding}" } else { "w{wedding}" }
+  "BOOK {name} {old_date(wedding)}"
+}
+
+fn shown_after(wedding: Int, has_committed: Bool) -> Text {
+  match (kind_of(wedding), has_committed) {
+    (:cancellation, true) => "CANCELLED"
+    (:reservation, false) => "ERR unknown_wedding"
+    (_, true) => "BOOKED {new_date(wedding)}"
+    (_, false) => "BOOKED {old_date(wedding)}"
+  }
+}
+
+// Sends the band a request about each wedding in the round, and checks each reply.
+fn check_round(round: Int, request: fn(Int) -> Text, expected: fn(Int) -> Text) {
+  weddings = List.filled_by(holds_per_round, i => round * holds_per_round + i)
+  for i, reply in ask_all("band", weddings.map(it => request(it))) {
+    if reply != expected(weddings[i]) { panic("{request(weddings[i])} got {reply}") }
+  }
+}
+
+fn check(request: Text, expected: Str) {
+  reply = ask_all("band", [request])[0]
+  if reply != expected { panic("{request} got {reply}") }
+}
+
+fn spare_date(number: Int) -> Date {
+  Date { year: 3000, month: 1, day: 1 }.plus_days(number) else panic("the date is too far off")
+}
+
+// Sends numbered requests until the band refuses a whole batch.
+fn fill(request: fn(Int) -> Text) {
+  for batch in 0..1_000 {
+    requests = List.filled_by(batch_size, i => request(batch * batch_size + i))
+    if ask_all("band", requests).all(reply => reply == "ERR try_again") { return }
+  }
+
+  panic("the band never filled up")
+}
+
+// Commits the even weddings' moves and aborts the others, with each message sent twice.
+fn end_holds(round: Int) {
+  check_round(round, it => prepare(it), _ => "YES")
+  for _ in 0..2 {
+    check_round(
+      round,
+      it => if it % 2 == 0 { "COMMIT band t{it}" } else { "ABORT band t{it}" },
+      it => if it % 2 == 0 { "COMMITTED" } else { "ABORTED" },
+    )
+  }
+
+  check_round(round, it => "SHOW w{it}", it => shown_after(it, it % 2 == 0))
+}
+
+// The other vendors refuse these moves, and the band has no room to record an answer to them.
+fn end_moves_that_band_never_heard_of() {
+  others: List<exec.Child> = [start("venue"), start("caterer"), start("coordinator")]
+  moves = List.filled_by(100, i => "m{i}")
+  _ = ask_all("coordinator", moves.map(move => "MOVE {move} lee 2027-06-12 2027-06-19"))
+  if outcomes(moves).has(true) { panic("a wedding that isn't booked was moved") }
+  stop_all(others)
+}
+
+pub fn fill_and_restart(memory: system.Setting) {
+  band = start("band", memory: "40M")
+  for round in 0..3 {
+    check_round(round, it => book(it), it => "BOOKED {old_date(it)}")
+    check_round(round, it => prepare(it), _ => "YES")
+  }
+
+  fill(number => "BOOK {random_name()} {spare_date(number)}")
+  check("PREPARE band overtaken lee 2027-06-12 2027-06-19", "ERR try_again")
+  check("ABORT band overtaken", "ABORTED")
+  check("PREPARE band overtaken lee 2027-06-12 2027-06-19", "NO aborted")
+  end_moves_that_band_never_heard_of()
+  end_holds(0)
+
+  // Those ABORTs are saved in a reserve. Using it up mustn't strand the holds that are left.
+  fill(_ => "ABORT band {random_name()}")
+  end_holds(1)
+
+  // Nor must a restart.
+  restarted = restart_with_less_memory(band, "band", memory)
+  end_holds(2)
+  stop_all([restarted])
+}
