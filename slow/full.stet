@@ -38,6 +38,7 @@ fn main() {
     stop_all(running)
 
     if accepted.size < 10 {
+      if batch < 70 { panic("only {batch} thousand moves fitted") }
       Console.print("the coordinator was full after {batch} batches, and ended all of its moves")
       return stop_all([coordinator])
     }

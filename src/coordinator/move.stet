@@ -22,7 +22,8 @@ pub type Move {
   pub readonly conflicts: List<Vendor> = [],  // whose latest reply was a conflict
 
   // What came with each yes that counted. It's dropped once its vendor has finished, to save room.
-  pub readonly receipts: Map<Vendor, Receipt> = Map(),
+  // As a Map, it made each saved move take nearly three times the memory.
+  pub readonly receipts: List<(Vendor, Receipt)> = [],
 }
   // A move commits exactly when all three have agreed, unless it's a cancellation and none of them
   // has the wedding on its date.
@@ -61,7 +62,7 @@ pub fn Move.order_for(self, vendor: Vendor) -> Order? {
 // Returns the receipt that this vendor's outcome has to go with, if its yes was counted.
 pub fn Move.receipt_from(self, vendor: Vendor) -> Receipt? {
   if not @agreed.has(vendor) or @finished.has(vendor) { return none }
-  @receipts.get(vendor) else blank_receipt
+  @receipts.last_where(it => it.0 == vendor)?.1 else blank_receipt
 }
 
 // Calls the move off if it's still undecided at its deadline.
@@ -125,7 +126,7 @@ pub fn Move.hear(
   @expire(now)
   match (@decision, reply) {
     (none, :yes | :yes_not_booked) => {
-      if not @agreed.has(vendor) { @receipts[vendor] = receipt }
+      if not @agreed.has(vendor) { @receipts.push((vendor, receipt)) }
       _ = @agreed.push_unique(vendor)
       if reply is :yes_not_booked { @not_booked.push_unique(vendor) }
       if Vendor.all.all(each => @agreed.has(each)) {
@@ -136,7 +137,7 @@ pub fn Move.hear(
     (none, :no(refusal)) => @decision = :abort(:refused(vendor, refusal))
     (some(:commit), :committed) | (some(:abort(_)), :aborted) => {
       _ = @finished.push_unique(vendor)
-      _ = @receipts.swap_remove(vendor)
+      @receipts.retain(it => it.0 != vendor)
     }
     else => {}
   }
