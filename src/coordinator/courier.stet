@@ -139,6 +139,16 @@ fn carry(addresses: Addresses, errand: Errand) -> Report {
 }
 
 fn save_report(edit state: State, edit tx: Tx, errand: Errand, report: Report) {
+  // Only an answer is counted, and any other reply leaves an errand behind.
+  claim before save_reply(_, _, asked, reply, receipt) {
+    asked == errand and report == :answered(Response { reply, receipt })
+  }
+
+  claim if succeeds and report is :answered(_) { save_reply(_, _, errand, _, _) returned _ }
+  claim if succeeds and report is :rejected(is_conflict) {
+    State.note_rejection(_, _, errand, is_conflict) returned _
+  }
+
   match report {
     :answered(answer) => save_reply(edit state, edit tx, errand, answer.reply, answer.receipt)
     :rejected(is_conflict) => state.note_rejection(edit tx, errand, is_conflict)

@@ -406,6 +406,15 @@ pub fn Calendar.respond(edit self, message: Message, new_receipt: Receipt) -> Re
   spec before = old self
   spec has_outcome = before.promises.row(message.ticket) is some(:committed(_) | :aborted)
 
+  // What's claimed of `receive` goes for any message that has no receipt.
+  claim before Calendar.receive(_, ticket, order, planner, _) {
+    ticket == message.ticket and order == message.order and planner == message.planner
+  }
+
+  claim if message.receipt is none {
+    any Calendar.receive(_, _, _, _, _) returned reply { result.reply == reply }
+  }
+
   // Only the calendar that gave a receipt carries out a message that has it. Any other replies with
   // a conflict, unless a person has already given it the outcome.
   claim if message.receipt is some(receipt) and before.receipt_for(message.ticket) != receipt {
