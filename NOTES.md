@@ -1,13 +1,12 @@
 # Notes
 
 ## Open questions
-- **What should a `CLOSE` do when its closure has been reopened?** The ticket only covers a name that
-  comes with other days. With the same days, it can't be told from a late copy of the first request,
-  which must change nothing (rule 5). So it closes nothing, and gets `NO reopened`, since `CLOSED`
-  would be untrue. To close those days again, pick a new name.
-- **May a vendor close a day that it's holding for a move?** The ticket only names booked days. But
-  the move may still commit (rule 3), and would then put a wedding on a closed day (rule 12). So the
-  `CLOSE` gets `NO date_held`, and can be sent again once the move is over.
+- **Is a coordinator that can't write to its disk "running", in rule 16?** I took it that it isn't. A
+  yes counts from when it's put in line to be saved, so a slow disk loses none. But if writes fail
+  until the 30 seconds are up, the move aborts with the cause `silent`.
+- **Should a move whose calendar has contradicted it for good be able to end?** After a bad restore, a
+  vendor that has committed can never confirm the abort. The ticket says that the move stays
+  unfinished, so it's asked about for good, and counts toward the 1,000 that may be under way.
 
 ## Rules that must always hold
 Here and below, a move is any of the planner's `MOVE`, `RESERVE` and `CANCEL`.
@@ -31,7 +30,8 @@ Here and below, a move is any of the planner's `MOVE`, `RESERVE` and `CANCEL`.
     crashes.
 13. Reopening one closure never opens a day that another still covers.
 14. No planner books, moves or cancels a wedding that belongs to another.
-15. I'm told that a move is over only once each calendar whose yes was counted has itself confirmed it.
+15. I'm told that a move is over only once each calendar whose yes was counted has itself confirmed
+    it.
 16. A yes that reaches a running coordinator within the move's 30 seconds counts.
 
 ## Other rules
@@ -43,6 +43,9 @@ Here and below, a move is any of the planner's `MOVE`, `RESERVE` and `CANCEL`.
 - The decision to commit a reservation or a cancellation aborts that wedding's undecided opposites,
   with the cause `VENDOR:already_moving`.
 - Cancelling a wedding that's already cancelled, under a new name, aborts with `not_booked`.
+- A `CLOSE` of a day that's held for a move gets `NO date_held`, and can be sent again once the move
+  is over.
+- A `CLOSE` of a closure that has been reopened closes nothing, and gets `NO reopened`.
 - A `CLOSE` whose days include both a booked one and a held one gets `NO date_booked`. A wedding
   that's being moved or cancelled is booked on its old day until that commits.
 - A refused `CLOSE` isn't remembered, and nor is a `REOPEN` of an unknown name. Like a refused `BOOK`,
@@ -51,8 +54,13 @@ Here and below, a move is any of the planner's `MOVE`, `RESERVE` and `CANCEL`.
 - The 30 seconds run from when the move is saved, by the coordinator's clock, and go on while the
   coordinator is down. A yes that it reads later than that doesn't count, and setting that clock back
   puts the deadline off. A vendor that comes back late in that time may miss its last try.
-- A vendor gets eight messages at a time. So in a burst, such as 1,000 moves to a vendor who takes
-  0.3 seconds over each, the last ones abort with the cause `silent` before it has been asked.
+- A vendor is asked about eight new moves at a time. So in a burst, such as 1,000 moves to a vendor
+  who takes 0.3 seconds over each, or nine to one who takes 15, the last ones abort with the cause
+  `silent`. It's told eight outcomes at a time besides.
+- Outcomes that a vendor has rejected wait apart from the rest. With hundreds of them, each may be
+  repeated only every few minutes, until the vendor begins to confirm them.
+- A vendor stays in `conflict=` while it gives no reply, even across a restart. Any other reply, such
+  as `ERR try_again`, takes it out.
 - A vendor that takes over 30 seconds for every reply is never heard, so its moves can't end.
 - A `MOVE` whose two dates are the same is a bad request.
 - Two moves that want one date at the same moment may each be refused by a different vendor, and
@@ -60,8 +68,8 @@ Here and below, a move is any of the planner's `MOVE`, `RESERVE` and `CANCEL`.
 - A move stays `ABORTING` until all three vendors have confirmed, even one that never heard of it.
   The others release their holds without waiting for that one.
 - Moves, a vendor's answers, cancelled weddings and reopened closures are kept for good, so memory
-  fills in the end. 40 MB holds about 85,000 moves, or 500 closures of 366 days. Reopening one frees
-  nearly all of its room.
+  fills in the end. 40 MB holds about 80,000 moves with the longest names, or 500 closures of 366
+  days. Reopening one frees nearly all of its room.
 - A server is full at half of its memory limit (`STET_MEMORY`). It then replies `ERR try_again` to
   anything new, and uses the rest to finish the moves that it has accepted or agreed to. Give each at
   least 40 MB.
@@ -71,9 +79,6 @@ Here and below, a move is any of the planner's `MOVE`, `RESERVE` and `CANCEL`.
 - A full vendor also confirms the `ABORT` of a move that it never heard of, until 65% of its memory
   is used. Past that, such moves stay `ABORTING` until it's given more, though they hold no date and
   its own holds still end.
-- If the coordinator's data is lost, its holds stay. Each vendor logs the tickets that it answers, so
-  that a person can finish the move by hand: `COMMIT` to all three if any has committed, and
-  otherwise `ABORT`.
 - A server's folder is its own from its first start. One that's started on another's exits with
   code 2 before it listens, and changes no booking or move.
 - A folder from before calendars recorded their vendor becomes the first vendor's to start on it, so
@@ -82,8 +87,8 @@ Here and below, a move is any of the planner's `MOVE`, `RESERVE` and `CANCEL`.
 - A build from before `CLOSE` won't start on a folder that has saved a closure or a `date_closed`.
 - Upgrade the coordinator before a vendor closes any days. An older one doesn't understand
   `date_closed`, so the move waits out its 30 seconds and aborts with the cause `silent`.
-- The coordinator doesn't notice that a vendor has a different calendar. A band that's started on an
-  empty folder, or another band at `--band`, confirms any `ABORT`. The move is then `ABORTED` while
-  the real calendar keeps its hold, until a person sends it that `ABORT`. Set `DATA_THERE=1`, and
-  only change vendors when no move is under way.
+- A build from before planner ids won't start on a coordinator's folder that this one has opened, or
+  on a vendor's that has saved a planner or a receipt.
+- An older coordinator owns no weddings, and takes `other_planner` for silence.
+- A coordinator's backup from before planner ids has no id, so give it `--take-over` at its first start.
 - A server closes a connection that has been idle for 5 minutes.

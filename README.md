@@ -29,6 +29,9 @@ the first run, so that it refuses to start on an empty folder. A server also ref
 so the band can't start on the venue's folder. A server takes nothing new once half of its memory
 limit is used, which `STET_MEMORY` sets, as in `STET_MEMORY=1G`.
 
+**Upgrade the vendors first, and then the coordinators.** An older vendor doesn't understand a newer
+coordinator, so until it's upgraded, new moves abort with the cause `silent` and none can end.
+
 ## The protocol
 A request is one line of words, and so is its reply. A name is 1 to 64 of `a-z`, `0-9` and `-`, and
 a date is `yyyy-mm-dd`. **Any request is safe to send again,** so do that if you get no reply, or
@@ -45,12 +48,13 @@ a date is `yyyy-mm-dd`. **Any request is safe to send again,** so do that if you
 
 A reservation is a move from no date, and a cancellation is a move to none, so what this page says
 of moves goes for them too. The planner picks each move's name. To try an aborted move again, pick a
-new one. A status is a stage and the plan, then why the move was called off and who has yet to
-answer, if either applies:
+new one. A status is a stage and the plan, then whichever of these apply: why the move was called
+off, who has yet to answer, and which of those last replied `ERR conflict`.
 
     ABORTING lee 2027-06-12 2027-06-19 cause=band:date_booked awaiting=venue,caterer
     COMMITTED lee none 2027-06-12
     ABORTED lee 2027-06-19 none cause=not_booked
+    COMMITTING lee none 2027-06-12 awaiting=caterer,band conflict=band
 
 | Stage | Meaning |
 |-|-|
@@ -60,6 +64,20 @@ answer, if either applies:
 
 When a reservation is decided to commit, any undecided cancellation of that wedding aborts with the
 cause `VENDOR:already_moving`, and the other way round.
+
+A vendor that's named in `conflict=` isn't merely slow: its calendar contradicts the coordinator. The
+move stays unfinished until that vendor confirms it. See "When data is lost or restored".
+
+### Planners who share a vendor
+At each vendor, a wedding belongs to the coordinator whose `RESERVE` or `MOVE` committed it there,
+until it's cancelled. Another's `RESERVE`, `MOVE` or `CANCEL` of it aborts with the cause
+`VENDOR:other_planner`. Only `already_moving` comes before that reason.
+
+**A booking that was made by `BOOK`, or before this upgrade, is nobody's** until such a commit, so any
+planner can take, move or cancel it. To make it yours, `RESERVE` it on the date that it has.
+
+A coordinator is known by a planner id, which it makes up for its folder and logs at each start. So
+start a second planner on an empty folder, and never on a copy of the first's.
 
 ### Anyone to a vendor
 | Request | Reply |
@@ -93,23 +111,92 @@ names for them, apart from those of weddings and moves. `REOPEN` ends a closure 
 | `ABORT vendor ticket` | `ABORTED` |
 
 The ticket is the coordinator's unguessable id for the move. The reasons are `date_booked`,
-`date_held`, `date_closed`, `unknown_wedding`, `booked_on_other_date`, `already_moving`, `cancelled`
-and `aborted`. A message that's meant for another vendor gets `ERR wrong_vendor`, and one that
-contradicts an earlier message gets `ERR conflict`.
+`date_held`, `date_closed`, `unknown_wedding`, `booked_on_other_date`, `already_moving`,
+`other_planner`, `cancelled` and `aborted`. A message that's meant for another vendor gets
+`ERR wrong_vendor`, and one that contradicts an earlier message gets `ERR conflict`.
 
-Each side saves before it speaks. The coordinator gives a message's first try 5 seconds, and each
-later one 5 more, up to 30. It repeats a decision until every vendor has confirmed it, through any
-number of restarts. A vendor never times out.
+The coordinator adds `planner=ID` to each message, and a yes to such a message ends with
+`receipt=ID`, which the calendar makes up for that hold. If the coordinator counts the yes, its
+`COMMIT` or `ABORT` ends with that receipt, or with `receipt=none` if the yes had none. Any other
+calendar replies `ERR conflict`, unless a person has already given it that outcome. A message that's
+sent by hand may leave out both words, but with no planner it can't hold a wedding that's someone's.
+
+    PREPARE_RESERVE band t1 lee 2027-06-12 planner=p1
+    YES receipt=r1
+    COMMIT band t1 planner=p1 receipt=r1
+    COMMITTED
+
+Each side saves before it speaks. The coordinator sends a message again after every 5 seconds of
+silence, and meanwhile listens for a reply to any copy, for up to 30 seconds from the first. It
+repeats a decision until every vendor has confirmed it, through any number of restarts. A vendor
+never times out.
+
+## When data is lost or restored
+Some of these steps need a move's ticket. Each vendor logs every message that it answers, and its
+reply, so look for the wedding's name, or for `ERR conflict`.
+
+### Backing up and restoring
+To back up, stop all the servers, copy each one's folder, and start them again. To restore, stop them
+all and **put back every folder from the same backup.** If planners share a vendor, that includes all
+of their servers. Whatever happened since the backup is lost, but no wedding is split. It's only safe
+to restore one folder by itself if its server was stopped for the copy, and hasn't run since.
+
+Any other restore can do harm, and an old copy can't always be recognized:
+- An old coordinator may abort a move that it had committed. That splits the wedding if only some
+  vendors had heard. Those show in `conflict=`, and the move then stays `ABORTING` for good.
+- An old coordinator knows nothing of later moves. Their holds stay, a wedding that they had half
+  moved stays split, and a request that's sent again is carried out again. No status shows this.
+- An old calendar lacks later bookings, moves and closures, so it may give out a date twice, and it
+  has holds for moves that are over. A status shows this only for a move that's still unfinished.
+
+After such a restore, compare what `SHOW` says of each wedding at all three vendors.
+
+### Mending a split wedding
+1. If a vendor shows `HOLDING` or `CANCELLING` for a move that the coordinator has forgotten or
+   finished, end it there by hand. Send `COMMIT vendor ticket` if any vendor has committed that move,
+   and otherwise `ABORT vendor ticket`.
+2. Make sure that no vendor has given the right date to another wedding, or closed it.
+3. Send the coordinator `CANCEL name wedding date`, with a new name and a date that some vendor has,
+   and wait for `COMMITTED`.
+4. Send `RESERVE name wedding date` at once, with another new name and the right date, which is free
+   for anyone until then.
+
+### Taking over from a lost coordinator
+Start a coordinator on an empty folder, with `--take-over ID` and the lost one's planner id. It then
+has that one's weddings, though not its moves, so end any holds that are left as in step 1 above. The
+option is only needed at the first start. On a folder that has another id, it exits with code 2. If
+the lost coordinator's log is gone too, first start one on a spare folder, and `RESERVE` one of the
+weddings there. A vendor that refuses logs `lee belongs to planner ID`.
+
+### A vendor on the wrong folder
+A move that has counted the real calendar's yes can't end on another. It names the vendor in
+`conflict=`, and ends once that's back on its real folder. These still go unnoticed, so set
+`DATA_THERE=1`:
+- If the real calendar's yes was lost, or came after the decision, any calendar confirms the abort.
+  The real one keeps its hold, until a person sends it `ABORT vendor ticket`.
+- The wrong calendar agrees to new moves, which the real one never hears of.
+- A copy of the folder that was made after the yes passes for the real one.
+
+If the calendar is gone for good, give its replacement the outcome by hand, with no receipt. The move
+ends when the coordinator next asks.
+- For a move that's `ABORTING`, send `ABORT vendor ticket`.
+- For one that's `COMMITTING`, send `PREPARE_RESERVE vendor ticket wedding date planner=ID` with the
+  new date, and then `COMMIT vendor ticket`. If the replacement has the wedding on its old date, begin
+  with the move's own `PREPARE` instead, and for a cancellation with `PREPARE_CANCEL`.
+- A calendar that has answered `NO` to that ticket never confirms it. Run the vendor on a spare empty
+  folder for these steps, while no other move is being asked for, and then mend the wedding as above.
 
 ## What's proved
 These are rules about what a request does to a calendar or a move. They assume that the store keeps
 what it's given and has room for it, since a full server replies `ERR try_again` instead. That a line
 is taken for the right request, and that its reply says what happened, is only tested.
 
-**At a vendor** (src/vendor/). The first four hold for every request, including any added later.
+**At a vendor** (src/vendor/). The first five hold for every request, including any added later.
 - No date goes to two weddings, whether it's booked or held.
 - A booked wedding stays on its date, and a cancelled one stays cancelled, until a move of it commits.
   It then has the date that was held for that move, or is cancelled if that was a cancellation.
+- A wedding that belongs to a planner stays theirs until it's cancelled, and is never held for
+  another. One that's nobody's gets a planner only by a commit.
 - A hold ends only with an outcome, which is final, and a calendar never passes to another vendor.
 - No wedding has a closed day, whether booked or held. A closure is never forgotten and keeps its
   days, and one that has been reopened stays so.
@@ -120,12 +207,17 @@ is taken for the right request, and that its reply says what happened, is only t
 - `BOOK` gives a wedding that the vendor doesn't know its date exactly when that's free, which means
   not booked, held or closed. It changes nothing else, so it never brings back a cancelled one.
 - A vendor refuses a new move with `already_moving` exactly when it's awaiting the outcome of another
-  move of that wedding. Otherwise it agrees to just these:
+  move of that wedding, or else with `other_planner` exactly when the wedding belongs to another.
+  Otherwise it agrees to just these:
   - any cancellation;
   - a `MOVE`, if the wedding is on the old date and the new one is free;
   - a reservation, if the wedding is already on that date, or is on none and the date is free.
 - Once it has agreed, it keeps the wedding's date and any new one until the outcome. A commit leaves
-  the wedding on the new date or cancelled, and an abort leaves it as it was.
+  the wedding on the new date and belonging to the move's planner, or cancelled and nobody's. An
+  abort leaves it as it was.
+- Each yes for a hold comes with that hold's receipt, and an outcome with that receipt is confirmed. A
+  message with any other receipt changes nothing, and gets `ERR conflict` unless the calendar already
+  has an outcome for the move. That two calendars make up different receipts is only tested.
 - After a move's outcome or refusal, no message about it changes the calendar. Nor does a repeated
   PREPARE of any kind, which gets the same answer unless the move has been aborted. A refused `BOOK`,
   `CLOSE` or `REOPEN` is different: it isn't remembered, so a late copy may succeed.
@@ -136,23 +228,24 @@ Where a rule names no reason for a refusal, the reason that's given is only test
 
 **At the coordinator** (src/coordinator/).
 - No change can remove a move, or alter its plan, its deadline, its decision or an answer that it
-  has counted.
+  has counted, or give the folder another planner id.
 - It decides to commit exactly when it has counted a yes from all three, unless all three were
   `YES not_booked`.
-- A yes that it hears counts exactly when the move is undecided and its 30 seconds aren't up. It isn't
-  proved to hear every yes that's sent in that time, and it doesn't: a vendor that takes 15 seconds
-  over each reply is called `silent`.
+- A yes that it hears counts exactly when the move is undecided and its 30 seconds aren't up. That it
+  hears every yes that reaches it in that time is only tested.
 - Within the 30 seconds, only a refusal or three of `YES not_booked` abort a move. That a refusal of
   `already_moving` came from the vendor, or from the next rule, is only tested.
 - A decision to commit a cancellation aborts every undecided reservation of that wedding, and the
   other way round. It touches no other move. So a request that books the wedding again, or cancels it
   again, was accepted by the coordinator after that decision, though it may have been sent before.
-- A message goes out with its own move's ticket and its own vendor's name. A reply is accepted only if
-  it answers that message, and it's counted for just one move and one vendor. That the job queue
-  hands it back for the same move and vendor is only tested.
+- A message goes out with its own move's ticket, its own vendor's name and the folder's planner id. If
+  that vendor's yes was counted, it also has that yes's receipt. A reply is accepted only if it
+  answers that message, and it's counted for just one move and one vendor. That the job queue hands
+  it back for the same move and vendor is only tested.
 - Each vendor that a move is waiting for has an errand, which is a saved job that carries its
-  message (src/progress.stet). An errand ends only when its answer is no longer awaited. The proof
-  stops at the job queue: that a job is really put there, kept and tried again is only tested.
+  message (src/progress.stet). An errand ends only when its answer is no longer awaited, or when
+  another takes over. The proof stops at the job queue: that a job is really put there, kept and
+  tried again is only tested.
 
 **Between them** (src/agreement.stet for one move, and src/dates.stet for any number). These hold
 however messages are lost, repeated, delayed or reordered.
@@ -173,25 +266,30 @@ For these last rules, what's proved is that each step keeps them, such as a mess
 deadline passing. That a real run has no other steps is argued in the two files' comments, though the
 compiler does check that only a few named functions save a change or send a vendor a message. The
 proofs assume that a new ticket has never been used, that only the coordinator sends its tickets, and
-that no server loses its data. Another planner may share a vendor, as long as they move other
-weddings.
+that each server stays on its own data and loses none. Another planner may share a vendor, and can't
+change a wedding that belongs to this one. The rules about dates don't cover a wedding that the other
+moves or cancels while it's nobody's.
 
 ## What's checked at run time
-The rules about what a change may do to a booking, a promise, a closure, an owner or a move are also
-checked at every save, and so is that no date has two weddings. A change that broke one would be
-refused.
+The rules about what a change may do to a booking, a promise, a closure, an owner, a planner or a move
+are also checked at every save, and so is that no date has two weddings. A change that broke one
+would be refused.
 
 ## What's only tested
 - That moves do end, that a deadline is acted on, and the other timeouts and the limit of 1,000
   moves.
+- That a slow vendor is heard, that a lost message is sent again, and that moves which a vendor keeps
+  rejecting don't hold up others.
+- Who is named in `conflict=`, and all that "When data is lost or restored" says of conflicts, of
+  mending and of taking over.
 - Reading and writing the lines, including what `SHOW` and `STATUS` say, a closure's limit of 366
   days, and each vendor's address.
 - That nothing is sent or shown before it's on disk, and that a restart finds it there.
-- That a server refuses another's folder, and opens one from before `RESERVE` and `CANCEL`, or from
-  before `CLOSE`.
+- That a server refuses another's folder, and opens one from before `RESERVE` and `CANCEL`, from
+  before `CLOSE`, or from before weddings had planners.
 - That a server whose memory is full still ends its moves, within the limits in NOTES.md.
 
 The tests run all four servers on simulated machines, with a crash, a power loss, a bad disk or a
 lost message at each step, and through generated runs of overlapping moves, of all three kinds. A
 calendar is also compared with a plain model. The scripts in test/ and slow/ run real servers, under
-kills and floods and with memory full.
+kills and floods and with memory full. slow/run.sh runs the slow ones on the ordinary build.
