@@ -406,12 +406,12 @@ pub fn Calendar.respond(edit self, message: Message, new_receipt: Receipt) -> Re
   spec before = old self
   spec has_outcome = before.promises.row(message.ticket) is some(:committed(_) | :aborted)
 
-  // What's claimed of `receive` goes for any message that has no receipt.
+  // What's claimed of `receive` goes for any message that has no receipt, or the right one.
   claim before Calendar.receive(_, ticket, order, planner, _) {
     ticket == message.ticket and order == message.order and planner == message.planner
   }
 
-  claim if message.receipt is none {
+  claim if message.receipt is none or message.receipt == before.receipt_for(message.ticket) {
     any Calendar.receive(_, _, _, _, _) returned reply { result.reply == reply }
   }
 
