@@ -90,5 +90,6 @@ Here and below, a move is any of the planner's `MOVE`, `RESERVE` and `CANCEL`.
 - A build from before planner ids won't start on a coordinator's folder that this one has opened, or
   on a vendor's that has saved a planner or a receipt.
 - An older coordinator owns no weddings, and takes `other_planner` for silence.
-- A coordinator's backup from before planner ids has no id, so give it `--take-over` at its first start.
+- A coordinator's backup from before planner ids has no id, so give it `--take-over` at its first
+  start.
 - A server closes a connection that has been idle for 5 minutes.
