@@ -25,18 +25,21 @@ Build it with `stet build`. Then, in bash:
     ask 7003 'SHOW lee'      # BOOKED 2027-06-19
 
 SIGTERM stops a server. Restart it on the same folder, and it carries on. Set `DATA_THERE=1` after
-the first run, so that it refuses to start on an empty folder. A server also refuses another's data,
-so the band can't start on the venue's folder. A server takes nothing new once half of its memory
-limit is used, which `STET_MEMORY` sets, as in `STET_MEMORY=1G`.
+the first run, so that it refuses to start on an empty folder. A folder belongs to the first server
+that starts on it, and any other exits with code 2 before it listens, leaving the data as it was.
 
-**Upgrade the vendors first, and then the coordinators.** An older vendor doesn't understand a newer
-coordinator, so until it's upgraded, new moves abort with the cause `silent` and none can end.
+`STET_MEMORY` sets a server's memory limit, as in `STET_MEMORY=1G`. Give each at least 40 MB. Once
+half of that is used, the server is full, and replies `ERR try_again` to anything new.
 
 ## The protocol
 A request is one line of words, and so is its reply. A name is 1 to 64 of `a-z`, `0-9` and `-`, and
-a date is `yyyy-mm-dd`. **Any request is safe to send again,** so do that if you get no reply, or
-`ERR try_again`, which means that a change may not have been saved. A line that isn't a request gets
-`ERR bad_request`, and the connection is closed.
+a date is `yyyy-mm-dd`. A line that isn't a request gets `ERR bad_request`, and the connection is
+closed.
+
+If you get no reply, or `ERR try_again`, the change may or may not have been saved, so send the same
+request again. That's safe, since a request that has been accepted is never carried out twice. **But
+a copy of a request that was refused and not remembered counts as new,** and may succeed however late
+it arrives. That goes for a move that got `ERR busy`, and for a refused `BOOK`, `CLOSE` or `REOPEN`.
 
 ### The planner to the coordinator
 | Request | Reply |
@@ -73,8 +76,8 @@ At each vendor, a wedding belongs to the coordinator whose `RESERVE` or `MOVE` c
 until it's cancelled. Another's `RESERVE`, `MOVE` or `CANCEL` of it aborts with the cause
 `VENDOR:other_planner`. Only `already_moving` comes before that reason.
 
-**A booking that was made by `BOOK`, or before this upgrade, is nobody's** until such a commit, so any
-planner can take, move or cancel it. To make it yours, `RESERVE` it on the date that it has.
+**A booking that was made by `BOOK` is nobody's** until such a commit, so any planner can take, move
+or cancel it. To make it yours, `RESERVE` it on the date that it has.
 
 A coordinator is known by a planner id, which it makes up for its folder and logs at each start. So
 start a second planner on an empty folder, and never on a copy of the first's.
@@ -185,6 +188,31 @@ ends when the coordinator next asks.
   with the move's own `PREPARE` instead, and for a cancellation with `PREPARE_CANCEL`.
 - A calendar that has answered `NO` to that ticket never confirms it. Run the vendor on a spare empty
   folder for these steps, while no other move is being asked for, and then mend the wedding as above.
+
+## Upgrading
+You only need this section if you've been running an older build. A new build opens the folders that
+any older one wrote, and ends the moves that were under way. Back up first, and check each server's
+`--data`. The earliest builds didn't record whose calendar a folder holds, so such a folder goes to
+the first vendor that starts on it.
+
+**Upgrade the vendors first, and then the coordinators.** A vendor from before planner ids doesn't
+understand a newer coordinator, so until it's upgraded, new moves abort with the cause `silent` and
+none can end.
+
+Upgrade a coordinator before its vendors close any days, or are shared with another planner. One from
+before `CLOSE` doesn't understand `date_closed`, and one from before planner ids owns no weddings and
+doesn't understand `other_planner`. Either takes that refusal for silence, so the move waits out its
+30 seconds and aborts with the cause `silent`.
+
+A wedding that was booked before there were planner ids is nobody's, like one from `BOOK`, so
+`RESERVE` it on its date to make it yours. A coordinator's backup from that time has no id, so if you
+restore one, give it `--take-over` with your id at its first start.
+
+To go back to an older build, you may need the backup:
+- A build from before `RESERVE` and `CANCEL` exits with code 4 on a folder that has saved either.
+- A build from before `CLOSE` won't start on a folder that has saved a closure or a `date_closed`.
+- A build from before planner ids won't start on a coordinator's folder that a later one has opened,
+  or on a vendor's that has saved a planner or a receipt.
 
 ## What's proved
 These are rules about what a request does to a calendar or a move. They assume that the store keeps
