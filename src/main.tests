@@ -2,55 +2,33 @@
 import runtime
 import tasks
 import time { Date }
-import server/listener
 import server/scenarios {
-  Checkpoint, HostProcess, becomes_true, checkpoint, close, day, heal_network, host, main_host,
-  partition, power_loss, set_disk_fault, start, start_command, wait, write_bytes, write_bytes_until,
+  HostProcess, checkpoint, day, heal_network, host, main_host, partition, power_loss,
+  set_disk_fault, start, start_command, wait, write_bytes,
 }
-import ./links { Fate, Links }
+import ./scenes/support/asking {
+  ask, ask_at, ask_coordinator, ask_coordinator_all, book_lee, calendars, ending, logged_messages,
+  logged_word, outcome_at, outcome_of, send, status_becomes, ticket_of,
+}
+import ./scenes/support/links { Fate, Links }
+import ./scenes/support/samples {
+  Day, Kind, close_tour, each_doomed_kind, each_kind, holding, june, lee_plan, moved, thrice,
+  tour_closed, unknown, unmoved,
+}
+import ./scenes/support/servers {
+  second_coordinator, start_band_on, start_second_planner, vendor_addresses, with_band,
+  with_coordinator, with_empty_calendars, with_empty_machine, with_everyone, with_links,
+}
 
 with scenarios
 with Links = links.no_faults()
 
-// Sends a request on the named connection, which stays open. Returns the reply, which is empty if
-// there wasn't one.
-fn send(connection: Str, request: Str) -> Text {
-  write_bytes(connection, "{request}\n", 10s).bytes().utf8_lossy().trim_end()
-}
-
-// The three kinds of request, and a cancellation with the wrong date, for when Lee is booked on 12
-// June. SHOW says `before` at first, `agreed` once the vendor has agreed, and `after` on a commit.
-table Kind     | verb: Str | plan: Str             | before: Str | agreed: Str | after: Str {
-  move         | "MOVE"    | lee_plan              | unmoved     | holding     | moved
-  reservation  | "RESERVE" | "ana none 2027-06-19" | unknown     | reserving   | moved
-  cancellation | "CANCEL"  | "lee 2027-06-12 none" | unmoved     | cancelling  | "CANCELLED"
-  mistake      | "CANCEL"  | "lee 2027-06-19 none" | unmoved     | cancelling  | "CANCELLED"
-}
-
-fn each_kind() -> Kind { each(Kind.move, :reservation, :cancellation) }
-
-// These abort if a vendor has given 19 June to Kim.
-fn each_doomed_kind() -> Kind { each(Kind.move, :reservation, :mistake) }
-
-fn Kind.wedding(self) -> Text { @plan.cut(' ').0 }
-fn Kind.arguments(self) -> Text { @plan.replace(" none", "") }
-fn Kind.request(self) -> Text { "{@verb} m1 {@arguments()}" }
-fn Kind.show(self) -> Text { "SHOW {@wedding()}" }
-
-fn Kind.prepare(self, ticket: Str) -> Text {
-  verb = if self is :move { "PREPARE" } else { "PREPARE_{@verb}" }
-  "{verb} band {ticket} {@arguments()}"
+// Only this file can see `main`.
+pub fn run_main(arguments: [Str], autostart: Bool = true, scene: fn()) {
+  scenarios.run(main, autostart: autostart, settings: arguments, scene)
 }
 
 // ## A vendor by itself
-
-fn with_band(scene: fn()) {
-  scenarios.run(
-    main,
-    settings: ["vendor", "band", "--listen", "127.0.0.1:8090", "--data", "data"],
-    scene,
-  )
-}
 
 test "a wedding has one date, a date has one wedding, and both survive a power failure" {
   with_band(() => {
@@ -203,9 +181,6 @@ test "whatever fails, a vendor that said yes has the hold" {
   })
 }
 
-const close_tour = "CLOSE tour 2027-06-19 2027-06-26"
-const tour_closed = "CLOSED 2027-06-19 2027-06-26"
-
 test "a closure outlasts a power failure, and so does its reopening" {
   with_band(() => {
     expect send("before", close_tour) == tour_closed
@@ -280,7 +255,6 @@ test "when a day is closed and booked at once, just one of them succeeds" {
 
 // ## Data folders
 
-const vendor_addresses = "--venue venue:9000 --caterer caterer:9000 --band band:9000"
 const coordinator_role = "coordinator {vendor_addresses}"
 
 // Every role is started on the same folder.
@@ -291,7 +265,7 @@ fn start_as(role: Str) -> HostProcess {
 }
 
 test "a vendor refuses another's folder, even an unused one, and leaves it as it was" {
-  scenarios.run(main, autostart: false, () => {
+  with_empty_machine(() => {
     is_used = each(true, false)
     _ = start_as("vendor venue")
     if is_used {
@@ -312,7 +286,7 @@ test "a vendor refuses another's folder, even an unused one, and leaves it as it
 }
 
 test "the coordinator refuses a vendor's folder, and a vendor refuses the coordinator's" {
-  scenarios.run(main, autostart: false, () => {
+  with_empty_machine(() => {
     (first, second, request, check) = each(
       ("vendor band", coordinator_role, "BOOK lee 2027-06-12", "SHOW lee"),
       (coordinator_role, "vendor band", "MOVE m1 {lee_plan}", "STATUS m1"),
@@ -332,7 +306,7 @@ test "the coordinator refuses a vendor's folder, and a vendor refuses the coordi
 }
 
 test "a vendor can't take the folder of a coordinator that has had no move yet" {
-  scenarios.run(main, autostart: false, () => {
+  with_empty_machine(() => {
     _ = start_as(coordinator_role)
     main_host().power_loss()
     expect start_as("vendor band").exit_code() == 2
@@ -343,7 +317,7 @@ test "a vendor can't take the folder of a coordinator that has had no move yet" 
 }
 
 test "from its first start, a folder opens for that server and for no other" {
-  scenarios.run(main, autostart: false, () => {
+  with_empty_machine(() => {
     roles = Vendor.all.map(vendor => "vendor {vendor.name}") + [coordinator_role]
     (first, second) = (each(roles), each(roles))
     _ = start_as(first)
@@ -357,24 +331,13 @@ test "from its first start, a folder opens for that server and for no other" {
 }
 
 test "a server takes its folder even when memory is short" {
-  scenarios.run(main, autostart: false, () => {
+  with_empty_machine(() => {
     runtime.simulate_memory_shortage(true)
     expect start_as(each("vendor band", coordinator_role)).stdout().starts_with("listening")
   })
 }
 
 // ## The coordinator
-
-const lee_plan = "lee 2027-06-12 2027-06-19"
-
-// The coordinator is on the scene's main machine. No vendor is running.
-fn with_coordinator(addresses: Str = vendor_addresses, scene: fn()) {
-  command = "coordinator --listen 0.0.0.0:8090 --data data {addresses}"
-  scenarios.run(main, settings: command.words().list(), () => {
-    for vendor in Vendor.all { _ = host(vendor.name) }
-    scene()
-  })
-}
 
 test "a move's name starts one move, even after a power failure" {
   with_coordinator(() => {
@@ -405,78 +368,6 @@ test "a move that nobody answers is called off at its deadline, which a repeat d
 }
 
 // ## The coordinator and its vendors
-
-const unmoved = "BOOKED 2027-06-12"
-const holding = "BOOKED 2027-06-12 HOLDING 2027-06-19"
-const moved = "BOOKED 2027-06-19"
-const reserving = "HOLDING 2027-06-19"
-const cancelling = "BOOKED 2027-06-12 CANCELLING"
-const unknown = "ERR unknown_wedding"
-
-// Each vendor has a machine of its own.
-fn with_empty_calendars(addresses: Str = vendor_addresses, scene: fn()) {
-  with_coordinator(addresses, () => {
-    for vendor in Vendor.all {
-      host(vendor.name).start_service("vendor {vendor.name} --listen 0.0.0.0:9000 --data data")
-    }
-
-    scene()
-  })
-}
-
-// The same, with Lee booked on 12 June.
-fn with_everyone(scene: fn()) {
-  with_empty_calendars(() => {
-    book_lee()
-    scene()
-  })
-}
-
-fn book_lee() {
-  for vendor in Vendor.all { expect ask(vendor, "BOOK lee 2027-06-12") == unmoved }
-}
-
-// The calendars are empty, and `Links` decides what becomes of the coordinator's messages.
-fn with_links(scene: fn()) {
-  with_empty_calendars(links.addresses, () => {
-    _ = host("relay")
-    links.relay_during(scene)
-  })
-}
-
-fn ask(vendor: Vendor, request: Str) -> Text { ask_at(vendor.name, request) }
-
-// Sends a request from the server's own machine, so that a partition doesn't stop it.
-fn ask_at(machine: Str, request: Str) -> Text {
-  host(machine).run_function(() => {
-    socket = net.connect("127.0.0.1", 9000) catch _ { return "no connection" }
-    var connection = listener.wrap_outgoing(socket.id(), 5s)
-    {
-      connection.send("{request}\n")
-      connection.read_line(200).utf8_lossy()
-    } catch _ {
-      "no reply"
-    }
-  })
-}
-
-// This uses a new connection, since the coordinator may have restarted since the last request.
-fn ask_coordinator(request: Str) -> Text { send("at {checkpoint().at}", request) }
-
-fn calendars(wedding: Str) -> List<Text> { Vendor.all.map(vendor => ask(vendor, "SHOW {wedding}")) }
-
-// Waits for a move to be over, and returns its status.
-fn ending(name: Str) -> Text { last_status(() => ask_coordinator("STATUS {name}")) }
-
-fn last_status(get_status: fn() -> Text) -> Text {
-  for _ in 0..60 {
-    status = get_status()
-    if status.starts_with("COMMITTED") or status.starts_with("ABORTED") { return status }
-    wait(1s)
-  }
-
-  "still {get_status()}"
-}
 
 test "all three vendors move, and can move back" {
   with_everyone(() => {
@@ -560,14 +451,6 @@ test "a lone vendor that agreed is released at the deadline, even across a resta
 }
 
 // ## Reserving and cancelling
-
-fn thrice(shown: Text) -> List<Text> { [shown, shown, shown] }
-
-// Sends the planner's request, and returns its final status.
-fn outcome_of(request: Str) -> Text {
-  _ = ask_coordinator(request)
-  ending(request.words().get(1) else panic("a request has a name"))
-}
 
 test "a reservation books a wedding with all three, and completes a half booking" {
   with_everyone(() => {
@@ -1105,25 +988,6 @@ test "a reservation or cancellation whose messages were held up doesn't undo a l
 
 // ## Two planners who share the band
 
-// The second planner's coordinator is on the machine `second`, and has its own venue and caterer.
-const second_coordinator = "coordinator --listen 0.0.0.0:9000 --data data"
-  + " --venue second-venue:9000 --caterer second-caterer:9000 --band band:9000"
-
-fn start_second_planner() {
-  for vendor in ["venue", "caterer"] {
-    host("second-{vendor}").start_service("vendor {vendor} --listen 0.0.0.0:9000 --data data")
-  }
-
-  host("second").start_service(second_coordinator)
-}
-
-// Like `outcome_of`, for the coordinator on another machine.
-fn outcome_at(machine: Str, request: Str) -> Text {
-  _ = ask_at(machine, request)
-  name = request.words().get(1) else panic("a request has a name")
-  last_status(() => ask_at(machine, "STATUS {name}"))
-}
-
 test "two planners' weddings of one name don't share the band" {
   with_empty_calendars(() => {
     start_second_planner()
@@ -1163,15 +1027,6 @@ test "a coordinator on a new folder takes over a lost one's weddings, by the id 
     expect outcome_at("heir", "MOVE m {lee_plan}") == "COMMITTED {lee_plan}"
     expect outcome_of("CANCEL c lee 2027-06-19").ends_with(" cause=band:other_planner")
   })
-}
-
-// Returns the word that follows `label` in the first line of a machine's log that has it.
-fn logged_word(since: Checkpoint, machine: Str, label: Str) -> Text {
-  for line in since.log_lines(on: host(machine)) {
-    if line.cut_text(label).1?.words().first() is some(word) { return word.trim_chars("\"") }
-  }
-
-  panic("{machine} didn't log {label}")
 }
 
 test "when two planners reserve one name at once, just one of them gets the band" {
@@ -1244,10 +1099,6 @@ test "a wedding belongs to the planner who committed it, until it's cancelled" (
 }
 
 // ## Restored and lost folders
-
-fn status_becomes(name: Str, expected: Str) -> Bool {
-  becomes_true(10s, () => ask_coordinator("STATUS {name}") == expected)
-}
 
 // Restores a copy of the coordinator's folder from before this move's commit, which only the venue
 // and the caterer have carried out.
@@ -1348,12 +1199,6 @@ test "a status names just the awaited vendors whose latest reply was a conflict"
   })
 }
 
-fn start_band_on(folder: Str) {
-  host("band").kill()
-  _ = host("band").start_command("vendor band --listen 0.0.0.0:9000 --data {folder}")
-  wait(1s)
-}
-
 // The venue has to have 4 September booked.
 fn abort_while_the_band_is_on_an_empty_folder() {
   plan = "zoe none 2027-09-04"
@@ -1382,14 +1227,6 @@ test "a band on an empty folder can't confirm the abort of a move that it had ag
 
 // What the band may be started on by mistake. A late copy of the PREPARE may reach it there.
 type WrongFolder = empty | with_same_bookings | with_date_taken | copy_from_before_the_move
-
-// Returns the messages of this kind that the band has answered.
-fn logged_messages(since: Checkpoint, verb: Str) -> List<Text> {
-  quoted = since.log_lines(on: host("band")).map(line => copy (line.split('"').get(1) else ""))
-  quoted.filter(message => message.starts_with(verb))
-}
-
-fn ticket_of(message: Str) -> Text { message.words().get(2) else panic("a message has a ticket") }
 
 // Has the band say yes to m1, and then run on a wrong folder until the move is stuck. Returns the
 // PREPARE that it was sent.
@@ -1463,16 +1300,6 @@ test "if that calendar is gone for good, a person ends the move at its replaceme
 fn crowd_plan(number: Int) -> Text {
   date = Date { year: 2030, month: 1, day: 1 }.plus_days(number) else panic("that's too far off")
   "w{number} none {date}"
-}
-
-// Sends the requests in one write, and returns their replies.
-fn ask_coordinator_all(requests: [Text]) -> List<Text> {
-  text = requests.map(request => "{request}\n").join("")
-  reply = write_bytes_until("at {checkpoint().at}", text, 1m, it => {
-    it.bytes().count(byte => byte == '\n') == requests.size
-  })
-
-  reply.bytes().utf8_lossy().lines().map(line => copy line)
 }
 
 // Reserves or cancels that many weddings, one after another.
@@ -1693,7 +1520,6 @@ test "a full coordinator takes no new move, but answers a repeat" {
 // ## Many moves, one after another and overlapping
 
 type Couple = lee | kim
-type Day = Int where 11 <= it <= 14  // With so few days, moves often want the same one.
 
 type Event =
   | move(Couple, Day)
@@ -1706,8 +1532,6 @@ type Event =
   | pause(is_past_deadline: Bool)
 
 type Events = List<Event> where it.size <= 12
-
-fn june(number: Int) -> Text { "2027-06-{number}" }
 
 // Returns the date that the venue has the wedding on, or the word "none".
 fn booked_date(couple: Couple) -> Text {

@@ -4,7 +4,7 @@ import net
 import tasks
 import server/listener
 import server/scenarios { host }
-import ./terms { Vendor }
+import /src/terms { Vendor }
 
 pub type Fate =
   | pass
