@@ -8,7 +8,7 @@ import server/scenarios {
 }
 import ./scenes/support/asking {
   ask, ask_at, ask_coordinator, ask_coordinator_all, book_lee, calendars, ending, logged_messages,
-  logged_word, outcome_at, outcome_of, send, status_becomes, ticket_of,
+  logged_word, outcome_of, send, status_becomes, ticket_of,
 }
 import ./scenes/support/links { Fate, Links }
 import ./scenes/support/samples {
@@ -676,13 +676,13 @@ test "after that season, the vendors close and reopen days" {
 
 fn share_the_band() {
   start_second_planner()
-  expect outcome_at("second", "RESERVE s1 kim 2027-07-10")
+  expect outcome_of("RESERVE s1 kim 2027-07-10", at: "second")
     == "ABORTED kim none 2027-07-10 cause=band:other_planner"
   expect ask_at("second-venue", "SHOW kim") == unknown
-  expect outcome_at("second", "RESERVE s2 kim-b 2027-07-10")
+  expect outcome_of("RESERVE s2 kim-b 2027-07-10", at: "second")
     == "ABORTED kim-b none 2027-07-10 cause=band:date_booked"
-  expect outcome_at("second", "RESERVE s3 lee 2027-10-02") == "COMMITTED lee none 2027-10-02"
-  expect outcome_at("second", "RESERVE s4 fay 2027-09-19") == "COMMITTED fay none 2027-09-19"
+  expect outcome_of("RESERVE s3 lee 2027-10-02", at: "second") == "COMMITTED lee none 2027-10-02"
+  expect outcome_of("RESERVE s4 fay 2027-09-19", at: "second") == "COMMITTED fay none 2027-09-19"
   expect outcome_of("RESERVE r9 lee 2027-10-09")
     == "ABORTED lee none 2027-10-09 cause=band:other_planner"
 }
@@ -695,9 +695,9 @@ fn keep_owners_through_a_crash() {
     expect ask_at(machine, "BOOK kim 2027-07-10") == "BOOKED 2027-07-10"
   }
 
-  expect outcome_at("second", "MOVE s5 kim 2027-07-10 2027-07-17")
+  expect outcome_of("MOVE s5 kim 2027-07-10 2027-07-17", at: "second")
     == "ABORTED kim 2027-07-10 2027-07-17 cause=band:other_planner"
-  expect outcome_at("second", "CANCEL s6 kim 2027-07-10")
+  expect outcome_of("CANCEL s6 kim 2027-07-10", at: "second")
     == "ABORTED kim 2027-07-10 none cause=band:other_planner"
   expect ask(:band, "SHOW kim") == "BOOKED 2027-07-10"
   expect outcome_of("RESERVE r10 kim 2027-07-10") == "COMMITTED kim none 2027-07-10"
@@ -992,9 +992,9 @@ test "two planners' weddings of one name don't share the band" {
   with_empty_calendars(() => {
     start_second_planner()
     expect outcome_of("RESERVE r lee 2027-06-12") == "COMMITTED lee none 2027-06-12"
-    expect outcome_at("second", "RESERVE r lee 2027-06-12")
+    expect outcome_of("RESERVE r lee 2027-06-12", at: "second")
       == "ABORTED lee none 2027-06-12 cause=band:other_planner"
-    expect outcome_at("second", "MOVE m {lee_plan}").starts_with("ABORTED")
+    expect outcome_of("MOVE m {lee_plan}", at: "second").starts_with("ABORTED")
     expect calendars("lee") == thrice(unmoved)
   })
 }
@@ -1002,12 +1002,12 @@ test "two planners' weddings of one name don't share the band" {
 test "a coordinator on a new folder takes over a lost one's weddings, by the id in a vendor's log" {
   with_empty_calendars(() => {
     start_second_planner()
-    expect outcome_at("second", "RESERVE r lee 2027-06-12").starts_with("COMMITTED")
+    expect outcome_of("RESERVE r lee 2027-06-12", at: "second").starts_with("COMMITTED")
     host("second").kill()
 
     since = checkpoint()
     host("stranger").start_service(second_coordinator)
-    expect outcome_at("stranger", "MOVE m {lee_plan}").ends_with(":other_planner")
+    expect outcome_of("MOVE m {lee_plan}", at: "stranger").ends_with(":other_planner")
     id = logged_word(since, "band", "belongs to planner ")
 
     // A folder that has been started is its own planner's for good.
@@ -1024,7 +1024,7 @@ test "a coordinator on a new folder takes over a lost one's weddings, by the id 
       wait(1s)
     }
 
-    expect outcome_at("heir", "MOVE m {lee_plan}") == "COMMITTED {lee_plan}"
+    expect outcome_of("MOVE m {lee_plan}", at: "heir") == "COMMITTED {lee_plan}"
     expect outcome_of("CANCEL c lee 2027-06-19").ends_with(" cause=band:other_planner")
   })
 }
@@ -1035,11 +1035,11 @@ test "when two planners reserve one name at once, just one of them gets the band
     start_second_planner()
     request = "RESERVE r lee 2027-06-12"
     simulate(only: [:slow], () => {
-      _ = tasks.all(() => ask_coordinator(request), () => ask_at("second", request))
+      _ = tasks.all(() => ask_coordinator(request), () => ask_coordinator(request, at: "second"))
       wait(1s)
     })
 
-    statuses = [outcome_of(request), outcome_at("second", request)]
+    statuses = [outcome_of(request), outcome_of(request, at: "second")]
     expect statuses.count(status => status.starts_with("COMMITTED")) == 1
     expect statuses.all(status => not status.starts_with("still"))
   })
@@ -1084,7 +1084,7 @@ test "a wedding belongs to the planner who committed it, until it's cancelled" (
         }
       }
 
-      status = if planner is :first { outcome_of(request) } else { outcome_at("second", request) }
+      status = outcome_of(request, at: if planner is :first { none } else { "second" })
       if owner is some(someone) and someone != planner {
         expect status.starts_with("ABORTED") and ask(:band, "SHOW lee") == shown
         expect status.ends_with("cause=band:other_planner") or not status.contains("band:")

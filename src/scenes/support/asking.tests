@@ -39,8 +39,11 @@ pub fn book_lee() {
 
 // ## Coordinators
 
-// This uses a new connection, since the coordinator may have restarted since the last request.
-pub fn ask_coordinator(request: Str) -> Text { send("at {checkpoint().at}", request) }
+// `at` is the machine of another coordinator than the main one. Each request has a new connection,
+// since the coordinator may have restarted since the last.
+pub fn ask_coordinator(request: Str, at: Str? = none) -> Text {
+  if at is some(machine) { ask_at(machine, request) } else { send("at {checkpoint().at}", request) }
+}
 
 // Sends the requests in one write, and returns their replies.
 pub fn ask_coordinator_all(requests: [Text]) -> List<Text> {
@@ -53,29 +56,20 @@ pub fn ask_coordinator_all(requests: [Text]) -> List<Text> {
 }
 
 // Waits for a move to be over, and returns its status.
-pub fn ending(name: Str) -> Text { last_status(() => ask_coordinator("STATUS {name}")) }
-
-fn last_status(get_status: fn() -> Text) -> Text {
+pub fn ending(name: Str, at: Str? = none) -> Text {
   for _ in 0..60 {
-    status = get_status()
+    status = ask_coordinator("STATUS {name}", at)
     if status.starts_with("COMMITTED") or status.starts_with("ABORTED") { return status }
     wait(1s)
   }
 
-  "still {get_status()}"
+  "still {ask_coordinator("STATUS {name}", at)}"
 }
 
 // Sends the planner's request, and returns its final status.
-pub fn outcome_of(request: Str) -> Text {
-  _ = ask_coordinator(request)
-  ending(request.words().get(1) else panic("a request has a name"))
-}
-
-// Like `outcome_of`, for the coordinator on another machine.
-pub fn outcome_at(machine: Str, request: Str) -> Text {
-  _ = ask_at(machine, request)
-  name = request.words().get(1) else panic("a request has a name")
-  last_status(() => ask_at(machine, "STATUS {name}"))
+pub fn outcome_of(request: Str, at: Str? = none) -> Text {
+  _ = ask_coordinator(request, at)
+  ending(request.words().get(1) else panic("a request has a name"), at)
 }
 
 pub fn status_becomes(name: Str, expected: Str) -> Bool {
