@@ -1,14 +1,13 @@
 // These tests run the real main on a simulated network, disk and clock.
 import runtime
 import tasks
-import time { Date }
 import server/scenarios {
   HostProcess, checkpoint, day, heal_network, host, main_host, partition, power_loss,
   set_disk_fault, start, start_command, wait, write_bytes,
 }
 import ./scenes/support/asking {
-  ask, ask_at, ask_coordinator, ask_coordinator_all, book_lee, calendars, ending, logged_messages,
-  logged_word, outcome_of, send, status_becomes, ticket_of,
+  ask, ask_at, ask_coordinator, book_lee, calendars, ending, logged_messages, logged_word,
+  outcome_of, send, status_becomes, ticket_of,
 }
 import ./scenes/support/links { Fate, Links }
 import ./scenes/support/samples {
@@ -18,6 +17,10 @@ import ./scenes/support/samples {
 import ./scenes/support/servers {
   second_coordinator, start_band_on, start_second_planner, vendor_addresses, with_band,
   with_coordinator, with_empty_calendars, with_empty_machine, with_everyone, with_links,
+}
+import ./scenes/support/troubles {
+  abort_while_the_band_is_on_an_empty_folder, ask_for_crowd, behind_stuck_commits,
+  expect_prompt_reservation, split_and_mend,
 }
 
 with scenarios
@@ -724,10 +727,10 @@ test "after those, a second planner shares the band, which is then misplaced, sl
     close_and_reopen_days()
     share_the_band()
     keep_owners_through_a_crash()
-    abort_while_the_band_is_on_an_empty_folder()
+    abort_while_the_band_is_on_an_empty_folder("r11", "zoe", "2027-09-04")
     wait_for_a_slow_band()
     split_and_mend("m8", "ana", "2027-08-07", "2027-10-30")
-    reserve_behind_stuck_commits(300, :lose)
+    behind_stuck_commits(300, :lose, () => expect_prompt_reservation("r13", "sam", "2027-11-06"))
   })
 }
 
@@ -1100,40 +1103,6 @@ test "a wedding belongs to the planner who committed it, until it's cancelled" (
 
 // ## Restored and lost folders
 
-// Restores a copy of the coordinator's folder from before this move's commit, which only the venue
-// and the caterer have carried out.
-fn split_by_a_restore(name: Str, plan: Str) {
-  Links.treat(:band, "", :hold_back)
-  _ = ask_coordinator("MOVE {name} {plan}")
-  expect status_becomes(name, "PREPARING {plan} awaiting=band")
-  backup = main_host().edit_disk(disk => copy disk.files)
-
-  Links.treat(:band, "PREPARE", :pass)
-  expect status_becomes(name, "COMMITTING {plan} awaiting=band")
-  main_host().kill()
-  Links.treat(:band, "", :hang_up)
-  wait(30s)
-
-  Links.treat(:band, "", :pass)
-  main_host().edit_disk(disk => { disk.files = backup })
-  start([])
-}
-
-fn split_and_mend(name: Str, wedding: Str, from: Str, to: Str) {
-  plan = "{wedding} {from} {to}"
-  split_by_a_restore(name, plan)
-  expect status_becomes(
-    name,
-    "ABORTING {plan} cause=band:silent awaiting=venue,caterer conflict=venue,caterer",
-  )
-  expect calendars(wedding) == ["BOOKED {to}", "BOOKED {to}", "BOOKED {from}"]
-
-  // README.md gives these steps for a split wedding.
-  expect outcome_of("CANCEL mend-1 {wedding} {to}") == "COMMITTED {wedding} {to} none"
-  expect outcome_of("RESERVE mend-2 {wedding} {to}") == "COMMITTED {wedding} none {to}"
-  expect calendars(wedding) == thrice("BOOKED {to}")
-}
-
 test "when a restore has split a wedding, the status says who contradicts it" {
   with_links(() => {
     book_lee()
@@ -1199,29 +1168,10 @@ test "a status names just the awaited vendors whose latest reply was a conflict"
   })
 }
 
-// The venue has to have 4 September booked.
-fn abort_while_the_band_is_on_an_empty_folder() {
-  plan = "zoe none 2027-09-04"
-  Links.treat(:venue, "", :hold_back)
-  _ = ask_coordinator("RESERVE r11 zoe 2027-09-04")
-  expect status_becomes("r11", "PREPARING {plan} awaiting=venue")
-
-  start_band_on("empty")
-  Links.treat(:venue, "", :pass)
-  stuck = "ABORTING {plan} cause=venue:date_booked awaiting=band conflict=band"
-  expect status_becomes("r11", stuck)
-  wait(1m)
-  expect ask_coordinator("STATUS r11") == stuck
-
-  start_band_on("data")
-  expect ending("r11") == "ABORTED {plan} cause=venue:date_booked"
-  expect ask(:band, "SHOW zoe") == unknown
-}
-
 test "a band on an empty folder can't confirm the abort of a move that it had agreed to" {
   with_links(() => {
     _ = ask(:venue, "BOOK hal 2027-09-04")
-    abort_while_the_band_is_on_an_empty_folder()
+    abort_while_the_band_is_on_an_empty_folder("r1", "zoe", "2027-09-04")
   })
 }
 
@@ -1297,51 +1247,12 @@ test "if that calendar is gone for good, a person ends the move at its replaceme
 
 // ## Moves that are stuck
 
-fn crowd_plan(number: Int) -> Text {
-  date = Date { year: 2030, month: 1, day: 1 }.plus_days(number) else panic("that's too far off")
-  "w{number} none {date}"
-}
-
-// Reserves or cancels that many weddings, one after another.
-fn ask_for_crowd(verb: Str, size: Int) {
-  _ = ask_coordinator_all(
-    List.filled_by(size, i => "{verb} w{i} {crowd_plan(i).replace(" none", "")}")
-  )
-}
-
-fn crowd_becomes(size: Int, stage: Str, rest: Str) -> Bool {
-  expected = List.filled_by(size, i => "{stage} {crowd_plan(i)}{rest}")
-  for _ in 0..6 {
-    wait(5s)
-    if ask_coordinator_all(List.filled_by(size, i => "STATUS w{i}")) == expected { return true }
-  }
-
-  false
-}
-
-fn expect_prompt_reservation() {
-  _ = ask_coordinator("RESERVE r13 sam 2027-11-06")
-  wait(4s)
-  expect ask_coordinator("STATUS r13") == "COMMITTED sam none 2027-11-06"
-}
-
-fn reserve_behind_stuck_commits(size: Int, loss: Fate) {
-  Links.treat(:band, "COMMIT", loss)
-  ask_for_crowd("RESERVE", size)
-  expect crowd_becomes(size, "COMMITTING", " awaiting=band")
-
-  start_band_on("another-empty")
-  Links.treat(:band, "", :pass)
-  expect crowd_becomes(size, "COMMITTING", " awaiting=band conflict=band")
-  expect_prompt_reservation()
-
-  start_band_on("data")
-  expect crowd_becomes(size, "COMMITTED", "")
-}
-
 test "a reservation commits within five seconds, behind 300 that the band rejects" {
   set_time_limit(120s)
-  with_links(() => reserve_behind_stuck_commits(300, each(Fate.lose, :hang_up)))
+  with_links(() => {
+    loss = each(Fate.lose, :hang_up)
+    behind_stuck_commits(300, loss, () => expect_prompt_reservation("r1", "sam", "2027-11-06"))
+  })
 }
 
 test "whichever outcomes a vendor keeps rejecting, and however, a new move isn't held up" {
@@ -1365,7 +1276,7 @@ test "whichever outcomes a vendor keeps rejecting, and however, a new move isn't
       start([])
     }
 
-    expect_prompt_reservation()
+    expect_prompt_reservation("r1", "sam", "2027-11-06")
   })
 }
 
@@ -1374,9 +1285,9 @@ test "however a vendor's outcomes are lost, it's still asked at once about a new
     Links.treat(:band, "COMMIT", each(Fate.lose, :hang_up))
     ask_for_crowd("RESERVE", 100)
     wait(1s * each(3, 40))
-    _ = ask_coordinator("RESERVE r13 sam 2027-11-06")
+    _ = ask_coordinator("RESERVE r1 sam 2027-11-06")
     wait(1s)
-    expect ask_coordinator("STATUS r13") == "COMMITTING sam none 2027-11-06 awaiting=band"
+    expect ask_coordinator("STATUS r1") == "COMMITTING sam none 2027-11-06 awaiting=band"
   })
 }
 
