@@ -1,10 +1,14 @@
 // A planner's season. These are the tickets' cases, which run in order on one set of servers.
-import server/scenarios { host, main_host, start, wait }
+import server/scenarios { checkpoint, host, main_host, start, wait }
 import /src/terms { Vendor }
-import ./support/asking { ask, ask_at, ask_coordinator, calendars, ending, outcome_of }
+import ./support/asking {
+  ask, ask_at, ask_coordinator, calendars, ending, logged_word, outcome_of, status_becomes,
+}
 import ./support/links { Links }
 import ./support/samples { lee_plan, thrice, unknown }
-import ./support/servers { start_second_planner, with_empty_calendars, with_links }
+import ./support/servers {
+  second_coordinator, start_band_on, start_second_planner, with_empty_calendars, with_links,
+}
 import ./support/troubles {
   abort_while_the_band_is_on_an_empty_folder, behind_stuck_commits, expect_prompt_reservation,
   split_and_mend,
@@ -198,7 +202,7 @@ fn share_the_band() {
     == "ABORTED lee none 2027-10-09 cause=band:other_planner"
 }
 
-fn keep_owners_through_a_crash() {
+fn keep_planners_through_a_crash() {
   for machine in [host("band"), host("second"), main_host()] { machine.kill() }
   for machine in ["band", "second"] { host(machine).start() }
   start([])
@@ -228,16 +232,126 @@ fn wait_for_a_slow_band() {
   expect ask_coordinator("STATUS c6") == "COMMITTED pat 2027-10-23 none"
 }
 
+fn share_and_trouble_the_band() {
+  share_the_band()
+  keep_planners_through_a_crash()
+  abort_while_the_band_is_on_an_empty_folder("r11", "zoe", "2027-09-04")
+  wait_for_a_slow_band()
+  split_and_mend("m8", "ana", "2027-08-07", "2027-10-30")
+  behind_stuck_commits(300, :lose, () => expect_prompt_reservation("r13", "sam", "2027-11-06"))
+}
+
 test "after those, a second planner shares the band, which is then misplaced, slow and stuck" {
   set_time_limit(120s)
   with_links(() => {
     play_season()
     close_and_reopen_days()
-    share_the_band()
-    keep_owners_through_a_crash()
-    abort_while_the_band_is_on_an_empty_folder("r11", "zoe", "2027-09-04")
-    wait_for_a_slow_band()
-    split_and_mend("m8", "ana", "2027-08-07", "2027-10-30")
-    behind_stuck_commits(300, :lose, () => expect_prompt_reservation("r13", "sam", "2027-11-06"))
+    share_and_trouble_the_band()
+  })
+}
+
+// ## What those troubles left, and messages by hand
+
+// Sam was reserved while the band was on an empty folder.
+fn complete_what_the_band_missed() {
+  main_host().kill()
+  start([])
+  expect ask_coordinator("STATUS m8")
+    == "ABORTING ana 2027-08-07 2027-10-30 cause=band:silent"
+      + " awaiting=venue,caterer conflict=venue,caterer"
+  expect ask(:band, "SHOW sam") == unknown
+  expect outcome_of("MOVE m9 sam 2027-11-06 2027-11-13")
+    == "ABORTED sam 2027-11-06 2027-11-13 cause=band:unknown_wedding"
+  expect outcome_of("RESERVE r14 sam 2027-11-06") == "COMMITTED sam none 2027-11-06"
+  expect calendars("sam") == thrice("BOOKED 2027-11-06")
+}
+
+fn take_over_from_the_second_planner() {
+  since = checkpoint()
+  host("second").kill()
+  host("spare").start_service(second_coordinator)
+  status = outcome_of("CANCEL s7 lee 2027-10-02", at: "spare")
+  refuser = Vendor.all.first_where(
+    it => status == "ABORTED lee 2027-10-02 none cause={it.name}:other_planner"
+  ) else panic("s7 ended {status}")
+
+  machine = if refuser is :band { "band" } else { "second-{refuser.name}" }
+  id = logged_word(since, machine, `"lee" belongs to planner `)
+  host("spare").kill()
+  expect host("spare").run_command("{second_coordinator} --take-over {id}").exit_code == 2
+
+  host("heir").start_service("{second_coordinator} --take-over {id}")
+  expect ask_coordinator("STATUS s3", at: "heir") == "ERR unknown_move"
+  expect outcome_of("CANCEL s3 lee 2027-10-02", at: "heir") == "COMMITTED lee 2027-10-02 none"
+  expect outcome_of("RESERVE r15 lee 2027-10-09") == "COMMITTED lee none 2027-10-09"
+  expect outcome_of("RESERVE s8 lee 2027-10-09", at: "heir")
+    == "ABORTED lee none 2027-10-09 cause=band:other_planner"
+}
+
+fn quote_a_receipt_by_hand() {
+  prepare = "PREPARE_RESERVE band t1 una 2027-12-04 planner=p1"
+  yes = ask(:band, prepare)
+  receipt = yes.strip_prefix("YES receipt=") else panic("the band replied {yes}")
+  start_band_on("data")
+  expect ask(:band, prepare) == yes
+
+  expect ask(:band, "COMMIT band t1 planner=p1 receipt=wrong") == "ERR conflict"
+  expect ask(:band, "ABORT band t1 planner=p1 receipt=none") == "ERR conflict"
+  expect ask(:band, "COMMIT band t1 receipt={receipt} planner=p1") == "ERR bad_request"
+  expect ask(:band, "SHOW una") == "HOLDING 2027-12-04"
+  expect ask(:band, "COMMIT band t1 planner=p1 receipt={receipt}") == "COMMITTED"
+  expect ask(:band, "PREPARE_CANCEL band t2 una 2027-12-04") == "NO other_planner"
+}
+
+fn cancel_the_wrong_date_by_hand() {
+  prepare = "PREPARE_CANCEL band t3 gus 2027-12-11"
+  expect ask(:band, prepare) == "YES not_booked"
+  expect ask(:band, "SHOW gus") == "BOOKED 2027-09-03 CANCELLING"
+  expect ask(:band, "COMMIT band t3") == "COMMITTED"
+
+  start_band_on("data")
+  expect ask(:band, prepare) == "YES not_booked"
+  expect ask(:band, "ABORT band t3") == "ERR conflict"
+  expect ask(:band, "SHOW gus") == "CANCELLED"
+}
+
+fn close_a_day_that_is_being_left() {
+  plan = "kim 2027-07-17 2027-07-24"
+  Links.treat(:venue, "", :hold_back)
+  _ = ask_coordinator("MOVE m10 {plan}")
+  expect status_becomes("m10", "PREPARING {plan} awaiting=venue")
+  expect ask(:band, "CLOSE rest 2027-07-24 2027-07-25") == "NO date_held"
+  expect ask(:band, "CLOSE rest 2027-07-17 2027-07-24") == "NO date_booked"
+
+  Links.treat(:venue, "", :pass)
+  expect ending("m10") == "COMMITTED {plan}"
+  expect ask(:band, "CLOSE rest 2027-07-17 2027-07-18") == "CLOSED 2027-07-17 2027-07-18"
+}
+
+// A refused BOOK isn't remembered, but an aborted move is.
+fn repeat_refused_requests() {
+  (book, reserve) = ("BOOK vi 2027-07-18", "RESERVE r16 wu 2027-07-17")
+  aborted = "ABORTED wu none 2027-07-17 cause=band:date_closed"
+  expect ask(:band, book) == "NO date_closed"
+  expect outcome_of(reserve) == aborted
+  expect ask(:band, "REOPEN rest") == "REOPENED"
+  expect ask(:band, "CLOSE rest 2027-07-17 2027-07-18") == "NO reopened"
+
+  expect ask(:band, book) == "BOOKED 2027-07-18"
+  expect ask_coordinator(reserve) == aborted
+}
+
+test "after all that, a lost planner is taken over, and requests are sent by hand and again" {
+  set_time_limit(120s)
+  with_links(() => {
+    play_season()
+    close_and_reopen_days()
+    share_and_trouble_the_band()
+    complete_what_the_band_missed()
+    take_over_from_the_second_planner()
+    quote_a_receipt_by_hand()
+    cancel_the_wrong_date_by_hand()
+    close_a_day_that_is_being_left()
+    repeat_refused_requests()
   })
 }
