@@ -12,8 +12,9 @@ import server/saved_state { Tx }
 import ./agreement {
   agrees, counts_same_yes, may_have_ordered, may_have_replied, promise_for, yes_for,
 }
+import ./coordinator/errand { Errand, Rejection }
 import ./coordinator/move { Move }
-import ./coordinator/state { Errand, State, may_become, newly_committed }
+import ./coordinator/state { State, may_become, newly_committed }
 import ./messages { Message, Reply }
 import ./terms { ClosureName, MoveName, Plan, PlannerId, Receipt, Ticket, Vendor, WeddingName }
 import ./vendor/calendar { Calendar }
@@ -280,7 +281,7 @@ pub fn rejection_arrives(
   edit state: State,
   edit tx: Tx,
   errand: Errand,
-  is_conflict: Bool,
+  rejection: Rejection,
   vendor: Vendor,
   calendar: Calendar,
 ) {
@@ -291,7 +292,7 @@ pub fn rejection_arrives(
     if is_on(course, old state, calendar) { is_on(course, state, calendar) }
   }
 
-  state.note_rejection(edit tx, errand, is_conflict)
+  state.note_rejection(edit tx, errand, rejection)
 }
 
 // `vendor` is any of the three. If it's the one that replied, it did so at some time in the past.

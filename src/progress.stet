@@ -6,8 +6,9 @@
 // the order is no longer awaited. The exception is a rejection, where `State.note_rejection` claims
 // to add another errand. So an order that's still awaited still has its errand.
 import server/saved_state { Tx }
+import ./coordinator/errand { Errand }
 import ./coordinator/move { Move }
-import ./coordinator/state { Errand, State, may_become }
+import ./coordinator/state { State, may_become }
 import ./messages { Message, Response }
 
 // What the courier's `carry` claims to have been answered, given what it had to send.

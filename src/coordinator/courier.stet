@@ -9,9 +9,10 @@ import tasks
 import server/jobs { Queue }
 import server/saved_state { Tx }
 import ../lines
-import ../messages { Reply, Response }
+import ../messages { Order, Reply, Response }
 import ../terms { MoveName, Receipt, Vendor, blank_receipt }
-import ./state { database, Errand, Errands, Lane, State, may_become, newly_committed }
+import ./errand { Errand, Errands, Rejection }
+import ./state { database, State, may_become, newly_committed }
 
 pub data Addresses {
   venue: settings.Peer,    // where the venue listens
@@ -37,10 +38,7 @@ const options = jobs.Options {
 pub proof fn no_errand_is_given_up() { claim options.give_up is :not_ever }
 
 // What came of an errand.
-pub type Report =
-  | nothing_to_send
-  | answered(Response)
-  | rejected(is_conflict: Bool)  // The reply was no answer, and changes the status or the lane.
+pub type Report = nothing_to_send | answered(Response) | rejected(Rejection)
 
 pub fn run(addresses: Addresses) {
   Errands {}.run(
@@ -123,20 +121,32 @@ fn carry(addresses: Addresses, errand: Errand) -> Report {
   message = database.state().message_for(errand) else return :nothing_to_send
 
   line = lines.ask(addresses.of(errand.vendor), message.line())
-  response = Response.parse(line.words().list())
-  if response is some(answer) and messages.is_answer(message.order, answer.reply) {
-    return :answered(answer)
+  report = judge(message.order, line)
+
+  // With nothing to save, this copy has simply failed, and the errand stays to be tried again.
+  if report is :rejected(rejection)
+      and not database.state().is_news(errand, message.order, rejection) {
+    fail error.other("the {errand.vendor.name} replied {line} about move {errand.move}")
   }
 
-  is_conflict = response?.reply is some(:conflict)
-  was_conflict = database.state().move(errand.move).conflicts.has(errand.vendor)
-
-  // A PREPARE keeps its lane, since a report hangs up on other copies, which may yet bring a yes.
-  changes_lane = message.order is not :prepare(_) and errand.lane != Lane.for_rejection(is_conflict)
-  if is_conflict != was_conflict or changes_lane { return :rejected(is_conflict) }
-
-  fail error.other("the {errand.vendor.name} replied {line} about move {errand.move}")
+  report
 }
+
+// Says whether a vendor's line answers the order that it was sent.
+fn judge(order: Order, line: Str) -> Report {
+  claim result is not :nothing_to_send
+  claim if result is :answered(response) {
+    Response.parse(line.words().list()) == response and messages.is_answer(order, response.reply)
+  }
+
+  response = Response.parse(line.words().list()) else return :rejected(:other)
+  if messages.is_answer(order, response.reply) { return :answered(response) }
+  :rejected(if response.reply is :conflict { :conflict } else { :other })
+}
+
+expect judge(:commit, "COMMITTED") is :answered(_)
+expect judge(:commit, "ERR conflict") == :rejected(:conflict)
+expect judge(:commit, each("ABORTED", "YES", "ERR try_again")) == :rejected(:other)
 
 fn save_report(edit state: State, edit tx: Tx, errand: Errand, report: Report) {
   // Only an answer is counted, and any other reply leaves an errand behind.
@@ -145,13 +155,13 @@ fn save_report(edit state: State, edit tx: Tx, errand: Errand, report: Report) {
   }
 
   claim if succeeds and report is :answered(_) { save_reply(_, _, errand, _, _) returned _ }
-  claim if succeeds and report is :rejected(is_conflict) {
-    State.note_rejection(_, _, errand, is_conflict) returned _
+  claim if succeeds and report is :rejected(rejection) {
+    State.note_rejection(_, _, errand, rejection) returned _
   }
 
   match report {
     :answered(answer) => save_reply(edit state, edit tx, errand, answer.reply, answer.receipt)
-    :rejected(is_conflict) => state.note_rejection(edit tx, errand, is_conflict)
+    :rejected(rejection) => state.note_rejection(edit tx, errand, rejection)
     :nothing_to_send => {}
   }
 }

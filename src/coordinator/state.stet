@@ -1,10 +1,9 @@
 // What the coordinator saves. Nothing here waits.
-import json { Json }
-import server/jobs
 import server/saved_state { Tx }
 import server/store
 import ../messages { Message, Order, Reply }
 import ../terms { MoveName, Plan, PlannerId, Receipt, Ticket, Vendor, WeddingName, blank_receipt }
+import ./errand { Errand, Rejection, add_errand, add_errands }
 import ./move { Move }
 
 // A decision adds errands. With this limit, those of every move under way fit in the memory that
@@ -76,32 +75,6 @@ fn keeps_answers(earlier: Move, later: Move, vendor: Vendor) -> Bool {
 }
 
 pub const database = saved_state.Database<State>.new()
-
-// The queue runs a few of a lane's errands at a time, and slows the lane down while they fail. Each
-// vendor has all four, so that errands which can't end don't hold up those that can.
-pub type Lane =
-  | prepare   // for a new move, whose time is running
-  | outcome   // for a decision
-  | conflict  // for a message that has got `ERR conflict`
-  | error     // for an outcome that has got any other reply that doesn't answer it
-
-pub fn Lane.for_rejection(is_conflict: Bool) -> Lane {
-  if is_conflict { :conflict } else { :error }
-}
-
-pub fn Lane.carries(self, order: Order) -> Bool { self is not :prepare or order is :prepare(_) }
-
-// A job that sends a vendor whatever its move is then waiting for it to answer, if its lane carries
-// that. One that was saved before there were lanes has the default, which carries anything.
-pub data Errand { move: MoveName, vendor: Vendor, lane: Lane = :outcome }
-pub Errand is Json { is_saved = true }
-
-pub data Errands {}
-
-pub Errands is jobs.Queue {
-  name = "errands"
-  Value = Errand
-}
 
 // Marks the folder as a coordinator's, and as this planner's if it's nobody's yet. Returns whose it
 // is.
@@ -257,21 +230,28 @@ fn after_hearing(
   move
 }
 
+// Whether a rejection is worth saving, because it changes the move's status or the errand's lane.
+pub fn State.is_news(self, errand: Errand, order: Order, rejection: Rejection) -> Bool {
+  was_conflict = @move(errand.move).conflicts.has(errand.vendor)
+  was_conflict != (rejection is :conflict) or errand.should_change_lane(order, rejection)
+}
+
 // Saves that an errand's message got a reply which doesn't answer it. Another errand takes over.
-pub fn State.note_rejection(edit self, edit tx: Tx, errand: Errand, is_conflict: Bool) {
+pub fn State.note_rejection(edit self, edit tx: Tx, errand: Errand, rejection: Rejection) {
   spec before = old self
 
   claim @moves.differs_only_at(before.moves, errand.move)
-  claim @moves.row(errand.move) is some(move) and move.conflicts.has(errand.vendor) == is_conflict
+  claim @moves.row(errand.move) is some(move)
+    and move.conflicts.has(errand.vendor) == (rejection is :conflict)
   claim may_become(before.moves.row(errand.move), @moves.row(errand.move))
   claim any add_errand(_, next) returned _ {
     next.move == errand.move and next.vendor == errand.vendor and next.lane is :conflict | :error
   }
 
   var move = @move(errand.move)
-  move.set_conflict(errand.vendor, is_conflict)
+  move.set_conflict(errand.vendor, rejection is :conflict)
   @advance(edit tx, errand.move, move)
-  add_errand(edit tx, Errand { ..errand, lane: Lane.for_rejection(is_conflict) })
+  add_errand(edit tx, Errand { ..errand, lane: rejection.lane })
 }
 
 pub fn State.expire(edit self, edit tx: Tx, name: MoveName) {
@@ -295,19 +275,4 @@ fn State.advance(edit self, edit tx: Tx, name: MoveName, move: Move) {
   tx.allow_when_full()  // Vendors are holding dates, so a move that has begun has to finish.
   if move.decision != @move(name).decision { add_errands(edit tx, name, :outcome) }
   @moves.put(name, move)
-}
-
-fn add_errands(edit tx: Tx, name: MoveName, lane: Lane) {
-  for vendor in Vendor.all { add_errand(edit tx, Errand { move: name, vendor, lane }) }
-}
-
-// The queue keeps each owner's jobs from holding up another's.
-fn owner_of(vendor: Vendor, lane: Lane) -> Text { "{vendor.name} {lane.name}" }
-
-fn add_errand(edit tx: Tx, errand: Errand) {
-  claim any jobs.Queue.add(_, _, owner, _) returned _ {
-    owner == owner_of(errand.vendor, errand.lane)
-  }
-
-  Errands {}.add(edit tx, owner_of(errand.vendor, errand.lane), errand)
 }

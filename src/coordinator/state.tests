@@ -1,3 +1,6 @@
+import server/jobs { Queue }
+import ./errand { Errands, Lane, lane_key }
+
 // For the tests of other modules, which can't build a State.
 pub fn new_state() -> State { State {} }
 
@@ -56,11 +59,11 @@ test "a reply counts only for its own move and vendor, even if two moves have on
 test "a move gives each vendor an errand when it begins, and another when it's decided" {
   var state = State {}, tx = saved_state.fake_tx("", Moment.epoch())
   for _ in 0..2 { _ = state.begin(edit tx, "m1", lee_plan()) }
-  expect Vendor.all.all(vendor => Errands {}.count_for(tx, owner_of(vendor, :prepare)) == 1)
+  expect Vendor.all.all(vendor => Errands {}.count_for(tx, lane_key(vendor, :prepare)) == 1)
 
   reply = each(Reply.yes, :no(:date_held))
   for vendor in Vendor.all { state.hear(edit tx, Errand { move: "m1", vendor }, reply) }
   expect Vendor.all.all(
-    vendor => Lane.all.map(lane => Errands {}.count_for(tx, owner_of(vendor, lane))) == [1, 1, 0, 0]
+    vendor => Lane.all.map(lane => Errands {}.count_for(tx, lane_key(vendor, lane))) == [1, 1, 0, 0]
   )
 }
