@@ -9,10 +9,11 @@ import tasks
 import server/jobs { Queue }
 import server/saved_state { Tx }
 import ../lines
-import ../messages { Order, Reply, Response }
-import ../terms { MoveName, Receipt, Vendor, blank_receipt }
+import ../messages { Order, Response }
+import ../terms { Vendor }
 import ./errand { Errand, Errands, Rejection }
-import ./state { database, State, may_become, newly_committed }
+import ./rivals
+import ./state { database, State }
 
 pub data Addresses {
   venue: settings.Peer,    // where the venue listens
@@ -150,83 +151,23 @@ expect judge(:commit, each("ABORTED", "YES", "ERR try_again")) == :rejected(:oth
 
 fn save_report(edit state: State, edit tx: Tx, errand: Errand, report: Report) {
   // Only an answer is counted, and any other reply leaves an errand behind.
-  claim before save_reply(_, _, asked, reply, receipt) {
+  claim before rivals.hear_and_call_off(_, _, asked, reply, receipt) {
     asked == errand and report == :answered(Response { reply, receipt })
   }
 
-  claim if succeeds and report is :answered(_) { save_reply(_, _, errand, _, _) returned _ }
+  claim if succeeds and report is :answered(_) {
+    rivals.hear_and_call_off(_, _, errand, _, _) returned _
+  }
+
   claim if succeeds and report is :rejected(rejection) {
     State.note_rejection(_, _, errand, rejection) returned _
   }
 
   match report {
-    :answered(answer) => save_reply(edit state, edit tx, errand, answer.reply, answer.receipt)
+    :answered(answer) =>
+      rivals.hear_and_call_off(edit state, edit tx, errand, answer.reply, answer.receipt)
     :rejected(rejection) => state.note_rejection(edit tx, errand, rejection)
     :nothing_to_send => {}
-  }
-}
-
-// A decision to commit also calls off its rivals. Their PREPAREs may be held up until it's over,
-// and would then bring back a cancelled wedding, or cancel one that has been booked again. Every
-// vendor is holding the wedding at this moment, so each rival is given the answer that it would get
-// now.
-fn save_reply(
-  edit state: State,
-  edit tx: Tx,
-  errand: Errand,
-  reply: Reply,
-  receipt: Receipt = blank_receipt,
-) {
-  spec before = old state
-
-  // It counts the errand's own reply, and makes up nothing but a refusal.
-  claim if succeeds { State.hear(_, _, errand, reply, receipt) returned _ }
-  claim before State.hear(_, _, asked, heard, _) {
-    (asked == errand and heard == reply) or heard == Reply.no(:already_moving)
-  }
-
-  // A new commit aborts all of its rivals, so whatever undoes it has yet to be asked for. No other
-  // move changes.
-  claim every name: MoveName {
-    if newly_committed(before, state, errand.move) is some(move)
-        and before.is_rival(name, move.plan) {
-      state.moves.row(name)?.decision is some(:abort(_))
-    } else {
-      name == errand.move or state.moves.row(name) == before.moves.row(name)
-    }
-  }
-
-  claim every name: MoveName { may_become(before.moves.row(name), state.moves.row(name)) }
-
-  was_undecided = state.move(errand.move).decision is none
-  state.hear(edit tx, errand, reply, receipt)
-
-  move = state.move(errand.move)
-  if was_undecided and move.decision is some(:commit) {
-    call_off(edit state, edit tx, state.rivals_of(move.plan), errand.vendor)
-  }
-}
-
-fn call_off(edit state: State, edit tx: Tx, rivals: [MoveName], vendor: Vendor) {
-  spec before = old state
-
-  claim has_called_off(rivals, before, state)
-
-  for done, rival in rivals {
-    invariant has_called_off(rivals[..done], before, state)
-
-    state.hear(edit tx, Errand { move: rival, vendor }, :no(:already_moving))
-  }
-}
-
-spec fn has_called_off(names: [MoveName], before: State, after: State) -> Bool {
-  every name: MoveName {
-    (was, now) = (before.moves.row(name), after.moves.row(name))
-    if names.has(name) {
-      may_become(was, now) and if was?.decision is none { now?.decision is some(:abort(_)) }
-    } else {
-      now == was
-    }
   }
 }
 

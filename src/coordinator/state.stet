@@ -13,7 +13,7 @@ const max_moves_under_way = 1_000
 pub data MoveIndexes {
   deadline: store.Due,
   under_way: store.Index<Ticket>,
-  reserving: store.Index<WeddingName>,   // the undecided reservations
+  reserving: store.Index<WeddingName>,   // the undecided reservations, for rivals.stet
   cancelling: store.Index<WeddingName>,  // the undecided cancellations
 }
 
@@ -99,29 +99,6 @@ pub spec fn newly_committed(before: State, after: State, name: MoveName) -> Move
   } else {
     none
   }
-}
-
-// Whether this move is undecided, and reserves a wedding that the plan cancels, or the reverse.
-pub spec fn State.is_rival(self, name: MoveName, plan: Plan) -> Bool {
-  @moves.row(name) is some(move)
-    and move.decision is none
-    and move.plan.wedding == plan.wedding
-    and ((move.plan.from is none and plan.to is none)
-      or (move.plan.to is none and plan.from is none))
-}
-
-pub fn State.rivals_of(self, plan: Plan) -> List<MoveName> {
-  claim every name: MoveName { result.has(name) == @is_rival(name, plan) }
-
-  if plan.is_reservation() {
-    return @moves.all_with_key(it => it.cancelling, plan.wedding).keys()
-  }
-
-  if plan.is_cancellation() {
-    return @moves.all_with_key(it => it.reserving, plan.wedding).keys()
-  }
-
-  []
 }
 
 // Whether an errand was added for each vendor who has a new order to answer.
