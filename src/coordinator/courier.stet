@@ -23,7 +23,15 @@ pub data Addresses {
 
 pub Addresses is cli.Cli
 
-// The waits after a failure double from the first to the longest.
+fn Addresses.of(self, vendor: Vendor) -> settings.Peer {
+  match vendor {
+    :venue => @venue
+    :caterer => @caterer
+    :band => @band
+  }
+}
+
+// The waits after a failure double from the first to the longest, between tries and within one.
 const first_wait = 250ms
 const longest_wait = 5s
 
@@ -51,49 +59,31 @@ pub fn run(addresses: Addresses) {
   )
 }
 
-// A slow reply can't be told from a lost one. So after each silence this sends another copy, and
-// goes on listening to the earlier ones until one has a report, or `try_timeout` is up.
-// allow(may-not-terminate): Each level begins 5 seconds after the last, and a try has 30.
-fn carry_and_repeat(addresses: Addresses, errand: Errand) -> Report {
-  claim if succeeds {
-    any carry(_, asked) returned report { asked == errand and result == report }
-      or any carry_and_repeat(_, asked) returned report { asked == errand and result == report }
+fn save_report(edit state: State, edit tx: Tx, errand: Errand, report: Report) {
+  // Only an answer is counted, and any other reply leaves an errand behind.
+  claim before rivals.hear_and_call_off(_, _, asked, reply, receipt) {
+    asked == errand and report == :answered(Response { reply, receipt })
   }
 
-  repeat_at = Clock.monotonic() + time_to_repeat
-  (first, later) = tasks.all(
-    () => {
-      report = carry(addresses, errand) catch e {
-        if Clock.monotonic() < repeat_at { fail e }  // There's no other copy to wait for.
-        return none
-      }
+  claim if succeeds and report is :answered(_) {
+    rivals.hear_and_call_off(_, _, errand, _, _) returned _
+  }
 
-      tasks.cancel_siblings()
-      some(report)
-    },
-    () => {
-      var wait = time_to_repeat, failures = 0
-      while tasks.sleep(wait) is :woke {
-        report = carry_and_repeat(addresses, errand) catch _ {
-          failures += 1
-          wait = backoff.delay_after(failures, first_wait, longest_wait)
-          continue
-        }
+  claim if succeeds and report is :rejected(rejection) {
+    State.note_rejection(_, _, errand, rejection) returned _
+  }
 
-        tasks.cancel_siblings()
-        return some(report)
-      }
-
-      none
-    },
-  )
-
-  first
-    else later
-    else fail error.other("the {errand.vendor.name} hasn't answered about move {errand.move}")
+  match report {
+    :answered(answer) =>
+      rivals.hear_and_call_off(edit state, edit tx, errand, answer.reply, answer.receipt)
+    :rejected(rejection) => state.note_rejection(edit tx, errand, rejection)
+    :nothing_to_send => {}
+  }
 }
 
-// Sends one copy of the errand's message.
+// ## One copy of a message
+
+// Sends the errand's message once, and waits for the reply for as long as the try lasts.
 fn carry(addresses: Addresses, errand: Errand) -> Report {
   // It sends only the errand's own message, and only to that vendor.
   claim before lines.ask(peer, line) {
@@ -149,32 +139,68 @@ expect judge(:commit, "COMMITTED") is :answered(_)
 expect judge(:commit, "ERR conflict") == :rejected(:conflict)
 expect judge(:commit, each("ABORTED", "YES", "ERR try_again")) == :rejected(:other)
 
-fn save_report(edit state: State, edit tx: Tx, errand: Errand, report: Report) {
-  // Only an answer is counted, and any other reply leaves an errand behind.
-  claim before rivals.hear_and_call_off(_, _, asked, reply, receipt) {
-    asked == errand and report == :answered(Response { reply, receipt })
-  }
+// ## Sending it again
+//
+// A message is repeated in two ways, because the queue can only begin a try once the last has
+// ended, and ending a try hangs up on its copies.
+// - If a try's first copy fails quickly, as when the vendor is down, there's nothing to listen to.
+//   The try fails, and the queue waits, slows the lane down and begins another.
+// - If it's silent, its reply may be either lost or slow. So the try stays open to hear it, and has
+//   to send the later copies itself, and do its own waiting when one of those fails.
 
-  claim if succeeds and report is :answered(_) {
-    rivals.hear_and_call_off(_, _, errand, _, _) returned _
-  }
+// Sends a copy now and more after each silence, and returns the first report that any of them
+// brings. The later copies are sent by a nested call, which is what lets all of them be listened to
+// at once.
+// allow(may-not-terminate): Each level begins 5 seconds after the last, and a try has 30.
+fn carry_and_repeat(addresses: Addresses, errand: Errand) -> Report {
+  claim if succeeds { was_brought(errand, result) }
 
-  claim if succeeds and report is :rejected(rejection) {
-    State.note_rejection(_, _, errand, rejection) returned _
-  }
+  (first, later) = tasks.all(
+    () => carry_first_copy(addresses, errand),
+    () => carry_later_copies(addresses, errand),
+  )
 
-  match report {
-    :answered(answer) =>
-      rivals.hear_and_call_off(edit state, edit tx, errand, answer.reply, answer.receipt)
-    :rejected(rejection) => state.note_rejection(edit tx, errand, rejection)
-    :nothing_to_send => {}
-  }
+  first
+    else later
+    else fail error.other("the {errand.vendor.name} hasn't answered about move {errand.move}")
 }
 
-fn Addresses.of(self, vendor: Vendor) -> settings.Peer {
-  match vendor {
-    :venue => @venue
-    :caterer => @caterer
-    :band => @band
+// A quick failure ends the whole call, since there's no other copy to wait for. After a slow one
+// the later copies go on, and this returns none.
+fn carry_first_copy(addresses: Addresses, errand: Errand) -> Report? {
+  claim if succeeds and result is some(report) { was_brought(errand, report) }
+
+  repeat_at = Clock.monotonic() + time_to_repeat
+  report = carry(addresses, errand) catch e {
+    if Clock.monotonic() < repeat_at { fail e }
+    return none
   }
+
+  tasks.cancel_siblings()
+  report
+}
+
+// Begins once the first copy has been silent for long enough. Returns none if that one brings a
+// report first, or the try's time is up.
+fn carry_later_copies(addresses: Addresses, errand: Errand) -> Report? {
+  claim if result is some(report) { was_brought(errand, report) }
+
+  var wait = time_to_repeat, failures = 0
+  while tasks.sleep(wait) is :woke {
+    report = carry_and_repeat(addresses, errand) catch _ {
+      failures += 1
+      wait = backoff.delay_after(failures, first_wait, longest_wait)
+      continue
+    }
+
+    tasks.cancel_siblings()
+    return report
+  }
+
+  none
+}
+
+// Whether a copy of this errand's message brought this report.
+spec fn was_brought(errand: Errand, report: Report) -> Bool {
+  any carry(_, asked) returned brought { asked == errand and brought == report }
 }
