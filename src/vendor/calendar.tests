@@ -84,7 +84,14 @@ test "a message that contradicts an earlier one is a conflict" {
   expect calendar.booking("kim") == Booking { date: june(2) }
 }
 
-// Returns whether the rules allow this edit, starting from a calendar that has agreed to move a.
+fn rules_allow(before: Calendar, make_edit: fn(edit Calendar)) -> Bool {
+  var after = copy before, tx = saved_state.fake_tx("", Moment.epoch())
+  make_edit(edit after)
+  saved_state.run_rules(before, after, edit tx)
+  tx.broken_rule is none
+}
+
+// The same, starting from a calendar that has agreed to move a.
 fn is_allowed(make_edit: fn(edit Calendar)) -> Bool {
   is_allowed_after(prepare("lee", 1, 9), make_edit)
 }
@@ -94,11 +101,7 @@ fn is_allowed_after(agreed: Order, make_edit: fn(edit Calendar)) -> Bool {
   expect before.adopt(:band) == :band
   expect before.receive("a", agreed) == :yes
   expect before.receive("b", :abort) == :aborted
-
-  var after = copy before, tx = saved_state.fake_tx("", Moment.epoch())
-  make_edit(edit after)
-  saved_state.run_rules(before, after, edit tx)
-  tx.broken_rule is none
+  rules_allow(before, make_edit)
 }
 
 test "a promise can't be withdrawn or forgotten" {
@@ -278,11 +281,8 @@ test "a wedding can't be cancelled, or stop being so, except by a commit" {
   wedding: WeddingName = each("lee", "kim", "roy")
   expect not is_allowed_after(cancel("lee", 1), it => it.bookings.put(wedding, cancelled))
 
-  before = with_lee_cancelled()
-  var after = copy before, tx = saved_state.fake_tx("", Moment.epoch())
-  after.set_booking("lee", each(Booking {}, Booking { date: june(1) }))
-  saved_state.run_rules(before, after, edit tx)
-  expect tx.broken_rule is not none
+  booking = each(Booking {}, Booking { date: june(1) })
+  expect not rules_allow(with_lee_cancelled(), it => it.set_booking("lee", booking))
 }
 
 test "an answer about a cancellation's date can't be changed" {
@@ -332,10 +332,7 @@ test "a wedding can't be taken from its planner, held for another, or given one 
     ("kim", Booking { date: june(2), planner: "bob" }),
   )
 
-  var after = copy before, tx = saved_state.fake_tx("", Moment.epoch())
-  after.set_booking(WeddingName(wedding), booking)
-  saved_state.run_rules(before, after, edit tx)
-  expect tx.broken_rule is not none
+  expect not rules_allow(before, it => it.set_booking(WeddingName(wedding), booking))
 }
 
 // ## Receipts
@@ -482,16 +479,10 @@ test "a closure can't be forgotten, given other days, or brought back" {
   for name in ["tour", "over"] { _ = before.close(ClosureName(name), span(10, 12)) }
   expect before.reopen("over")
 
-  var after = copy before, tx = saved_state.fake_tx("", Moment.epoch())
-  match each(0..4) {
-    0 => after.closures.remove("tour")
-    1 => after.closures.remove("over")
-    2 => after.closures.put("tour", Closure { span: span(10, 11) })
-    else => after.closures.put("over", Closure { span: span(10, 12) })
-  }
-
-  saved_state.run_rules(before, after, edit tx)
-  expect tx.broken_rule is not none
+  expect not rules_allow(before, it => it.closures.remove("tour"))
+  expect not rules_allow(before, it => it.closures.remove("over"))
+  expect not rules_allow(before, it => it.closures.put("tour", Closure { span: span(10, 11) }))
+  expect not rules_allow(before, it => it.closures.put("over", Closure { span: span(10, 12) }))
 }
 
 // ## A plain model
