@@ -250,7 +250,7 @@ is taken for the right request, and that its reply says what happened, is only t
   PREPARE of any kind, which gets the same answer unless the move has been aborted. A refused `BOOK`,
   `CLOSE` or `REOPEN` is different: it isn't remembered, so a late copy may succeed.
 - A message for another vendor never reaches the calendar. A server listens only once it has checked
-  that the calendar's owner is its own vendor. Reading and saving that owner are only tested.
+  that the calendar is its own vendor's. Reading and saving whose it is are only tested.
 
 Where a rule names no reason for a refusal, the reason that's given is only tested.
 
@@ -299,7 +299,7 @@ change a wedding that belongs to this one. The rules about dates don't cover a w
 moves or cancels while it's nobody's.
 
 ## What's checked at run time
-The rules about what a change may do to a booking, a promise, a closure, an owner, a planner or a move
+The rules about what a change may do to a booking, a promise, a closure, a vendor, a planner or a move
 are also checked at every save, and so is that no date has two weddings. A change that broke one
 would be refused.
 

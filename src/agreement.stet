@@ -91,7 +91,7 @@ pub fn vendor_receives(
 
   claim if was is not none { yes_for(move, calendar) == yes_for(move, old calendar) }
 
-  calendar.receive(move.ticket, order, planner, receipt)
+  calendar.apply_order(move.ticket, order, planner, receipt)
 }
 
 pub fn coordinator_hears(

@@ -179,7 +179,7 @@ pub fn message_arrives(
   }
 
   message = seen.message_for(errand) else return
-  _ = calendar.respond(message, new_receipt)
+  _ = calendar.apply_with_receipt(message, new_receipt)
 }
 
 // Another planner who shares this vendor can only affect the wedding that their own move is about,
@@ -202,7 +202,8 @@ pub fn other_planner_sends(
     }
   }
 
-  // Any hold that's already there is for one of the owner's moves, whose ticket only the owner has.
+  // Any hold that's already there is for a move by the wedding's own planner, who alone has its
+  // ticket.
   claim every wedding: WeddingName {
     was = (old calendar).booking(wedding)
     if was.planner is not none
@@ -212,7 +213,7 @@ pub fn other_planner_sends(
     }
   }
 
-  _ = calendar.respond(message, new_receipt)
+  _ = calendar.apply_with_receipt(message, new_receipt)
 }
 
 // ## The coordinator's changes

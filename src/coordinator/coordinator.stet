@@ -34,7 +34,7 @@ pub fn run(address: net.Address, folder: Path, vendors: courier.Addresses, take_
 
     Log.line("this coordinator is planner {planner}")
     database.upkeep().run(() => {
-      lines.serve(address, words => respond(words), background: () => {
+      lines.serve(address, words => dispatch(words), background: () => {
         _ = tasks.all(() => courier.run(vendors), () => expire_moves())
       })
     })
@@ -58,7 +58,7 @@ fn expire_moves() {
   )
 }
 
-fn respond(words: [Str]) -> Text? {
+fn dispatch(words: [Str]) -> Text? {
   match words {
     ["MOVE", name, wedding, from, to] =>
       begin(try MoveName.of(name), try Plan.parse(wedding, from, to))

@@ -82,7 +82,7 @@ test "a wedding belongs to the planner who committed it, until it's cancelled" (
   set_time_limit(120s)
   with_empty_calendars(() => {
     start_second_planner()
-    var owner: Planner? = none
+    var belongs_to: Planner? = none
     for i, turn in turns {
       shown = ask(:band, "SHOW lee")
       date = shown.strip_prefix("BOOKED ") else june(15)[..]
@@ -104,13 +104,13 @@ test "a wedding belongs to the planner who committed it, until it's cancelled" (
       }
 
       status = outcome_of(request, at: if planner is :first { none } else { "second" })
-      if owner is some(someone) and someone != planner {
+      if belongs_to is some(someone) and someone != planner {
         expect status.starts_with("ABORTED") and ask(:band, "SHOW lee") == shown
         expect status.ends_with("cause=band:other_planner") or not status.contains("band:")
       } else {
         expect not status.contains("other_planner")
         if status.starts_with("COMMITTED") {
-          owner = if turn is :cancel(_) { none } else { planner }
+          belongs_to = if turn is :cancel(_) { none } else { planner }
         }
       }
     }

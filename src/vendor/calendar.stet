@@ -42,7 +42,7 @@ fn Booking.committed_to(date: Date?, planner: PlannerId?) -> Booking {
 fn Booking.is_open_to(self, planner: PlannerId?) -> Bool { @planner is none or @planner == planner }
 
 spec fn Booking.belongs_to_other_than(self, planner: PlannerId?) -> Bool {
-  @planner is some(owner) and planner != owner
+  @planner is some(own) and planner != own
 }
 
 // What this vendor has done about one move. It's kept for good, so that a message that comes late
@@ -59,7 +59,7 @@ BookingIndexes is store.Indexes<WeddingName, Booking> {
 }
 
 pub type Calendar {
-  pub readonly owner: Vendor? = none,  // the first vendor whose server opened it
+  pub readonly vendor: Vendor? = none,  // the first vendor whose server opened it
   pub readonly bookings: store.Table<WeddingName, Booking, store.InMemory, BookingIndexes> =
     store.Table(),
   pub readonly promises: store.Table<Ticket, Promise> = store.Table(),
@@ -71,20 +71,20 @@ pub type Calendar {
     store.Table(),
 }
 
-pub Calendar is store.Tables
+pub Calendar is store.Tables { vendor as "owner" }
 
 pub const database = saved_state.Database<Calendar>.new()
 
 // ## Whose calendar it is
 
 // Makes this the vendor's calendar if it's nobody's yet, and returns whose it is.
-pub fn Calendar.adopt(edit self, vendor: Vendor) -> Vendor {
-  claim result == ((old @owner) else vendor)
-  claim identical(self, Calendar { ..old self, owner: result })
+pub fn Calendar.adopt(edit self, newcomer: Vendor) -> Vendor {
+  claim result == ((old @vendor) else newcomer)
+  claim identical(self, Calendar { ..old self, vendor: result })
 
-  owner = @owner else vendor
-  @owner = owner
-  owner
+  vendor = @vendor else newcomer
+  @vendor = vendor
+  vendor
 }
 
 // ## Bookings

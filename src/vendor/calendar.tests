@@ -16,6 +16,11 @@ fn cancel(wedding: WeddingName, day: Int) -> Order {
   :prepare(Plan { wedding, from: june(day), to: none })
 }
 
+// Gives the calendar an order that takes no receipt.
+fn Calendar.tell(edit self, ticket: Ticket, order: Order, planner: PlannerId? = none) -> Reply {
+  @apply_order(ticket, order, planner, blank_receipt)
+}
+
 const cancelled = Booking { is_cancelled: true }
 
 // Lee is booked on the 1st, and Kim on the 2nd.
@@ -29,15 +34,15 @@ fn two_weddings() -> Calendar {
 // Lee was booked on the 1st, and has been cancelled under ticket c.
 fn with_lee_cancelled() -> Calendar {
   var calendar = two_weddings()
-  expect calendar.receive("c", cancel("lee", 1)) == :yes
-  expect calendar.receive("c", :commit) == :committed
+  expect calendar.tell("c", cancel("lee", 1)) == :yes
+  expect calendar.tell("c", :commit) == :committed
   calendar
 }
 
 // Lee is Ann's, on the 1st.
-fn with_lee_owned() -> Calendar {
+fn with_lee_as_anns() -> Calendar {
   var calendar = two_weddings()
-  for order in [reserve("lee", 1), :commit] { _ = calendar.receive("r", order, "ann") }
+  for order in [reserve("lee", 1), :commit] { _ = calendar.tell("r", order, "ann") }
   calendar
 }
 
@@ -64,7 +69,7 @@ data Model {
   booked: Map<Couple, Day> = Map(),
   cancelled: Set<Couple> = Set(),
   awaited: Map<Couple, (Ticket, Day?, Planner?)> = Map(),
-  owners: Map<Couple, Planner> = Map(),
+  planners: Map<Couple, Planner> = Map(),
   closed: Map<Absence, (Day, Day)> = Map(),
   reopened: Map<Absence, (Day, Day)> = Map(),
 }
@@ -119,7 +124,7 @@ fn Model.prepare(
   to: Day?,
 ) -> Reply {
   if @awaited.has(couple) { return :no(:already_moving) }
-  if @owners.get(couple) is some(owner) and by != owner { return :no(:other_planner) }
+  if @planners.get(couple) is some(planner) and by != planner { return :no(:other_planner) }
   booked = @booked.get(couple)
   refusal: Refusal? = match (from, to, booked) {
     (_, none, _) => none
@@ -142,9 +147,9 @@ fn Model.commit(edit self, by: Planner?, couple: Couple, to: Day?) {
   if to is some(day) {
     @booked[couple] = day
     @cancelled.swap_remove(couple)
-    if by is some(planner) { @owners[couple] = planner }
+    if by is some(planner) { @planners[couple] = planner }
   } else {
-    _ = @owners.swap_remove(couple)
+    _ = @planners.swap_remove(couple)
     _ = @booked.swap_remove(couple)
     _ = @cancelled.add(couple)
   }
@@ -156,7 +161,7 @@ fn Model.booking(self, couple: Couple) -> Booking {
     hold: @awaited.get(couple)
       .map(((ticket, to, by)) => Hold { ticket, date: to.map(it => june(it)), planner: by?.id() }),
     is_cancelled: @cancelled.has(couple),
-    planner: @owners.get(couple)?.id(),
+    planner: @planners.get(couple)?.id(),
   }
 }
 
@@ -175,11 +180,11 @@ test "a calendar agrees with a plain model" (steps: List<Step>) {
       :cancel(by, couple, day) => asked = (by, couple, day, none)
       :finish(couple, commits) => if model.awaited.swap_remove(couple) is some((ticket, to, by)) {
         (order, reply) = if commits { (Order.commit, Reply.committed) } else { (:abort, :aborted) }
-        expect calendar.receive(ticket, order, by?.id()) == reply
+        expect calendar.tell(ticket, order, by?.id()) == reply
         if commits { model.commit(by, couple, to) }
         sent.push((ticket, order, by))
       }
-      :repeat => for (ticket, order, by) in sent { _ = calendar.receive(ticket, order, by?.id()) }
+      :repeat => for (ticket, order, by) in sent { _ = calendar.tell(ticket, order, by?.id()) }
       :close(absence, a, b) => {
         (first, last) = (min(a, b), max(a, b))
         expect calendar.close(ClosureName(absence.name), span(first, last))
@@ -196,8 +201,7 @@ test "a calendar agrees with a plain model" (steps: List<Step>) {
         to: to.map(day => june(day)),
       })
 
-      expect calendar.receive(ticket, order, by?.id())
-        == model.prepare(ticket, by, couple, from, to)
+      expect calendar.tell(ticket, order, by?.id()) == model.prepare(ticket, by, couple, from, to)
       sent.push((ticket, order, by))
     }
 

@@ -14,49 +14,51 @@ import ./closure { Span }
 
 pub fn run(vendor: Vendor, address: net.Address, folder: Path) {
   // A server doesn't listen until it knows that the calendar is its own vendor's.
-  claim before lines.serve(_, _, _) { last owner_of_calendar returned owner and owner == vendor }
+  claim before lines.serve(_, _, _) { last adopt_folder returned found and found == vendor }
 
   // dates.stet has a step for each of these changes. A new one, such as a timer that ends a hold,
   // needs a step there too.
   claim never uses saved_state.Database.change except [
-    owner_of_calendar,
+    adopt_folder,
     book,
     close,
     reopen,
-    receive,
+    save_then_answer,
   ]
-  claim never uses Calendar.respond except [receive]
-  claim never uses Calendar.receive except [Calendar.respond]
+  claim never uses Calendar.apply_with_receipt except [save_then_answer]
+  claim never uses Calendar.apply_order except [Calendar.apply_with_receipt]
 
   // Nothing but a REOPEN ends a closure.
   claim never uses Calendar.reopen except [reopen]
 
   with saved_state.Store = database.open_in(folder) {
-    owner = owner_of_calendar(vendor)
-    if owner != vendor {
-      fail settings.invalid("--data", "it has the {owner.name}'s calendar, not the {vendor.name}'s")
+    found = adopt_folder(vendor)
+    if found != vendor {
+      fail settings.invalid("--data", "it has the {found.name}'s calendar, not the {vendor.name}'s")
     }
 
-    database.upkeep().run(() => lines.serve(address, words => respond(vendor, words)))
+    database.upkeep().run(() => lines.serve(address, words => dispatch(vendor, words)))
   }
 }
 
-// A calendar that has no owner yet becomes this vendor's, even if it has no room for anything else.
-fn owner_of_calendar(vendor: Vendor) -> Vendor {
-  if database.state().owner is some(owner) { return owner }
+// Returns whose calendar the folder has. One that's nobody's yet becomes this vendor's, even if it
+// has no room for anything else.
+fn adopt_folder(vendor: Vendor) -> Vendor {
+  if database.state().vendor is some(earlier) { return earlier }
   database.change(rules.no_caller(), (state, tx) => {
     tx.allow_when_full()
     state.adopt(vendor)
   })
 }
 
-fn respond(vendor: Vendor, words: [Str]) -> Text? {
+// Hands a line to the function for its kind of request, and returns the reply.
+fn dispatch(vendor: Vendor, words: [Str]) -> Text? {
   match words {
     ["BOOK", wedding, date] => book(try WeddingName.of(wedding), try Date.parse(date))
     ["SHOW", wedding] => show(try WeddingName.of(wedding))
     ["CLOSE", name, first, last] => close(try ClosureName.of(name), try Span.parse(first, last))
     ["REOPEN", name] => reopen(try ClosureName.of(name))
-    else => receive(vendor, try Message.parse(words))
+    else => save_then_answer(vendor, try Message.parse(words))
   }
 }
 
@@ -99,9 +101,12 @@ fn reopen(name: ClosureName) -> Text {
   if is_known { "REOPENED" } else { "ERR unknown_closure" }
 }
 
-fn receive(vendor: Vendor, message: Message) -> Text {
+// Answers a coordinator's message, once what it does to the calendar is on disk.
+fn save_then_answer(vendor: Vendor, message: Message) -> Text {
   // Only a message for this vendor reaches its calendar, and just as it was sent.
-  claim before Calendar.respond(_, heard, _) { message.vendor == vendor and heard == message }
+  claim before Calendar.apply_with_receipt(_, heard, _) {
+    message.vendor == vendor and heard == message
+  }
 
   // The reply is that of a change that has been saved.
   claim if succeeds and message.vendor == vendor {
@@ -116,7 +121,7 @@ fn receive(vendor: Vendor, message: Message) -> Text {
   response = database.change(rules.no_caller(), (state, tx) => {
     // A move can't end until every vendor has confirmed its outcome.
     if message.order is :commit | :abort { tx.allow_when_full() }
-    state.respond(message, new_receipt)
+    state.apply_with_receipt(message, new_receipt)
   })
 
   Log.line("answered {message.line()} with {response.line()}")

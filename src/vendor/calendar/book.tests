@@ -1,6 +1,6 @@
 test "booking a wedding again leaves its hold alone, and doesn't move it to the held date" {
   var calendar = two_weddings()
-  expect calendar.receive("a", prepare("lee", 1, 9)) == :yes
+  expect calendar.tell("a", prepare("lee", 1, 9)) == :yes
   expect calendar.book("lee", june(1)) is none
   expect calendar.book("lee", june(9)) == :booked_on_other_date
   expect calendar.booking("lee")

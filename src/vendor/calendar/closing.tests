@@ -7,7 +7,7 @@ test "no wedding gets a closed day, and the days on either side stay open" {
   if each(true, false) {
     expect calendar.book("roy", june(day)) == if is_closed { some(:date_closed) } else { none }
   } else {
-    expect calendar.receive("a", each(prepare("lee", 1, day), reserve("roy", day)))
+    expect calendar.tell("a", each(prepare("lee", 1, day), reserve("roy", day)))
       == if is_closed { :no(:date_closed) } else { :yes }
   }
 }
@@ -17,21 +17,21 @@ test "every other reason comes before a closed day" {
   expect calendar.close("tour", span(10, 12)) == :closed
   expect calendar.book("lee", june(10)) == :cancelled
   expect calendar.book("kim", june(10)) == :booked_on_other_date
-  expect calendar.receive("a", prepare("lee", 1, 10)) == :no(:cancelled)
-  expect calendar.receive("b", prepare("roy", 1, 10)) == :no(:unknown_wedding)
-  expect calendar.receive("d", each(prepare("kim", 3, 10), reserve("kim", 10)))
+  expect calendar.tell("a", prepare("lee", 1, 10)) == :no(:cancelled)
+  expect calendar.tell("b", prepare("roy", 1, 10)) == :no(:unknown_wedding)
+  expect calendar.tell("d", each(prepare("kim", 3, 10), reserve("kim", 10)))
     == :no(:booked_on_other_date)
 
   // A cancellation gives out no day, so it may name a closed one.
-  expect calendar.receive("e", cancel("roy", 10)) == :yes_not_booked
+  expect calendar.tell("e", cancel("roy", 10)) == :yes_not_booked
   expect calendar.book("roy", june(10)) == :already_moving
-  expect calendar.receive("f", reserve("roy", 10)) == :no(:already_moving)
+  expect calendar.tell("f", reserve("roy", 10)) == :no(:already_moving)
 }
 
 test "one booked or held day stops a whole closure, and leaves its name unused" {
   var calendar = two_weddings()
   expect calendar.book("ana", june(20)) is none
-  expect calendar.receive("a", each(prepare("lee", 1, 10), reserve("roy", 10))) == :yes
+  expect calendar.tell("a", each(prepare("lee", 1, 10), reserve("roy", 10))) == :yes
   (days, reason) = each(
     (span(20, 22), Refusal.date_booked),
     (span(18, 20), Refusal.date_booked),
@@ -54,9 +54,9 @@ test "a day that's being given up can't be closed until the outcome frees it" {
   )
 
   var calendar = two_weddings()
-  expect calendar.receive("a", order) == :yes
+  expect calendar.tell("a", order) == :yes
   expect calendar.close("rest", span(day, day)) == :no(reason)
-  _ = calendar.receive("a", outcome)
+  _ = calendar.tell("a", outcome)
   expect calendar.close("rest", span(day, day)) == :closed
 }
 
@@ -95,8 +95,8 @@ test "a CLOSE that comes again after its REOPEN closes nothing" {
 test "a move that was refused for a closed day stays refused once that's reopened" {
   var calendar = two_weddings()
   expect calendar.close("tour", span(10, 12)) == :closed
-  expect calendar.receive("a", prepare("lee", 1, 10)) == :no(:date_closed)
+  expect calendar.tell("a", prepare("lee", 1, 10)) == :no(:date_closed)
   expect calendar.reopen("tour")
-  expect calendar.receive("a", prepare("lee", 1, 10)) == :no(:date_closed)
-  expect calendar.receive("b", prepare("lee", 1, 10)) == :yes
+  expect calendar.tell("a", prepare("lee", 1, 10)) == :no(:date_closed)
+  expect calendar.tell("b", prepare("lee", 1, 10)) == :yes
 }

@@ -4,9 +4,9 @@ part of calendar
 pub Calendar is saved_state.Stored {
   // Every change to a calendar comes through here, so these hold whichever request made it.
   fn rules(before: Calendar, after: Calendar, edit tx: saved_state.Tx) {
-    owner_is_kept = before.owner is none or after.owner == before.owner
-    kept_owner = tx.keeps_rule("a calendar never passes to another vendor", owner_is_kept)
-    proved require kept_owner
+    vendor_is_kept = before.vendor is none or after.vendor == before.vendor
+    kept_vendor = tx.keeps_rule("a calendar never passes to another vendor", vendor_is_kept)
+    proved require kept_vendor
 
     promises_are_kept =
       after.promises.all_changes(before.promises, (_, was, now) => { may_become(was, now) })

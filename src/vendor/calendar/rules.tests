@@ -15,13 +15,13 @@ fn is_allowed(make_edit: fn(edit Calendar)) -> Bool {
 fn is_allowed_after(agreed: Order, make_edit: fn(edit Calendar)) -> Bool {
   var before = two_weddings()
   expect before.adopt(:band) == :band
-  expect before.receive("a", agreed) == :yes
-  expect before.receive("b", :abort) == :aborted
+  expect before.tell("a", agreed) == :yes
+  expect before.tell("b", :abort) == :aborted
   rules_allow(before, make_edit)
 }
 
 test "a promise can't be withdrawn or forgotten" {
-  expect is_allowed(calendar => { _ = calendar.receive("a", :commit) })
+  expect is_allowed(calendar => { _ = calendar.tell("a", :commit) })
   expect not is_allowed(calendar => calendar.promises.put("a", :refused(:date_held)))
   expect not is_allowed(calendar => calendar.promises.remove("a"))
   expect not is_allowed(calendar => calendar.promises.remove("b"))
@@ -29,7 +29,7 @@ test "a promise can't be withdrawn or forgotten" {
 
 test "a wedding can't be dropped, and can't be given another date except by a commit" {
   expect is_allowed(calendar => { _ = calendar.book("roy", june(3)) })
-  expect is_allowed(calendar => { _ = calendar.receive("a", :abort) })
+  expect is_allowed(calendar => { _ = calendar.tell("a", :abort) })
   expect not is_allowed(calendar => calendar.bookings.remove("kim"))
   expect not is_allowed(calendar => calendar.bookings.put("kim", Booking { date: june(3) }))
 
@@ -44,7 +44,7 @@ test "a wedding can't be dropped, and can't be given another date except by a co
 test "a commit needs a hold, and has to move the wedding to the date that was held" {
   date = june(each(1, 8))
   expect not is_allowed(calendar => {
-    _ = calendar.receive("a", :commit)
+    _ = calendar.tell("a", :commit)
     calendar.bookings.put("lee", Booking { date })
   })
 
@@ -53,19 +53,19 @@ test "a commit needs a hold, and has to move the wedding to the date that was he
 }
 
 test "a calendar can't be given to another vendor, or to nobody" {
-  owner = each(some(Vendor.venue), none)
-  expect not is_allowed(calendar => { calendar.owner = owner })
+  vendor = each(some(Vendor.venue), none)
+  expect not is_allowed(calendar => { calendar.vendor = vendor })
 }
 
 test "a held date becomes a booking only by a commit" {
-  expect is_allowed_after(reserve("roy", 9), calendar => { _ = calendar.receive("a", :commit) })
+  expect is_allowed_after(reserve("roy", 9), calendar => { _ = calendar.tell("a", :commit) })
   expect not is_allowed_after(reserve("roy", 9), calendar => {
     calendar.bookings.put("roy", Booking { date: june(9) })
   })
 }
 
 test "a wedding can't be cancelled, or stop being so, except by a commit" {
-  expect is_allowed_after(cancel("lee", 1), calendar => { _ = calendar.receive("a", :commit) })
+  expect is_allowed_after(cancel("lee", 1), calendar => { _ = calendar.tell("a", :commit) })
   wedding: WeddingName = each("lee", "kim", "roy")
   expect not is_allowed_after(cancel("lee", 1), it => it.bookings.put(wedding, cancelled))
 
@@ -78,7 +78,7 @@ test "an answer about a cancellation's date can't be changed" {
 }
 
 test "a wedding can't be taken from its planner, held for another, or given one without a commit" {
-  before = with_lee_owned()
+  before = with_lee_as_anns()
   (wedding, booking) = each(
     ("lee", Booking { date: june(1) }),
     ("lee", Booking { date: june(1), planner: "bob" }),

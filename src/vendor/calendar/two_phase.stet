@@ -7,18 +7,19 @@ pub fn Calendar.receipt_for(self, ticket: Ticket) -> Receipt? {
   @booking(plan.wedding).hold?.receipt
 }
 
-// `new_receipt` is for the hold that the message takes, if it takes one.
-pub fn Calendar.respond(edit self, message: Message, new_receipt: Receipt) -> Response {
+// Adds receipts to `apply_order`: it checks the one that the message quotes, and gives one with a
+// yes. `new_receipt` is for the hold that the message takes, if it takes one.
+pub fn Calendar.apply_with_receipt(edit self, message: Message, new_receipt: Receipt) -> Response {
   spec before = old self
   spec has_outcome = before.promises.row(message.ticket) is some(:committed(_) | :aborted)
 
-  // What's claimed of `receive` goes for any message that has no receipt, or the right one.
-  claim before Calendar.receive(_, ticket, order, planner, _) {
+  // What's claimed of `apply_order` goes for any message that has no receipt, or the right one.
+  claim before Calendar.apply_order(_, ticket, order, planner, _) {
     ticket == message.ticket and order == message.order and planner == message.planner
   }
 
   claim if message.receipt is none or message.receipt == before.receipt_for(message.ticket) {
-    any Calendar.receive(_, _, _, _, _) returned reply { result.reply == reply }
+    any Calendar.apply_order(_, _, _, _, _) returned reply { result.reply == reply }
   }
 
   // Only the calendar that gave a receipt carries out a message that has it. Any other replies with
@@ -47,7 +48,7 @@ pub fn Calendar.respond(edit self, message: Message, new_receipt: Receipt) -> Re
 
   // An older coordinator, which names no planner, couldn't read a yes with a receipt.
   receipt = if message.planner is none { blank_receipt } else { new_receipt }
-  reply = @receive(message.ticket, message.order, message.planner, receipt)
+  reply = @apply_order(message.ticket, message.order, message.planner, receipt)
   if reply is not :yes | :yes_not_booked { return Response { reply } }
   Response { reply, receipt: @receipt_for(message.ticket) else blank_receipt }
 }
@@ -56,7 +57,8 @@ fn Calendar.may_confirm(self, ticket: Ticket, receipt: Receipt) -> Bool {
   @receipt_for(ticket) == receipt or @promises.get(ticket) is some(:committed(_) | :aborted)
 }
 
-pub fn Calendar.receive(
+// Prepares, commits or aborts the move that has this ticket.
+pub fn Calendar.apply_order(
   edit self,
   ticket: Ticket,
   order: Order,
