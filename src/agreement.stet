@@ -5,7 +5,7 @@
 // may be given any message that has been sent so far, so messages can be lost, repeated, delayed or
 // reordered. A crash is no step at all, since each side only sends what it has already saved.
 import ./coordinator/move { Move }
-import ./messages { Order, Reply }
+import ./messages { Order, Reply, Response }
 import ./terms { Plan, PlannerId, Receipt, Ticket, Vendor }
 import ./vendor/calendar { Calendar, Promise }
 
@@ -71,7 +71,7 @@ pub fn vendor_receives(
   edit calendar: Calendar,
   order: Order,
   planner: PlannerId?,
-  receipt: Receipt,
+  receipt: Receipt?,
 ) -> Reply {
   spec was = promise_for(move, old calendar)
 
@@ -94,13 +94,9 @@ pub fn vendor_receives(
   calendar.apply_order(move.ticket, order, planner, receipt)
 }
 
-pub fn coordinator_hears(
-  edit move: Move,
-  sender: Vendor,
-  reply: Reply,
-  now: Moment,
-  receipt: Receipt,
-) {
+pub fn coordinator_hears(edit move: Move, sender: Vendor, response: Response, now: Moment) {
+  spec reply = response.reply
+
   claim every vendor: Vendor, promise: Promise? {
     if agrees(old move, vendor, promise)
         and (vendor != sender or may_have_replied(promise, reply)) {
@@ -117,7 +113,7 @@ pub fn coordinator_hears(
     move.order_for(sender) != order
   }
 
-  move.hear(sender, reply, now, receipt)
+  move.hear(sender, response, now)
 }
 
 pub fn time_passes(edit move: Move, now: Moment) {

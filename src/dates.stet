@@ -15,7 +15,7 @@ import ./agreement {
 import ./coordinator/errand { Errand, Rejection }
 import ./coordinator/move { Move }
 import ./coordinator/state { State, may_become, newly_committed }
-import ./messages { Message, Reply }
+import ./messages { Message, Response }
 import ./terms { ClosureName, MoveName, Plan, PlannerId, Receipt, Ticket, Vendor, WeddingName }
 import ./vendor/calendar { Calendar }
 import ./vendor/closure { Span }
@@ -302,15 +302,14 @@ pub fn reply_arrives(
   edit state: State,
   edit tx: Tx,
   errand: Errand,
-  reply: Reply,
-  receipt: Receipt,
+  response: Response,
   vendor: Vendor,
   calendar: Calendar,
 ) {
   proved require in_step(state, vendor, calendar)
   proved require if vendor == errand.vendor and state.moves.row(errand.move) is some(move) {
-    may_have_replied(promise_for(move, calendar), reply)
-      and if reply is :yes | :yes_not_booked { reply == yes_for(move, calendar) }
+    may_have_replied(promise_for(move, calendar), response.reply)
+      and if response.reply is :yes | :yes_not_booked { response.reply == yes_for(move, calendar) }
   }
 
   spec before = old state
@@ -348,7 +347,7 @@ pub fn reply_arrives(
     }
   }
 
-  state.hear(edit tx, errand, reply, receipt)
+  state.hear(edit tx, errand, response)
 }
 
 // ## What a calendar shows

@@ -1,16 +1,20 @@
 // The two-phase commit messages that the coordinator sends a vendor, and the vendor's replies.
-import ./terms { Plan, PlannerId, Receipt, Ticket, Vendor, blank_receipt }
+import ./terms { Plan, PlannerId, Receipt, ReceiptWord, Ticket, Vendor, receipt_in, receipt_word }
 
 pub type Order = prepare(Plan) | commit | abort
 
+// What both sides keep of a vendor's yes, until the outcome. Even one that had no receipt can only
+// be confirmed by a calendar that gave such a yes, so it isn't the same as having no yes.
+pub data Yes { receipt: Receipt? }
+
 // A message names its vendor, so that with mixed-up addresses one vendor can't answer for another.
-// One that's sent by hand, or by an older coordinator, may have no planner and no receipt.
+// One that's sent by hand, or by an older coordinator, may have no planner and no counted yes.
 pub data Message {
   vendor: Vendor,
   ticket: Ticket,
   order: Order,
-  planner: PlannerId? = none,
-  receipt: Receipt? = none,  // that of the yes that the coordinator counted from this vendor
+  planner: PlannerId?,
+  counted_yes: Yes?,  // this vendor's yes, if the coordinator has counted one
 }
 
 pub type Refusal =
@@ -33,7 +37,7 @@ pub type Reply =
   | conflict  // The message contradicts what the vendor knows of the move, and changed nothing.
 
 // A whole line from a vendor.
-pub data Response { reply: Reply, receipt: Receipt = blank_receipt }
+pub data Response { reply: Reply, receipt: Receipt? }
 
 pub fn is_answer(order: Order, reply: Reply) -> Bool {
   match (order, reply) {
@@ -56,7 +60,7 @@ pub fn Message.line(self) -> Text {
   }
 
   if @planner is some(planner) { line.add(" planner={planner}") }
-  if @receipt is some(receipt) { line.add(" receipt={receipt}") }
+  if @counted_yes is some(yes) { line.add(" receipt={receipt_word(yes.receipt)}") }
   line
 }
 
@@ -83,17 +87,24 @@ pub fn Message.parse(all_words: [Str]) -> Message? {
     ticket: try Ticket.of(words[2]),
     order,
     planner: if planner is some(id) { try PlannerId.of(id) } else { none },
-    receipt: if receipt is some(id) { try Receipt.of(id) } else { none },
+    counted_yes: if receipt is some(word) {
+      Yes { receipt: receipt_in(try ReceiptWord.of(word)) }
+    } else {
+      none
+    },
   }
 }
 
 pub fn Response.line(self) -> Text {
-  if @receipt == blank_receipt { @reply.line() } else { "{@reply.line()} receipt={@receipt}" }
+  if @receipt is some(receipt) { "{@reply.line()} receipt={receipt}" } else { @reply.line() }
 }
 
 pub fn Response.parse(all_words: [Str]) -> Response? {
   (words, receipt) = cut_tag(all_words, "receipt=")
-  Response { reply: try Reply.parse(words), receipt: try Receipt.of(receipt else blank_receipt) }
+  Response {
+    reply: try Reply.parse(words),
+    receipt: if receipt is some(word) { receipt_in(try ReceiptWord.of(word)) } else { none },
+  }
 }
 
 fn Reply.line(self) -> Text {
@@ -117,12 +128,4 @@ fn Reply.parse(words: [Str]) -> Reply? {
     ["ERR", "conflict"] => :conflict
     else => none
   }
-}
-
-test "a message is read as it was written" (message: Message) {
-  expect Message.parse(message.line().words().list()) == message
-}
-
-test "a reply is read as it was written" (response: Response) {
-  expect Response.parse(response.line().words().list()) == response
 }

@@ -47,5 +47,5 @@ pub fn errand_ends(
     now.moves.row(errand.move) is some(move) and move.order_for(errand.vendor) != order
   }
 
-  if response is some(answer) { now.hear(edit tx, errand, answer.reply, answer.receipt) }
+  if response is some(answer) { now.hear(edit tx, errand, answer) }
 }

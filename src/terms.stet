@@ -19,11 +19,21 @@ pub type Ticket = Text where is_name(it)
 pub type PlannerId = Text where is_name(it)
 
 // What a calendar gives with its yes. It makes up a new one for each hold, so no other calendar has
-// it, even one that has agreed to the same move.
-pub type Receipt = Text where is_name(it)
+// it, even one that has agreed to the same move. A yes to a message that names no planner has none.
+pub type Receipt = ReceiptWord where it != "none"
 
-// The receipt for a yes that came without one, as every yes did before there were receipts.
-pub const blank_receipt: Receipt = "none"
+// A `Receipt?` as it's written in a line or saved in a row. Only these two functions look at one.
+pub type ReceiptWord = Text where is_name(it)
+
+pub fn receipt_word(receipt: Receipt?) -> ReceiptWord {
+  claim receipt_in(result) == receipt
+
+  receipt else "none"
+}
+
+pub fn receipt_in(word: ReceiptWord) -> Receipt? {
+  if word == "none" { none } else { word }
+}
 
 // What a move is to do. A reservation is a move from no date, and a cancellation is one to no date.
 pub data Plan { wedding: WeddingName, from: Date?, to: Date? } where from != to

@@ -61,12 +61,12 @@ pub fn run(addresses: Addresses) {
 
 fn save_report(edit state: State, edit tx: Tx, errand: Errand, report: Report) {
   // Only an answer is counted, and any other reply leaves an errand behind.
-  claim before rivals.hear_and_call_off(_, _, asked, reply, receipt) {
-    asked == errand and report == :answered(Response { reply, receipt })
+  claim before rivals.hear_and_call_off(_, _, asked, response) {
+    asked == errand and report == :answered(response)
   }
 
   claim if succeeds and report is :answered(_) {
-    rivals.hear_and_call_off(_, _, errand, _, _) returned _
+    rivals.hear_and_call_off(_, _, errand, _) returned _
   }
 
   claim if succeeds and report is :rejected(rejection) {
@@ -74,8 +74,7 @@ fn save_report(edit state: State, edit tx: Tx, errand: Errand, report: Report) {
   }
 
   match report {
-    :answered(answer) =>
-      rivals.hear_and_call_off(edit state, edit tx, errand, answer.reply, answer.receipt)
+    :answered(response) => rivals.hear_and_call_off(edit state, edit tx, errand, response)
     :rejected(rejection) => state.note_rejection(edit tx, errand, rejection)
     :nothing_to_send => {}
   }

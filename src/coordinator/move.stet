@@ -1,8 +1,8 @@
 // One move, as the coordinator sees it: its side of two-phase commit. A reservation or a
 // cancellation is a move too. Nothing here waits.
 import server/store
-import ../messages { Order, Refusal, Reply }
-import ../terms { Plan, Receipt, Ticket, Vendor, blank_receipt }
+import ../messages { Order, Refusal, Response, Yes }
+import ../terms { Plan, ReceiptWord, Ticket, Vendor, receipt_in, receipt_word }
 
 // Long enough for a vendor or the coordinator to restart, and short enough that the vendors who
 // have agreed don't hold a date for long on a silent one's account.
@@ -23,7 +23,7 @@ pub type Move {
 
   // What came with each yes that counted. It's dropped once its vendor has finished, to save room.
   // As a Map, it made each saved move take nearly three times the memory.
-  pub readonly receipts: List<(Vendor, Receipt)> = [],
+  pub readonly receipts: List<(Vendor, ReceiptWord)> = [],
 }
   // A move commits exactly when all three have agreed, unless it's a cancellation and none of them
   // has the wedding on its date.
@@ -59,10 +59,12 @@ pub fn Move.order_for(self, vendor: Vendor) -> Order? {
   }
 }
 
-// Returns the receipt that this vendor's outcome has to go with, if its yes was counted.
-pub fn Move.receipt_from(self, vendor: Vendor) -> Receipt? {
+// Returns the yes that this vendor's outcome has to quote, if one was counted. A yes from before
+// there were receipts has no entry.
+pub fn Move.counted_yes(self, vendor: Vendor) -> Yes? {
   if not @agreed.has(vendor) or @finished.has(vendor) { return none }
-  @receipts.last_where(it => it.0 == vendor)?.1 else blank_receipt
+  entry = @receipts.last_where(it => it.0 == vendor) else return Yes { receipt: none }
+  Yes { receipt: receipt_in(entry.1) }
 }
 
 // Calls the move off if it's still undecided at its deadline.
@@ -74,14 +76,9 @@ pub fn Move.expire(edit self, now: Moment) {
 }
 
 // A reply that's late or repeated counts for nothing.
-pub fn Move.hear(
-  edit self,
-  vendor: Vendor,
-  reply: Reply,
-  now: Moment,
-  receipt: Receipt = blank_receipt,
-) {
+pub fn Move.hear(edit self, vendor: Vendor, response: Response, now: Moment) {
   spec before = old self
+  spec reply = response.reply
   spec is_in_time = before.decision is none and now < before.deadline
 
   // A reply counts for its own vendor and no other, and a yes counts exactly when it's in time.
@@ -117,18 +114,18 @@ pub fn Move.hear(
 
   // The receipt that's kept is that of the yes that counted.
   claim if @agreed.has(vendor) and not before.agreed.has(vendor) {
-    @receipt_from(vendor) == receipt
+    @counted_yes(vendor) == Yes { receipt: response.receipt }
   }
 
   claim not @conflicts.has(vendor)
 
   @set_conflict(vendor, false)
   @expire(now)
-  match (@decision, reply) {
+  match (@decision, response.reply) {
     (none, :yes | :yes_not_booked) => {
-      if not @agreed.has(vendor) { @receipts.push((vendor, receipt)) }
+      if not @agreed.has(vendor) { @receipts.push((vendor, receipt_word(response.receipt))) }
       _ = @agreed.push_unique(vendor)
-      if reply is :yes_not_booked { @not_booked.push_unique(vendor) }
+      if response.reply is :yes_not_booked { @not_booked.push_unique(vendor) }
       if Vendor.all.all(each => @agreed.has(each)) {
         is_booked = Vendor.all.any(each => not @not_booked.has(each))
         @decision = if is_booked { :commit } else { :abort(:not_booked) }

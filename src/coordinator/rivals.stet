@@ -5,10 +5,12 @@
 // wedding, or cancel one that has been booked again. Every vendor is holding the wedding at the
 // moment of the decision, so each rival is given the answer that it would get then.
 import server/saved_state { Tx }
-import ../messages { Reply }
-import ../terms { MoveName, Plan, Receipt, Vendor, blank_receipt }
+import ../messages { Response }
+import ../terms { MoveName, Plan, Vendor }
 import ./errand { Errand }
 import ./state { State, may_become, newly_committed }
+
+const already_moving = Response { reply: :no(:already_moving), receipt: none }
 
 // Whether this move is undecided, and reserves a wedding that the plan cancels, or the reverse.
 spec fn is_rival(state: State, name: MoveName, plan: Plan) -> Bool {
@@ -35,19 +37,13 @@ fn rivals_of(state: State, plan: Plan) -> List<MoveName> {
 
 // Saves the answer to an errand's message. If that decides a commit, its rivals are called off in
 // the same change.
-pub fn hear_and_call_off(
-  edit state: State,
-  edit tx: Tx,
-  errand: Errand,
-  reply: Reply,
-  receipt: Receipt = blank_receipt,
-) {
+pub fn hear_and_call_off(edit state: State, edit tx: Tx, errand: Errand, response: Response) {
   spec before = old state
 
   // It counts the errand's own reply, and makes up nothing but a refusal.
-  claim if succeeds { State.hear(_, _, errand, reply, receipt) returned _ }
-  claim before State.hear(_, _, asked, heard, _) {
-    (asked == errand and heard == reply) or heard == Reply.no(:already_moving)
+  claim if succeeds { State.hear(_, _, errand, response) returned _ }
+  claim before State.hear(_, _, asked, heard) {
+    (asked == errand and heard == response) or heard == already_moving
   }
 
   // A new commit aborts all of its rivals, so whatever undoes it has yet to be asked for. No other
@@ -64,7 +60,7 @@ pub fn hear_and_call_off(
   claim every name: MoveName { may_become(before.moves.row(name), state.moves.row(name)) }
 
   was_undecided = state.move(errand.move).decision is none
-  state.hear(edit tx, errand, reply, receipt)
+  state.hear(edit tx, errand, response)
 
   move = state.move(errand.move)
   if was_undecided and move.decision is some(:commit) {
@@ -80,7 +76,7 @@ fn call_off(edit state: State, edit tx: Tx, rivals: [MoveName], vendor: Vendor) 
   for done, rival in rivals {
     invariant has_called_off(rivals[..done], before, state)
 
-    state.hear(edit tx, Errand { move: rival, vendor }, :no(:already_moving))
+    state.hear(edit tx, Errand { move: rival, vendor }, already_moving)
   }
 }
 

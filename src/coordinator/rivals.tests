@@ -1,5 +1,6 @@
 import time { Date }
 import server/saved_state
+import ../messages { Reply, bare }
 import ./state { new_state }
 
 fn june(day: Int) -> Date? { Date.of(2027, 6, day) }
@@ -10,7 +11,7 @@ fn begin(edit state: State, edit tx: Tx, name: MoveName, plan: Plan) {
 
 fn all_reply(edit state: State, edit tx: Tx, move: MoveName, reply: Reply) {
   for vendor in Vendor.all {
-    hear_and_call_off(edit state, edit tx, Errand { move, vendor }, reply)
+    hear_and_call_off(edit state, edit tx, Errand { move, vendor }, bare(reply))
   }
 }
 

@@ -1,8 +1,8 @@
 // What the coordinator saves. Nothing here waits.
 import server/saved_state { Tx }
 import server/store
-import ../messages { Message, Order, Reply }
-import ../terms { MoveName, Plan, PlannerId, Receipt, Ticket, Vendor, WeddingName, blank_receipt }
+import ../messages { Message, Order, Response }
+import ../terms { MoveName, Plan, PlannerId, Ticket, Vendor, WeddingName }
 import ./errand { Errand, Rejection, add_errand, add_errands }
 import ./move { Move }
 
@@ -69,7 +69,7 @@ fn keeps_answers(earlier: Move, later: Move, vendor: Vendor) -> Bool {
   (later.agreed.has(vendor) or not earlier.agreed.has(vendor))
     and (later.not_booked.has(vendor) or not earlier.not_booked.has(vendor))
     and (later.finished.has(vendor) or not earlier.finished.has(vendor))
-    and (later.receipt_from(vendor) == earlier.receipt_from(vendor)
+    and (later.counted_yes(vendor) == earlier.counted_yes(vendor)
       or not earlier.agreed.has(vendor)
       or later.finished.has(vendor))
 }
@@ -126,15 +126,15 @@ pub fn State.message_for(self, errand: Errand) -> Message? {
       message.vendor == errand.vendor
         and message.ticket == move.ticket
         and message.planner == @planner
-        and (message.receipt is not none) == move.agreed.has(errand.vendor)
-        and message.receipt == move.receipt_from(errand.vendor)
+        and (message.counted_yes is not none) == move.agreed.has(errand.vendor)
+        and message.counted_yes == move.counted_yes(errand.vendor)
     }
 
   move = @move(errand.move)
   order = try move.order_for(errand.vendor)
   if not errand.lane.carries(order) { return none }
-  receipt = move.receipt_from(errand.vendor)
-  Message { vendor: errand.vendor, ticket: move.ticket, order, planner: @planner, receipt }
+  counted_yes = move.counted_yes(errand.vendor)
+  Message { vendor: errand.vendor, ticket: move.ticket, order, planner: @planner, counted_yes }
 }
 
 // Returns the move with this name, which is begun with this plan if there isn't one yet. Returns
@@ -166,23 +166,17 @@ pub fn State.begin(edit self, edit tx: Tx, name: MoveName, plan: Plan) -> Move? 
 }
 
 // Saves the answer to an errand's message.
-pub fn State.hear(
-  edit self,
-  edit tx: Tx,
-  errand: Errand,
-  reply: Reply,
-  receipt: Receipt = blank_receipt,
-) {
+pub fn State.hear(edit self, edit tx: Tx, errand: Errand, response: Response) {
   spec before = old self
 
   // A reply counts for the errand's own move and vendor, and for no other.
   claim @moves.differs_only_at(before.moves, errand.move)
   claim if before.moves.row(errand.move) is some(move) {
-    @moves.row(errand.move) == after_hearing(move, errand.vendor, reply, (old tx).now, receipt)
+    @moves.row(errand.move) == after_hearing(move, errand.vendor, response, (old tx).now)
   }
 
   claim may_become(before.moves.row(errand.move), @moves.row(errand.move))
-  claim if reply is :no(_) and before.moves.row(errand.move)?.decision is none {
+  claim if response.reply is :no(_) and before.moves.row(errand.move)?.decision is none {
     @moves.row(errand.move)?.decision is some(:abort(_))
   }
 
@@ -192,18 +186,12 @@ pub fn State.hear(
     @moves.row(errand.move),
   )
 
-  move = after_hearing(@move(errand.move), errand.vendor, reply, tx.now, receipt)
+  move = after_hearing(@move(errand.move), errand.vendor, response, tx.now)
   @advance(edit tx, errand.move, move)
 }
 
-fn after_hearing(
-  take move: Move,
-  vendor: Vendor,
-  reply: Reply,
-  now: Moment,
-  receipt: Receipt,
-) -> Move {
-  move.hear(vendor, reply, now, receipt)
+fn after_hearing(take move: Move, vendor: Vendor, response: Response, now: Moment) -> Move {
+  move.hear(vendor, response, now)
   move
 }
 

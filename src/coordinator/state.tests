@@ -1,4 +1,5 @@
 import server/jobs { Queue }
+import ../messages { Reply, bare }
 import ./errand { Errands, Lane, lane_key }
 
 // For the tests of other modules, which can't build a State.
@@ -14,17 +15,20 @@ test "with a thousand moves under way, a new one waits until one of them is over
   expect state.begin(edit tx, "late", lee_plan()) is none
   expect state.begin(edit tx, "m0", lee_plan()) == state.move("m0")
 
-  state.hear(edit tx, Errand { move: "m0", vendor: :band }, :no(:date_booked))
+  state.hear(edit tx, Errand { move: "m0", vendor: :band }, bare(:no(:date_booked)))
   expect state.begin(edit tx, "late", lee_plan()) is none
 
-  for vendor in Vendor.all { state.hear(edit tx, Errand { move: "m0", vendor }, :aborted) }
+  for vendor in Vendor.all {
+    state.hear(edit tx, Errand { move: "m0", vendor }, bare(:aborted))
+  }
+
   expect state.begin(edit tx, "late", lee_plan()) is not none
 }
 
 test "a decision can't be taken back, and a move can't be forgotten" {
   var before = State {}, tx = saved_state.fake_tx("", Moment.epoch())
   undecided = before.begin(edit tx, "m1", lee_plan()) else panic("there's room")
-  before.hear(edit tx, Errand { move: "m1", vendor: :band }, :no(:date_booked))
+  before.hear(edit tx, Errand { move: "m1", vendor: :band }, bare(:no(:date_booked)))
 
   var after = copy before
   if each(true, false) { after.moves.put("m1", undecided) } else { after.moves.remove("m1") }
@@ -40,7 +44,7 @@ test "a vendor's answer can't be forgotten, and a deadline can't be put off" {
 
   for reply in [Reply.yes, :yes_not_booked, :no(:date_held), :aborted] {
     earlier = copy state.move("m1")
-    state.hear(edit tx, errand, reply)
+    state.hear(edit tx, errand, bare(reply))
     expect may_become(earlier, state.move("m1"))
     expect not may_become(state.move("m1"), earlier)
   }
@@ -49,8 +53,8 @@ test "a vendor's answer can't be forgotten, and a deadline can't be put off" {
 test "a reply counts only for its own move and vendor, even if two moves have one plan" {
   var state = State {}, tx = saved_state.fake_tx("", Moment.epoch())
   for name in ["m1", "m2"] { _ = state.begin(edit tx, name, lee_plan()) }
-  state.hear(edit tx, Errand { move: "m1", vendor: :venue }, :yes)
-  state.hear(edit tx, Errand { move: "m2", vendor: :band }, :yes)
+  state.hear(edit tx, Errand { move: "m1", vendor: :venue }, bare(:yes))
+  state.hear(edit tx, Errand { move: "m2", vendor: :band }, bare(:yes))
   expect state.move("m1").agreed == [:venue]
   expect state.move("m2").agreed == [:band]
   expect state.move("m1").ticket != state.move("m2").ticket
@@ -62,7 +66,10 @@ test "a move gives each vendor an errand when it begins, and another when it's d
   expect Vendor.all.all(vendor => Errands {}.count_for(tx, lane_key(vendor, :prepare)) == 1)
 
   reply = each(Reply.yes, :no(:date_held))
-  for vendor in Vendor.all { state.hear(edit tx, Errand { move: "m1", vendor }, reply) }
+  for vendor in Vendor.all {
+    state.hear(edit tx, Errand { move: "m1", vendor }, bare(reply))
+  }
+
   expect Vendor.all.all(
     vendor => Lane.all.map(lane => Errands {}.count_for(tx, lane_key(vendor, lane))) == [1, 1, 0, 0]
   )

@@ -6,9 +6,10 @@ part calendar/book, calendar/closing, calendar/two_phase, calendar/rules, calend
 import time { Date }
 import server/saved_state
 import server/store
-import ../messages { Message, Order, Refusal, Reply, Response }
+import ../messages { Message, Order, Refusal, Reply, Response, Yes }
 import ../terms {
-  ClosureName, Plan, PlannerId, Receipt, Ticket, Vendor, WeddingName, blank_receipt,
+  ClosureName, Plan, PlannerId, Receipt, ReceiptWord, Ticket, Vendor, WeddingName, receipt_in,
+  receipt_word,
 }
 import ./closure { Closure, ClosureIndexes, Span }
 
@@ -18,7 +19,7 @@ pub data Hold {
   ticket: Ticket,
   date: Date?,
   planner: PlannerId? = none,
-  receipt: Receipt = blank_receipt,
+  receipt: ReceiptWord = receipt_word(none),
 }
 
 // What a calendar has of one wedding. One that it doesn't know is `Booking {}`, and has no row. One

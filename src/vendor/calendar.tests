@@ -18,7 +18,7 @@ fn cancel(wedding: WeddingName, day: Int) -> Order {
 
 // Gives the calendar an order that takes no receipt.
 fn Calendar.tell(edit self, ticket: Ticket, order: Order, planner: PlannerId? = none) -> Reply {
-  @apply_order(ticket, order, planner, blank_receipt)
+  @apply_order(ticket, order, planner, none)
 }
 
 const cancelled = Booking { is_cancelled: true }

@@ -138,9 +138,9 @@ fn log_planner(wedding: WeddingName) {
   Log.line("{wedding} belongs to planner {planner}")
 }
 
-// Only the first message about a move adds to the calendar, and never one with a receipt.
+// Only the first message about a move adds to the calendar, and never one that quotes a yes.
 fn check_room_for(message: Message) {
-  if message.receipt is not none or database.state().promises.has(message.ticket) { return }
+  if message.counted_yes is not none or database.state().promises.has(message.ticket) { return }
   match message.order {
     :prepare(_) => room.check(:new_work)
     :abort => room.check(:unknown_abort)

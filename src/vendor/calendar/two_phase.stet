@@ -1,10 +1,10 @@
 // The vendor's side of two-phase commit.
 part of calendar
 
-// Returns the receipt for a move's hold, or none if this calendar has no hold for it.
-pub fn Calendar.receipt_for(self, ticket: Ticket) -> Receipt? {
+// Returns the yes that this calendar gave a move, or none if it has no hold for it.
+pub fn Calendar.held_yes(self, ticket: Ticket) -> Yes? {
   some(:holding(plan)) = @promises.get(ticket) else return none
-  @booking(plan.wedding).hold?.receipt
+  Yes { receipt: receipt_in(try @booking(plan.wedding).hold?.receipt) }
 }
 
 // Adds receipts to `apply_order`: it checks the one that the message quotes, and gives one with a
@@ -13,22 +13,22 @@ pub fn Calendar.apply_with_receipt(edit self, message: Message, new_receipt: Rec
   spec before = old self
   spec has_outcome = before.promises.row(message.ticket) is some(:committed(_) | :aborted)
 
-  // What's claimed of `apply_order` goes for any message that has no receipt, or the right one.
+  // What's claimed of `apply_order` goes for any message that quotes no yes, or the right one.
   claim before Calendar.apply_order(_, ticket, order, planner, _) {
     ticket == message.ticket and order == message.order and planner == message.planner
   }
 
-  claim if message.receipt is none or message.receipt == before.receipt_for(message.ticket) {
+  claim if message.counted_yes is none or message.counted_yes == before.held_yes(message.ticket) {
     any Calendar.apply_order(_, _, _, _, _) returned reply { result.reply == reply }
   }
 
-  // Only the calendar that gave a receipt carries out a message that has it. Any other replies with
+  // Only the calendar that gave a yes carries out a message that quotes it. Any other replies with
   // a conflict, unless a person has already given it the outcome.
-  claim if message.receipt is some(receipt) and before.receipt_for(message.ticket) != receipt {
+  claim if message.counted_yes is some(yes) and before.held_yes(message.ticket) != yes {
     identical(self, before) and (result.reply is :conflict or has_outcome)
   }
 
-  claim if message.receipt is some(receipt) and before.receipt_for(message.ticket) == receipt {
+  claim if message.counted_yes is some(yes) and before.held_yes(message.ticket) == yes {
     match message.order {
       :commit => result.reply is :committed
       :abort => result.reply is :aborted
@@ -37,24 +37,23 @@ pub fn Calendar.apply_with_receipt(edit self, message: Message, new_receipt: Rec
   }
 
   // Each yes for a hold comes with that hold's receipt.
-  claim if result.reply is :yes | :yes_not_booked
-      and @receipt_for(message.ticket) is some(receipt) {
-    result.receipt == receipt
+  claim if result.reply is :yes | :yes_not_booked and @held_yes(message.ticket) is some(yes) {
+    result.receipt == yes.receipt
   }
 
-  if message.receipt is some(receipt) and not @may_confirm(message.ticket, receipt) {
-    return Response { reply: :conflict }
+  if message.counted_yes is some(yes) and not @may_confirm(message.ticket, yes) {
+    return Response { reply: :conflict, receipt: none }
   }
 
   // An older coordinator, which names no planner, couldn't read a yes with a receipt.
-  receipt = if message.planner is none { blank_receipt } else { new_receipt }
+  receipt = if message.planner is none { none } else { some(new_receipt) }
   reply = @apply_order(message.ticket, message.order, message.planner, receipt)
-  if reply is not :yes | :yes_not_booked { return Response { reply } }
-  Response { reply, receipt: @receipt_for(message.ticket) else blank_receipt }
+  if reply is not :yes | :yes_not_booked { return Response { reply, receipt: none } }
+  Response { reply, receipt: @held_yes(message.ticket)?.receipt }
 }
 
-fn Calendar.may_confirm(self, ticket: Ticket, receipt: Receipt) -> Bool {
-  @receipt_for(ticket) == receipt or @promises.get(ticket) is some(:committed(_) | :aborted)
+fn Calendar.may_confirm(self, ticket: Ticket, yes: Yes) -> Bool {
+  @held_yes(ticket) == yes or @promises.get(ticket) is some(:committed(_) | :aborted)
 }
 
 // Prepares, commits or aborts the move that has this ticket.
@@ -62,8 +61,8 @@ pub fn Calendar.apply_order(
   edit self,
   ticket: Ticket,
   order: Order,
-  planner: PlannerId? = none,
-  receipt: Receipt = blank_receipt,
+  planner: PlannerId?,
+  receipt: Receipt?,
 ) -> Reply {
   spec before = old self
   spec was = before.promises.row(ticket)
@@ -97,7 +96,7 @@ pub fn Calendar.apply_order(
     } else {
       @booking(plan.wedding) == Booking {
         ..before.booking(plan.wedding),
-        hold: Hold { ticket, date: plan.to, planner, receipt },
+        hold: Hold { ticket, date: plan.to, planner, receipt: receipt_word(receipt) },
       }
     }
   }
@@ -169,7 +168,7 @@ fn Calendar.prepare(
   ticket: Ticket,
   plan: Plan,
   planner: PlannerId?,
-  receipt: Receipt,
+  receipt: Receipt?,
 ) -> Reply {
   if @promises.get(ticket) is some(promise) {
     return match promise {
@@ -189,7 +188,7 @@ fn Calendar.prepare(
   }
 
   booking = @booking(plan.wedding)
-  hold = Hold { ticket, date: plan.to, planner, receipt }
+  hold = Hold { ticket, date: plan.to, planner, receipt: receipt_word(receipt) }
   @set_booking(plan.wedding, Booking { ..booking, hold })
   @promises.insert(ticket, :holding(plan))
   if plan.is_cancellation() and booking.date != plan.from { @not_booked.put(ticket, plan.wedding) }

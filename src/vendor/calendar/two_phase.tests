@@ -197,8 +197,8 @@ test "a commit gives a wedding to its planner, if either of its messages names o
 
 // ## Receipts
 
-fn message(order: Order, receipt: Receipt? = none) -> Message {
-  Message { vendor: :band, ticket: "a", order, planner: "ann", receipt }
+fn message(order: Order, counted_yes: Yes? = none) -> Message {
+  Message { vendor: :band, ticket: "a", order, planner: "ann", counted_yes }
 }
 
 test "a hold keeps its first receipt, and takes no outcome that has another" {
@@ -209,22 +209,23 @@ test "a hold keeps its first receipt, and takes no outcome that has another" {
   }
 
   (order, reply) = each((Order.commit, Reply.committed), (Order.abort, Reply.aborted))
-  for wrong in [Receipt("second"), blank_receipt] {
+  for wrong in [Yes { receipt: "second" }, Yes { receipt: none }] {
     expect calendar.apply_with_receipt(message(order, wrong), "third")
-      == Response { reply: :conflict }
+      == Response { reply: :conflict, receipt: none }
   }
 
   for _ in 0..2 {
-    expect calendar.apply_with_receipt(message(order, "first"), "third") == Response { reply }
+    expect calendar.apply_with_receipt(message(order, Yes { receipt: "first" }), "third")
+      == Response { reply, receipt: none }
   }
 }
 
 test "a yes to an older coordinator has no receipt, and the newer one can still end the move" {
   var calendar = two_weddings()
   order = prepare("lee", 1, 9)
-  expect calendar.apply_with_receipt(message(:abort, blank_receipt), "r").reply == :conflict
+  expect calendar.apply_with_receipt(message(:abort, Yes { receipt: none }), "r").reply == :conflict
   expect calendar.apply_with_receipt(Message { ..message(order), planner: none }, "r").line()
     == "YES"
   expect calendar.apply_with_receipt(message(order), "r").line() == "YES"
-  expect calendar.apply_with_receipt(message(:abort, blank_receipt), "r").reply == :aborted
+  expect calendar.apply_with_receipt(message(:abort, Yes { receipt: none }), "r").reply == :aborted
 }
