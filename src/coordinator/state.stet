@@ -32,8 +32,12 @@ MoveIndexes is store.Indexes<MoveName, Move> {
 // A move is kept for good, so that its name can't start another.
 pub type State {
   // Set at the first start. A vendor would have to drop this to open the folder, so it refuses to.
+  pub readonly planner: PlannerId? = none,
+
+  // This marked the folder before there was `planner`, and nothing reads it. It stays since
+  // dropping a saved field would keep earlier builds from opening the folder again.
   pub readonly is_adopted: Bool = false,
-  pub readonly planner: PlannerId? = none,  // set before the first message is sent
+
   pub readonly moves: store.Table<MoveName, Move, store.InMemory, MoveIndexes> = store.Table(),
 }
 

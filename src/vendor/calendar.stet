@@ -65,13 +65,18 @@ pub type Calendar {
     store.Table(),
   pub readonly promises: store.Table<Ticket, Promise> = store.Table(),
 
-  // The cancellations that it answered `yes_not_booked`, so that a repeat gets the same answer.
+  // The cancellations that it answered `yes_not_booked`, so that a repeat gets the same answer even
+  // after the commit has cleared the booking. It's a set: only `yes_to` reads it, and only its
+  // keys. It can't be folded into Promise, since an upgrade of a saved row can't see another table.
+  // The unused name stays since dropping it would keep earlier builds from opening the folder
+  // again.
   pub readonly not_booked: store.Table<Ticket, WeddingName> = store.Table(),
 
   pub readonly closures: store.Table<ClosureName, Closure, store.InMemory, ClosureIndexes> =
     store.Table(),
 }
 
+// The field has been renamed, and folders have it under its first name.
 pub Calendar is store.Tables { vendor as "owner" }
 
 pub const database = saved_state.Database<Calendar>.new()
