@@ -5,7 +5,7 @@ import settings
 import tasks
 import server/listener
 
-// The longest request is under 200 bytes.
+// The longest request, a PREPARE with four names of 64 characters, is 313 bytes.
 const max_line_size = 1_024
 
 const options: listener.Options = listener.Options {

@@ -46,6 +46,8 @@ fn adopt_folder(take_over: PlannerId?) -> PlannerId {
   if database.state().planner is some(planner) { return planner }
   database.change(rules.no_caller(), (state, tx) => {
     tx.allow_when_full()
+
+    // allow(slow-guard): The loop checks an id of 32 characters, once for each folder.
     state.adopt(take_over else tx.new_id())
   })
 }

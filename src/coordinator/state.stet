@@ -163,6 +163,8 @@ pub fn State.begin(edit self, edit tx: Tx, name: MoveName, plan: Plan) -> Move? 
 
   if @moves.get(name) is some(earlier) { return earlier }
   if @moves.all_by(it => it.under_way).count() >= max_moves_under_way { return none }
+
+  // allow(slow-guard): The loop checks an id of 32 characters, once for each move.
   move = Move.new(tx.new_id(), plan, tx.now)
   @moves.insert(name, move)
   add_errands(edit tx, name, :prepare)

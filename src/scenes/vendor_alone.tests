@@ -58,6 +58,15 @@ test "a line that isn't a request closes the connection, and the lines after it 
   })
 }
 
+test "the longest request is read whole" {
+  with_band(() => {
+    name = "a".repeat(64)
+    line = "PREPARE caterer {name} {name} 2027-06-12 2027-06-19 planner={name} receipt={name}"
+    expect line.size == 313
+    expect send("client", line) == "ERR wrong_vendor"
+  })
+}
+
 test "a hold outlasts a power failure and a year of silence" {
   with_band(() => {
     _ = send("before", "BOOK lee 2027-06-12")
