@@ -1,4 +1,4 @@
-// The proof that all three vendors move or none does. The servers never run this code.
+// The proof that all three vendors carry out a move or none does. The servers never run this code.
 //
 // `agrees` relates the coordinator's saved Move to one vendor's saved promise. It holds when a move
 // begins, and after each step that either side can take, using the servers' own functions. A step
@@ -130,7 +130,7 @@ pub fn time_passes(edit move: Move, now: Moment) {
 
 // ## What agreement means for the couple
 
-// If one vendor has moved, each of the others has too, or is holding the same date for the move.
+// If one vendor has carried out a move, each of the others has too, or is holding its date.
 pub proof fn wedding_is_never_split(
   move: Move,
   a: Vendor,

@@ -55,7 +55,7 @@ pub data Course {
   wedding: WeddingName,
   date: Date? = none,
   is_cancelled: Bool = false,
-  moved_by: Ticket? = none,
+  decided_by: Ticket? = none,
 }
 
 spec fn course_after(move: Move) -> Course {
@@ -63,7 +63,7 @@ spec fn course_after(move: Move) -> Course {
     wedding: move.plan.wedding,
     date: move.plan.to,
     is_cancelled: move.plan.to is none,
-    moved_by: move.ticket,
+    decided_by: move.ticket,
   }
 }
 
@@ -74,7 +74,7 @@ spec fn is_on(course: Course, state: State, calendar: Calendar) -> Bool {
   if booking.hold is some(hold) and has_committed(state, hold.ticket) {
     hold.date == course.date
       and course.is_cancelled == (hold.date is none)
-      and course.moved_by == hold.ticket
+      and course.decided_by == hold.ticket
   } else {
     shows(course, calendar)
   }
@@ -321,7 +321,7 @@ pub fn reply_arrives(
     is_on(course_after(move), state, calendar)
   }
 
-  // It finds the wedding on a MOVE's old date, and on no other date than a reservation's.
+  // It finds the wedding on a date change's old date, and on no other date than a reservation's.
   claim if newly_committed(before, state, errand.move) is some(move) and move.plan.to is not none {
     wedding = move.plan.wedding
     is_on(Course { wedding, date: move.plan.from }, before, calendar)
@@ -331,7 +331,7 @@ pub fn reply_arrives(
   }
 
   // When all three have agreed to a cancellation, `not_booked` lists just those who don't have the
-  // wedding on its date. A Move commits exactly when that leaves one out.
+  // wedding on its date. It commits exactly when that leaves one out.
   claim if before.moves.row(errand.move)?.decision is none
       and state.moves.row(errand.move) is some(move)
       and move.decision is some(:commit | :abort(:not_booked))
@@ -363,7 +363,7 @@ pub proof fn calendar_shows_the_decided_date(
 
   claim shows(course, calendar) or any name: MoveName {
     state.moves.row(name) is some(move)
-      and course.moved_by == move.ticket
+      and course.decided_by == move.ticket
       and move.stage() is :committing
   }
 }

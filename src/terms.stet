@@ -1,4 +1,8 @@
 // The names that the planner, the coordinator and the vendors all use.
+//
+// A *move* is any of the planner's three requests, as it is in the protocol's `unknown_move` and
+// `already_moving`. Its three kinds are a *reservation* (RESERVE), a *date change* (MOVE) and a
+// *cancellation* (CANCEL).
 import time { Date }
 
 pub type Vendor = venue | caterer | band
@@ -35,7 +39,8 @@ pub fn receipt_in(word: ReceiptWord) -> Receipt? {
   if word == "none" { none } else { word }
 }
 
-// What a move is to do. A reservation is a move from no date, and a cancellation is one to no date.
+// What a move is to do. A date change has both dates, a reservation has no `from`, and a
+// cancellation has no `to`.
 pub data Plan { wedding: WeddingName, from: Date?, to: Date? } where from != to
 
 pub fn Plan.parse(wedding: Str, from: Str, to: Str) -> Plan? {

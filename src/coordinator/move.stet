@@ -1,5 +1,5 @@
-// One move, as the coordinator sees it: its side of two-phase commit. A reservation or a
-// cancellation is a move too. Nothing here waits.
+// One move of any kind, as the coordinator sees it: its side of two-phase commit. Nothing here
+// waits.
 import server/store
 import ../messages { Order, Refusal, Response, Yes }
 import ../terms { Plan, ReceiptWord, Ticket, Vendor, receipt_in, receipt_word }

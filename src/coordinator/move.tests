@@ -11,7 +11,7 @@ fn move_after(replies: [(Vendor, Reply)]) -> Move {
   move
 }
 
-test "a move commits once all three have agreed, and is over once all three have moved" {
+test "a move commits once all three have agreed, and is over once all three have confirmed" {
   var move = move_after([(:band, :yes), (:band, :yes), (:venue, :yes)])
   expect move.status_line() == "PREPARING {plan_words} awaiting=caterer"
   expect move.order_for(:caterer) == :prepare(move.plan)

@@ -37,7 +37,7 @@ test "a vendor that agreed and was cut off for a month still learns the outcome"
   })
 }
 
-test "no vendor moves until the coordinator has saved its decision" {
+test "no vendor carries out a move until the coordinator has saved its decision" {
   with_everyone(() => {
     kind = each_kind()
     host("band").kill()
@@ -86,7 +86,7 @@ fn retry_if_unconfirmed(kind: Kind, first_reply: Str) {
 
 // These run many times, each with a different fault on one of the four machines: a crash, a power
 // loss, a bad disk or a lost message, at each step in turn.
-test "whatever fails, all move or none does" {
+test "whatever fails, all carry out a move or none does" {
   set_time_limit(120s)
   with_everyone(() => {
     kind = each_kind()
@@ -96,7 +96,7 @@ test "whatever fails, all move or none does" {
   })
 }
 
-test "whatever fails, none moves if one refuses" {
+test "whatever fails, none carries out a move if one refuses" {
   set_time_limit(120s)
   with_everyone(() => {
     kind = each_doomed_kind()
@@ -131,7 +131,7 @@ test "a move goes through if the coordinator loses power at any moment and is so
 test "of two weddings that want one date at once, at most one gets it, and no hold is left" {
   set_time_limit(120s)
   with_everyone(() => {
-    kind = each(Kind.move, :reservation)
+    kind = each(Kind.date_change, :reservation)
     for vendor in Vendor.all { _ = ask(vendor, "BOOK kim 2027-06-05") }
     simulate(only: [:slow], () => {
       _ = tasks.all(
@@ -153,7 +153,7 @@ test "of two weddings that want one date at once, at most one gets it, and no ho
   })
 }
 
-test "when a move and a cancellation of one wedding race, the calendars follow the one that wins" {
+test "when a date change and a cancellation of one wedding race, the calendars follow the winner" {
   set_time_limit(120s)
   with_everyone(() => {
     simulate(only: [:slow], () => {
@@ -164,13 +164,13 @@ test "when a move and a cancellation of one wedding race, the calendars follow t
       wait(1s)
     })
 
-    (move, cancellation) = (ending("m1"), ending("c1"))
-    if move.starts_with("COMMITTED") {
+    (change, cancellation) = (ending("m1"), ending("c1"))
+    if change.starts_with("COMMITTED") {
       expect cancellation.starts_with("ABORTED") and calendars("lee") == thrice(moved)
     } else if cancellation.starts_with("COMMITTED") {
-      expect move.starts_with("ABORTED") and calendars("lee") == thrice("CANCELLED")
+      expect change.starts_with("ABORTED") and calendars("lee") == thrice("CANCELLED")
     } else {
-      expect move.starts_with("ABORTED") and cancellation.starts_with("ABORTED")
+      expect change.starts_with("ABORTED") and cancellation.starts_with("ABORTED")
       expect calendars("lee") == thrice(unmoved)
     }
   })
@@ -178,7 +178,7 @@ test "when a move and a cancellation of one wedding race, the calendars follow t
 
 test "a day that's held can't be closed, so its move still commits" {
   with_everyone(() => {
-    kind = each(Kind.move, :reservation)
+    kind = each(Kind.date_change, :reservation)
     host("venue").kill()
     _ = ask_coordinator(kind.request())
     wait(1s)
@@ -193,7 +193,7 @@ test "a day that's held can't be closed, so its move still commits" {
 test "when a closure and a move race for a day, just one of them gets it" {
   set_time_limit(120s)
   with_everyone(() => {
-    kind = each(Kind.move, :reservation)
+    kind = each(Kind.date_change, :reservation)
     delay = 1ms * each(0, 5, 20)
     (_, reply) = simulate(
       only: [:slow],
@@ -235,7 +235,7 @@ test "a reply that doesn't answer the message counts for nothing" {
 
 test "a vendor that wakes to find a PREPARE that's been called off is left with no hold" {
   with_everyone(() => {
-    kind = each(Kind.move, :reservation)
+    kind = each(Kind.date_change, :reservation)
     _ = ask(:caterer, "BOOK kim 2027-06-19")
 
     // After the short pause its YES still reaches the coordinator, and after the long one it

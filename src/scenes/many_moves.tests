@@ -10,7 +10,7 @@ with scenarios
 type Couple = lee | kim
 
 type Event =
-  | move(Couple, Day)
+  | change_date(Couple, Day)
   | reserve(Couple, Day)
   | cancel(Couple)
   | vendor_loses_power(Vendor)
@@ -33,7 +33,7 @@ fn play(events: [Event]) -> Int {
   var move_count = 0
   for event in events {
     match event {
-      :move(couple, wanted) => {
+      :change_date(couple, wanted) => {
         from = booked_date(couple).replace("none", june(12))
         if from == june(wanted) { continue }
         _ = ask_coordinator("MOVE m{move_count} {couple.name} {from} {june(wanted)}")

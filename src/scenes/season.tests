@@ -17,7 +17,7 @@ import ./support/troubles {
 with scenarios
 with Links = links.no_faults()
 
-// ## Reserving, moving and cancelling
+// ## Reservations, date changes and cancellations
 
 fn reserve_and_move() {
   expect outcome_of("RESERVE r1 lee 2027-06-12") == "COMMITTED lee none 2027-06-12"

@@ -69,7 +69,7 @@ type Planner = first | second
 // A MOVE or a CANCEL gives the date that the band shows, so that only ownership can stop it there.
 type Turn =
   | reserve(Planner, Day)
-  | move(Planner, Day)
+  | change_date(Planner, Day)
   | cancel(Planner)
   | book_everywhere(Day)
   | restart_everything
@@ -88,8 +88,9 @@ test "a wedding belongs to the planner who committed it, until it's cancelled" (
       date = shown.strip_prefix("BOOKED ") else june(15)[..]
       (planner, request) = match turn {
         :reserve(by, wanted) => (by, "RESERVE m{i} lee {june(wanted)}")
-        :move(by, wanted) if june(wanted) != date => (by, "MOVE m{i} lee {date} {june(wanted)}")
-        :move(_, _) => continue
+        :change_date(by, wanted) if june(wanted) != date =>
+          (by, "MOVE m{i} lee {date} {june(wanted)}")
+        :change_date(_, _) => continue
         :cancel(by) => (by, "CANCEL m{i} lee {date}")
         :book_everywhere(wanted) => {
           for machine in machines { _ = ask_at(machine, "BOOK lee {june(wanted)}") }

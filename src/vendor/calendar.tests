@@ -57,7 +57,7 @@ type Planner = ann | bob
 // `repeat` sends every earlier message again.
 type Step =
   | book(Couple, Day)
-  | move(Planner?, Couple, Day, Day)
+  | change_date(Planner?, Couple, Day, Day)
   | reserve(Planner?, Couple, Day)
   | cancel(Planner?, Couple, Day)
   | finish(Couple, commits: Bool)
@@ -175,7 +175,7 @@ test "a calendar agrees with a plain model" (steps: List<Step>) {
     match step {
       :book(couple, day) =>
         expect calendar.book(couple.wedding(), june(day)) == model.book(couple, day)
-      :move(by, couple, from, to) => if from != to { asked = (by, couple, from, to) }
+      :change_date(by, couple, from, to) => if from != to { asked = (by, couple, from, to) }
       :reserve(by, couple, day) => asked = (by, couple, none, day)
       :cancel(by, couple, day) => asked = (by, couple, day, none)
       :finish(couple, commits) => if model.awaited.swap_remove(couple) is some((ticket, to, by)) {

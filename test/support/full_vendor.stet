@@ -10,7 +10,7 @@ const batch_size = 1_000
 // Each of the three rounds ends this many holds, which are for each kind of request in turn.
 const holds_per_round = 600
 
-type Kind = move | reservation | cancellation
+type Kind = date_change | reservation | cancellation
 
 fn kind_of(wedding: Int) -> Kind { Kind.all[wedding % 3] }
 
@@ -20,7 +20,7 @@ fn new_date(wedding: Int) -> Date { Date { year: 2030 + wedding, month: 6, day: 
 // The names are short, so that ending a hold frees as little memory as it can.
 fn prepare(wedding: Int) -> Text {
   match kind_of(wedding) {
-    :move => "PREPARE band t{wedding} w{wedding} {old_date(wedding)} {new_date(wedding)}"
+    :date_change => "PREPARE band t{wedding} w{wedding} {old_date(wedding)} {new_date(wedding)}"
     :reservation => "PREPARE_RESERVE band t{wedding} w{wedding} {new_date(wedding)}"
     :cancellation => "PREPARE_CANCEL band t{wedding} w{wedding} {old_date(wedding)}"
   }

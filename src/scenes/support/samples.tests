@@ -20,19 +20,19 @@ pub type Day = Int where 11 <= it <= 14  // With so few days, moves often want t
 
 pub fn june(number: Int) -> Text { "2027-06-{number}" }
 
-// The three kinds of request, and a cancellation with the wrong date, for when Lee is booked on 12
+// The three kinds of move, and a cancellation with the wrong date, for when Lee is booked on 12
 // June. SHOW says `before` at first, `agreed` once the vendor has agreed, and `after` on a commit.
 pub table Kind | verb: Str | plan: Str             | before: Str | agreed: Str | after: Str {
-  move         | "MOVE"    | lee_plan              | unmoved     | holding     | moved
+  date_change  | "MOVE"    | lee_plan              | unmoved     | holding     | moved
   reservation  | "RESERVE" | "ana none 2027-06-19" | unknown     | reserving   | moved
   cancellation | "CANCEL"  | "lee 2027-06-12 none" | unmoved     | cancelling  | "CANCELLED"
   mistake      | "CANCEL"  | "lee 2027-06-19 none" | unmoved     | cancelling  | "CANCELLED"
 }
 
-pub fn each_kind() -> Kind { each(Kind.move, :reservation, :cancellation) }
+pub fn each_kind() -> Kind { each(Kind.date_change, :reservation, :cancellation) }
 
 // These abort if a vendor has given 19 June to Kim.
-pub fn each_doomed_kind() -> Kind { each(Kind.move, :reservation, :mistake) }
+pub fn each_doomed_kind() -> Kind { each(Kind.date_change, :reservation, :mistake) }
 
 pub fn Kind.wedding(self) -> Text { @plan.cut(' ').0 }
 fn Kind.arguments(self) -> Text { @plan.replace(" none", "") }
@@ -40,6 +40,6 @@ pub fn Kind.request(self) -> Text { "{@verb} m1 {@arguments()}" }
 pub fn Kind.show(self) -> Text { "SHOW {@wedding()}" }
 
 pub fn Kind.prepare(self, ticket: Str) -> Text {
-  verb = if self is :move { "PREPARE" } else { "PREPARE_{@verb}" }
+  verb = if self is :date_change { "PREPARE" } else { "PREPARE_{@verb}" }
   "{verb} band {ticket} {@arguments()}"
 }

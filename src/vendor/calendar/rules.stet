@@ -23,7 +23,7 @@ pub Calendar is saved_state.Stored {
       keeps_date_unless_committed(was else Booking {}, now else Booking {}, after)
     })
 
-    tx.guard_rule("only a commit moves, cancels or brings back a wedding", dates_are_kept)
+    tx.guard_rule("only a commit changes a booked or cancelled wedding", dates_are_kept)
 
     planners_are_kept = after.bookings.all_changes(before.bookings, (_, was, now) => {
       keeps_planner(was else Booking {}, now else Booking {}, after)

@@ -67,7 +67,7 @@ pub fn Calendar.apply_order(
   spec before = old self
   spec was = before.promises.row(ticket)
 
-  // A new move is agreed to exactly when the wedding suits it, isn't already moving, isn't another
+  // A new move is agreed to exactly when the wedding suits it, has no hold, isn't another
   // planner's, and has the new date or can have it.
   claim if was is none and order is :prepare(plan) {
     (result is :yes | :yes_not_booked)
@@ -79,7 +79,7 @@ pub fn Calendar.apply_order(
         })
   }
 
-  // A wedding that's already moving is refused as that, whatever else is wrong.
+  // A wedding that has a hold is refused as `already_moving`, whatever else is wrong.
   claim if was is none and order is :prepare(plan) {
     (result == :no(:already_moving)) == (before.booking(plan.wedding).hold is not none)
   }

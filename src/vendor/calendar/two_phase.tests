@@ -1,4 +1,4 @@
-// ## Changes of date
+// ## Date changes
 
 test "a hold keeps both dates from other weddings" {
   var calendar = two_weddings()
@@ -46,7 +46,7 @@ test "a PREPARE that its ABORT overtook takes no hold" {
   expect calendar.booking("lee") == Booking { date: june(1) }
 }
 
-test "an old move's messages change nothing after the wedding has moved back" {
+test "an old move's messages change nothing once the wedding is back on its first date" {
   var calendar = two_weddings()
   for (ticket, from, to) in [("a", 1, 9), ("b", 9, 1)] {
     expect calendar.tell(ticket, prepare("lee", from, to)) == :yes
@@ -175,14 +175,14 @@ test "old messages neither cancel a wedding that's booked again, nor bring back 
 
 // ## Planners
 
-test "another planner is refused as that, whatever else is wrong, unless the wedding is moving" {
+test "another planner is refused as that, whatever else is wrong, unless the wedding has a hold" {
   var calendar = with_lee_as_anns()
-  is_moving = each(true, false)
-  if is_moving { expect calendar.tell("a", cancel("lee", 1), "ann") == :yes }
+  has_hold = each(true, false)
+  if has_hold { expect calendar.tell("a", cancel("lee", 1), "ann") == :yes }
 
   order = each(reserve("lee", 1), reserve("lee", 2), prepare("lee", 3, 9), cancel("lee", 9))
   expect calendar.tell("b", order, each(some(PlannerId("bob")), none))
-    == :no(if is_moving { :already_moving } else { :other_planner })
+    == :no(if has_hold { :already_moving } else { :other_planner })
 }
 
 test "a commit gives a wedding to its planner, if either of its messages names one" {
