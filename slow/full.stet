@@ -4,9 +4,10 @@
 //
 // It takes a few minutes. Run it by slow/run.sh.
 import tasks
+import ../test/support/bulk { random_name }
 import ../test/support/servers {
-  ask_all, doomed_request, fill_band_date, outcomes, random_name, restart_with_less_memory, start,
-  stop_all, vendors,
+  ask_all, doomed_request, fill_band_date, outcomes, restart_with_less_memory, start, stop_all,
+  vendors,
 }
 
 fn let_deadline_pass(moves: [Text]) {

@@ -2,23 +2,14 @@
 // still has to end its holds, and after a kill to keep each day closed until that's reopened.
 import exec
 import time { Date }
-import ./support/servers { ask_all, random_name, restart_with_less_memory, start, stop_all }
+import ./support/bulk { date, random_name }
+import ./support/servers { ask_all, check_each, restart_with_less_memory, start, stop_all }
 
 const batch_size = 100
 const hold_count = 200
 
-fn date(offset: Int) -> Date {
-  Date { year: 2030, month: 1, day: 1 }.plus_days(offset) else panic("the date is too far off")
-}
-
 fn first_day(closure: Int) -> Date { date(183 * closure) }
 fn last_day(closure: Int) -> Date { date(183 * closure + 365) }
-
-fn check_all(requests: [Text], expected: Str) {
-  for i, reply in ask_all("band", requests) {
-    if not reply.starts_with(expected) { panic("{requests[i]} got {reply}") }
-  }
-}
 
 // Returns the number and name of each closure that was accepted.
 fn fill() -> List<(Int, Text)> {
@@ -44,23 +35,23 @@ fn fill() -> List<(Int, Text)> {
 }
 
 fn check_closed(closures: [(Int, Text)]) {
-  check_all(closures.map(((number, _)) => "BOOK lee {first_day(number)}"), "NO date_closed")
-  check_all(closures.map(((number, _)) => "BOOK lee {last_day(number)}"), "NO date_closed")
+  days = closures.flat_map(((number, _)) => [first_day(number), last_day(number)])
+  check_each("band", days, day => "BOOK lee {day}", _ => "NO date_closed")
 }
 
 fn reopen(closures: [(Int, Text)]) {
-  check_all(closures.map(((_, name)) => "REOPEN {name}"), "REOPENED")
+  check_each("band", closures, ((_, name)) => "REOPEN {name}", _ => "REOPENED")
 }
 
 fn main() {
   band = start("band", memory: "40M")
-  holds = List.filled_by(hold_count, i => "PREPARE_RESERVE band t{i} w{i} {date(-1 - i)}")
-  check_all(holds, "YES")
+  holds = List.filled_by(hold_count, i => i)
+  check_each("band", holds, i => "PREPARE_RESERVE band t{i} w{i} {date(-1 - i)}", _ => "YES")
 
   closures = fill()
   if closures.size < 400 { panic("only {closures.size} closures fitted") }
   restarted = restart_with_less_memory(band, "band")
-  check_all(List.filled_by(hold_count, i => "COMMIT band t{i}"), "COMMITTED")
+  check_each("band", holds, i => "COMMIT band t{i}", _ => "COMMITTED")
   reopen(closures.filter(((number, _)) => number % 2 == 1))
 
   // A full vendor doesn't look at a new wedding's date, so the rest needs more memory.
@@ -70,6 +61,11 @@ fn main() {
   check_closed(kept)
 
   reopen(kept)
-  check_all(closures.map(((number, name)) => "BOOK {name} {last_day(number)}"), "BOOKED")
+  check_each(
+    "band",
+    closures,
+    ((number, name)) => "BOOK {name} {last_day(number)}",
+    ((number, _)) => "BOOKED {last_day(number)}",
+  )
   stop_all([roomy])
 }

@@ -3,16 +3,13 @@
 // checks every calendar after each round.
 import exec
 import time { Date }
-import ./support/servers { ask_all, outcomes, start, stop_all, vendors }
+import ./support/bulk { date }
+import ./support/servers { ask_all, check_each, outcomes, start, stop_all, vendors }
 
 const wedding_count = 1_000
 const moves_between_kills = 100
 
 fn name(wedding: Int) -> Text { wedding.zero_pad(64) }
-
-fn date(offset: Int) -> Date {
-  Date { year: 2030, month: 1, day: 1 }.plus_days(offset) else panic("the date is too far off")
-}
 
 fn old_date(wedding: Int) -> Date { date(wedding) }
 
@@ -50,12 +47,10 @@ fn check_winners(has_new_date: [Bool]) {
   }
 }
 
-fn check_calendars(expected: fn(Int) -> Text) {
+fn check_all_weddings(expected: fn(Int) -> Text) {
+  weddings = List.filled_by(wedding_count, it => it)
   for vendor in vendors {
-    shown = ask_all(vendor, for_each_wedding(wedding => "SHOW {name(wedding)}"))
-    if shown != for_each_wedding(expected) {
-      panic("the {vendor}'s calendar isn't what the planner was told")
-    }
+    check_each(vendor, weddings, it => "SHOW {name(it)}", expected)
   }
 }
 
@@ -68,16 +63,16 @@ fn main() {
   has_moved = send_between_kills("MOVE", 0, it => "{old_date(it)} {new_date(it)}")
   check_winners(has_moved)
   dates = for_each_wedding(it => "{if has_moved[it] { new_date(it) } else { old_date(it) }}")
-  check_calendars(it => "BOOKED {dates[it]}")
+  check_all_weddings(it => "BOOKED {dates[it]}")
 
   if send_between_kills("CANCEL", wedding_count, it => dates[it]).has(false) {
     panic("a booked wedding wasn't cancelled")
   }
 
-  check_calendars(_ => "CANCELLED")
+  check_all_weddings(_ => "CANCELLED")
 
   is_booked = send_between_kills("RESERVE", 2 * wedding_count, it => "{new_date(it)}")
   check_winners(is_booked)
-  check_calendars(it => if is_booked[it] { "BOOKED {new_date(it)}" } else { "CANCELLED" })
+  check_all_weddings(it => if is_booked[it] { "BOOKED {new_date(it)}" } else { "CANCELLED" })
   stop_all(running)
 }

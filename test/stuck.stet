@@ -2,14 +2,10 @@
 // the band on an empty folder. That one has to commit promptly, and the rest once the band is back.
 import exec
 import tasks
-import time { Date }
-import ./support/servers { ask_all, await_replies, check, outcomes, random_name, start, stop_all }
+import ./support/bulk { date, random_name }
+import ./support/servers { ask_all, await_replies, check, outcomes, start, stop_all }
 
 const stuck_count = 999
-
-fn date(offset: Int) -> Date {
-  Date { year: 2030, month: 1, day: 1 }.plus_days(offset) else panic("the date is too far off")
-}
 
 fn main() {
   var running: List<exec.Child> = [start("coordinator", memory: "40M"), start("venue")]

@@ -3,7 +3,8 @@
 import exec
 import system
 import time { Date }
-import ./servers { ask_all, outcomes, random_name, restart_with_less_memory, start, stop_all }
+import ./bulk { date, random_name }
+import ./servers { ask_all, check, check_each, outcomes, restart_with_less_memory, start, stop_all }
 
 const batch_size = 1_000
 
@@ -41,21 +42,8 @@ fn shown_after(wedding: Int, has_committed: Bool) -> Text {
   }
 }
 
-// Sends the band a request about each wedding in the round, and checks each reply.
-fn check_round(round: Int, request: fn(Int) -> Text, expected: fn(Int) -> Text) {
-  weddings = List.filled_by(holds_per_round, i => round * holds_per_round + i)
-  for i, reply in ask_all("band", weddings.map(it => request(it))) {
-    if reply != expected(weddings[i]) { panic("{request(weddings[i])} got {reply}") }
-  }
-}
-
-fn check(request: Text, expected: Str) {
-  reply = ask_all("band", [request])[0]
-  if reply != expected { panic("{request} got {reply}") }
-}
-
-fn spare_date(number: Int) -> Date {
-  Date { year: 3000, month: 1, day: 1 }.plus_days(number) else panic("the date is too far off")
+fn weddings_in(round: Int) -> List<Int> {
+  List.filled_by(holds_per_round, i => round * holds_per_round + i)
 }
 
 // Sends numbered requests until the band refuses a whole batch.
@@ -70,16 +58,18 @@ fn fill(request: fn(Int) -> Text) {
 
 // Commits the even weddings' moves and aborts the others, with each message sent twice.
 fn end_holds(round: Int) {
-  check_round(round, it => prepare(it), _ => "YES")
+  weddings = weddings_in(round)
+  check_each("band", weddings, it => prepare(it), _ => "YES")
   for _ in 0..2 {
-    check_round(
-      round,
+    check_each(
+      "band",
+      weddings,
       it => if it % 2 == 0 { "COMMIT band t{it}" } else { "ABORT band t{it}" },
       it => if it % 2 == 0 { "COMMITTED" } else { "ABORTED" },
     )
   }
 
-  check_round(round, it => "SHOW w{it}", it => shown_after(it, it % 2 == 0))
+  check_each("band", weddings, it => "SHOW w{it}", it => shown_after(it, it % 2 == 0))
 }
 
 // The other vendors refuse these moves, and the band has no room to record an answer to them.
@@ -94,14 +84,15 @@ fn end_moves_that_band_never_heard_of() {
 pub fn fill_and_restart(memory: system.Setting) {
   band = start("band", memory: "40M")
   for round in 0..3 {
-    check_round(round, it => book(it), it => "BOOKED {old_date(it)}")
-    check_round(round, it => prepare(it), _ => "YES")
+    weddings = weddings_in(round)
+    check_each("band", weddings, it => book(it), it => "BOOKED {old_date(it)}")
+    check_each("band", weddings, it => prepare(it), _ => "YES")
   }
 
-  fill(number => "BOOK {random_name()} {spare_date(number)}")
-  check("PREPARE band overtaken lee 2027-06-12 2027-06-19", "ERR try_again")
-  check("ABORT band overtaken", "ABORTED")
-  check("PREPARE band overtaken lee 2027-06-12 2027-06-19", "NO aborted")
+  fill(number => "BOOK {random_name()} {date(number)}")
+  check("band", "PREPARE band overtaken lee 2027-06-12 2027-06-19", "ERR try_again")
+  check("band", "ABORT band overtaken", "ABORTED")
+  check("band", "PREPARE band overtaken lee 2027-06-12 2027-06-19", "NO aborted")
   end_moves_that_band_never_heard_of()
   end_holds(0)
 

@@ -1,6 +1,5 @@
 // Starts and calls the built program, for the scripts. The test runner sets PROGRAM, and a free
 // PORT for the coordinator. The vendors use the next three.
-import codec
 import exec
 import io
 import net
@@ -55,9 +54,6 @@ pub fn restart_with_less_memory(
   start(server, memory)
 }
 
-// The store would pack similar names into little room.
-pub fn random_name() -> Text { codec.hex(Random.bytes(32)) }
-
 // Gives away the date that `doomed_request` asks for.
 pub fn fill_band_date() {
   band = start("band")
@@ -100,9 +96,16 @@ pub fn restore_journals(journals: [(Str, [u8])]) {
   }
 }
 
+// Sends a request for each item, and panics at the first reply that isn't the expected one.
+pub fn check_each<T>(server: Str, items: [T], request: fn(T) -> Text, expected: fn(T) -> Text) {
+  requests = items.map(item => request(item))
+  for i, reply in ask_all(server, requests) {
+    if reply != expected(items[i]) { panic("at the {server}, {requests[i]} got {reply}") }
+  }
+}
+
 pub fn check(server: Str, request: Text, expected: Str) {
-  reply = ask_all(server, [request])[0]
-  if reply != expected { panic("at the {server}, {request} got {reply}") }
+  check_each(server, [request], it => it, _ => expected)
 }
 
 pub fn check_calendars(wedding: Str, expected: Str) {

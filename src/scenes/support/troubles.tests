@@ -1,7 +1,7 @@
 // Troubles that take several steps to bring about, and that both the season and a test of their own
 // go through. Each needs `with_links`.
-import time { Date }
 import server/scenarios { main_host, start, wait }
+import /test/support/bulk
 import ./asking {
   ask, ask_coordinator, ask_coordinator_all, calendars, ending, outcome_of, status_becomes,
 }
@@ -66,10 +66,7 @@ pub fn abort_while_the_band_is_on_an_empty_folder(name: Str, wedding: Str, date:
 
 // ## A crowd of stuck moves
 
-fn crowd_plan(number: Int) -> Text {
-  date = Date { year: 2030, month: 1, day: 1 }.plus_days(number) else panic("that's too far off")
-  "w{number} none {date}"
-}
+fn crowd_plan(number: Int) -> Text { "w{number} none {bulk.date(number)}" }
 
 // Reserves or cancels that many weddings, one after another.
 pub fn ask_for_crowd(verb: Str, size: Int) {

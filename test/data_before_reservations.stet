@@ -4,7 +4,7 @@ import ./support/servers {
   ask_all, check, check_calendars, outcomes, restore_journals, start, stop_all, vendors,
 }
 
-const journals = embed "support/old_data/"
+const journals = embed "support/data_before_reservations/"
 
 fn main() {
   restore_journals(journals)
