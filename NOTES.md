@@ -11,7 +11,8 @@ No question about the spec is open. As in README.md, a move is any `RESERVE`, `M
 4. A decision is on disk before anyone hears of it, and never changes.
 5. A message that comes twice, or late, changes nothing. So none brings back a cancelled wedding, or
    cancels one that has been booked again, or closes days that have been reopened. The exception is
-   a copy of a request that was refused and not remembered, `ERR busy` included, which counts as new.
+   a copy of a request that was refused and not remembered, `ERR busy` included, which counts as
+   new.
 6. Every move ends. Once the servers are up and can reach each other, no hold is left behind. The
    exception is a move that a calendar has contradicted for good, as after a bad restore. That stays
    unfinished, and counts toward the 1,000 that may be under way.
@@ -21,10 +22,12 @@ No question about the spec is open. As in README.md, a move is any `RESERVE`, `M
    stays cancelled until a new `RESERVE` commits.
 9. A vendor answers only from its own calendar.
 10. A `CANCEL` commits only if some vendor has the wedding booked on the date that I gave.
-11. Once a vendor has closed a day, no wedding gets that day there until every closure that covers it
+11. Once a vendor has closed a day, no wedding gets that day there until every closure that covers
+    it
     is reopened, whatever crashes.
 12. No planner books, moves or cancels a wedding that belongs to another.
-13. A yes that reaches a running coordinator within the move's 30 seconds counts, even if its disk is
+13. A yes that reaches a running coordinator within the move's 30 seconds counts, even if its disk
+    is
     slow. A coordinator that can't write isn't running, so if its writes fail until the time is up,
     the move aborts with the cause `silent`.
 
@@ -36,13 +39,13 @@ No question about the spec is open. As in README.md, a move is any `RESERVE`, `M
   then both abort. Two weddings can't swap dates without going through a third.
 - A move stays `ABORTING` until all three vendors have confirmed, even one that never heard of it.
   The others release their holds without waiting for that one.
-- A vendor stays in `conflict=` while it gives no reply, even across a restart. Any other reply, such
-  as `ERR try_again`, takes it out.
+- A vendor stays in `conflict=` while it gives no reply, even across a restart. Any other reply,
+  such as `ERR try_again`, takes it out.
 
 ### Time
 - The 30 seconds run from when the move is saved, by the coordinator's clock, and go on while the
-  coordinator is down. A yes that it reads later than that doesn't count, and setting that clock back
-  puts the deadline off. A vendor that comes back late in that time may miss its last try.
+  coordinator is down. A yes that it reads later than that doesn't count, and setting that clock
+  back puts the deadline off. A vendor that comes back late in that time may miss its last try.
 - A vendor is asked about eight new moves at a time. So in a burst, such as 1,000 moves to a vendor
   who takes 0.3 seconds over each, or nine to one who takes 15, the last ones abort with the cause
   `silent`. It's told eight outcomes at a time besides.
