@@ -43,7 +43,7 @@ pub fn hear_and_call_off(edit state: State, edit tx: Tx, errand: Errand, respons
   // It counts the errand's own reply, and makes up nothing but a refusal.
   claim if succeeds { State.hear(_, _, errand, response) returned _ }
   claim before State.hear(_, _, asked, heard) {
-    (asked == errand and heard == response) or heard == already_moving
+    (asked == errand and heard == response) or heard.reply == :no(:already_moving)
   }
 
   // A new commit aborts all of its rivals, so whatever undoes it has yet to be asked for. No other

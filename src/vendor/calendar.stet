@@ -19,7 +19,7 @@ pub data Hold {
   ticket: Ticket,
   date: Date?,
   planner: PlannerId? = none,
-  receipt: ReceiptWord = receipt_word(none),
+  receipt: ReceiptWord = receipt_word(none),  // The default is for holds from before receipts.
 }
 
 // What a calendar has of one wedding. One that it doesn't know is `Booking {}`, and has no row. One
